@@ -1,0 +1,52 @@
+// What the organizer knows before there's a program.
+
+// Each id is a position in one of the lists of a Conference.
+pub type TalkId = Size
+pub type SpeakerId = Size
+pub type TopicId = Size
+pub type RoomId = Size
+pub type SlotId = Size
+
+pub const minutes_per_day = 24 * 60
+
+// A slot lies within one day, so nothing in it can take longer than that.
+pub type TalkMinutes = Int where 1 <= it <= minutes_per_day
+pub type Changeover = Int where 0 <= it <= minutes_per_day
+pub type Seats = Int where it >= 1
+
+// Times are minutes since 1970 on the venue's own clock. A span doesn't include its end.
+pub data Span { start: Int, end: Int } where start < end
+
+pub data Talk {
+  code: Text,  // what the organizer's files call it
+  title: Text,
+  minutes: TalkMinutes,
+  speakers: List<SpeakerId>,
+  topics: List<TopicId>,
+}
+
+// A speaker with no windows is always available. Windows are in order, with gaps between them.
+pub data Speaker { name: Text, windows: List<Span> = [] }
+
+pub data Room { name: Text, seats: Seats }
+
+pub data Conference {
+  talks: List<Talk>,
+  speakers: List<Speaker>,
+  topics: List<Text>,
+  rooms: List<Room>,
+  slots: List<Span>,              // in order, and never overlapping
+  wishlists: List<List<TalkId>>,  // the talks that each attendee marked, without repeats
+  changeover: Changeover,
+}
+
+pub fn Span.overlaps(self, other: Span) -> Bool { @start < other.end and other.start < @end }
+
+pub fn Span.covers(self, other: Span) -> Bool { @start <= other.start and other.end <= @end }
+
+test "spans overlap if they share a minute, and not if they only touch" {
+  hour = Span { start: 0, end: 60 }
+  expect hour.overlaps(Span { start: 59, end: 70 }) and hour.overlaps(Span { start: 5, end: 6 })
+  expect not hour.overlaps(Span { start: 60, end: 70 })
+  expect not hour.overlaps(Span { start: -10, end: 0 })
+}

@@ -1,0 +1,117 @@
+// Where and when each talk is given, and the rules that a timetable has to obey.
+//
+// A timetable is a list with one entry for each talk, which is none if the talk is unplaced. So it
+// has no way to lose a talk or to place one twice.
+import ./conference { Conference, RoomId, SlotId, Span, Speaker, SpeakerId, Talk, TalkId }
+
+// The talks that have the same slot and room make up a session.
+pub data Placement { slot: SlotId, room: RoomId, time: Span }
+
+pub spec fn is_during(span: Span, minute: Int) -> Bool { span.start <= minute < span.end }
+
+// Each talk has its full length, in a real room, inside its slot.
+pub spec fn talks_fit_slots(conference: Conference, timetable: [Placement?]) -> Bool {
+  timetable.size == conference.talks.size and every talk, entry in timetable {
+    if entry is some(placed) {
+      placed.room < conference.rooms.size
+        and placed.slot < conference.slots.size
+        and conference.slots[placed.slot].start <= placed.time.start
+        and placed.time.end <= conference.slots[placed.slot].end
+        and placed.time.end - placed.time.start == conference.talks[talk].minutes
+    }
+  }
+}
+
+// Each talk lies inside a window of each of its speakers who gave any.
+pub spec fn speakers_are_available(conference: Conference, timetable: [Placement?]) -> Bool {
+  timetable.size == conference.talks.size and every talk, entry in timetable {
+    if entry is some(placed) {
+      every speaker in conference.talks[talk].speakers {
+        speaker < conference.speakers.size and can_come(conference.speakers[speaker], placed.time)
+      }
+    }
+  }
+}
+
+spec fn can_come(speaker: Speaker, time: Span) -> Bool {
+  speaker.windows.size == 0
+    or any window in speaker.windows { window.start <= time.start and time.end <= window.end }
+}
+
+// Two talks that need the same room or the same speaker never overlap, and within a slot there's a
+// changeover between them.
+pub spec fn nothing_is_double_booked(conference: Conference, timetable: [Placement?]) -> Bool {
+  timetable.size == conference.talks.size and every a in 0..timetable.size {
+    every b in 0..a {
+      if timetable[a] is some(first) and timetable[b] is some(second) {
+        if first.room == second.room or share_a_speaker(conference.talks[a], conference.talks[b]) {
+          gap(first.time, second.time)
+            >= if first.slot == second.slot { conference.changeover } else { 0 }
+        }
+      }
+    }
+  }
+}
+
+spec fn share_a_speaker(a: Talk, b: Talk) -> Bool {
+  any speaker in a.speakers { b.speakers.has(speaker) }
+}
+
+spec fn gap(a: Span, b: Span) -> Int { max(a.start - b.end, b.start - a.end) }
+
+pub spec fn obeys_rules(conference: Conference, timetable: [Placement?]) -> Bool {
+  talks_fit_slots(conference, timetable)
+    and speakers_are_available(conference, timetable)
+    and nothing_is_double_booked(conference, timetable)
+}
+
+// The harm that the rules are there to prevent: at any minute, a speaker is needed in one place.
+pub proof fn no_speaker_is_in_two_places(
+  conference: Conference,
+  timetable: [Placement?],
+  speaker: SpeakerId,
+  minute: Int,
+  a: TalkId,
+  b: TalkId,
+) {
+  require obeys_rules(conference, timetable), a < timetable.size, b < timetable.size
+  require conference.talks[a].speakers.has(speaker), conference.talks[b].speakers.has(speaker)
+  require timetable[a] is some(first) and is_during(first.time, minute)
+  require timetable[b] is some(second) and is_during(second.time, minute)
+  claim a == b
+}
+
+pub fn is_valid(conference: Conference, timetable: [Placement?]) -> Bool {
+  claim result == obeys_rules(conference, timetable)
+
+  if timetable.size != conference.talks.size { return false }
+  for talk, entry in timetable {
+    placed = entry else continue
+    if not is_allowed(conference, conference.talks[talk], placed) { return false }
+    for earlier in 0..talk {
+      other = timetable[earlier] else continue
+      is_same_speaker = conference.talks[talk].speakers.any(
+        speaker => conference.talks[earlier].speakers.has(speaker)
+      )
+      if placed.room != other.room and not is_same_speaker { continue }
+      pause = if placed.slot == other.slot { conference.changeover } else { 0 }
+      if placed.time.start < other.time.end + pause and other.time.start < placed.time.end + pause {
+        return false
+      }
+    }
+  }
+
+  true
+}
+
+// Checks the rules that don't depend on where the other talks are.
+fn is_allowed(conference: Conference, talk: Talk, placed: Placement) -> Bool {
+  slot = conference.slots.get(placed.slot) else return false
+  placed.room < conference.rooms.size
+    and slot.covers(placed.time)
+    and placed.time.end - placed.time.start == talk.minutes
+    and talk.speakers.all(id => {
+      speaker = conference.speakers.get(id) else return false
+      speaker.windows.is_empty() or speaker.windows.any(window => window.covers(placed.time))
+    })
+}

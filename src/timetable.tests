@@ -1,0 +1,59 @@
+import ./conference { Room }
+
+// Ann gives talks 0 and 1, the second with Bo. Cy gives talk 2, and can only come from 20 to 100.
+fn three_talks() -> Conference {
+  Conference {
+    talks: [half_hour_by([0]), half_hour_by([1, 0]), half_hour_by([2])],
+    speakers: [
+      Speaker { name: "Ann" },
+      Speaker { name: "Bo" },
+      Speaker { name: "Cy", windows: [Span { start: 20, end: 100 }] },
+    ],
+    topics: [],
+    rooms: [Room { name: "Hall", seats: 100 }, Room { name: "Studio", seats: 20 }],
+    slots: [Span { start: 0, end: 90 }, Span { start: 90, end: 180 }],
+    wishlists: [],
+    changeover: 5,
+  }
+}
+
+fn half_hour_by(speakers: [SpeakerId]) -> Talk {
+  Talk { code: "", title: "", minutes: 30, speakers, topics: [] }
+}
+
+fn at(slot: SlotId, room: RoomId, start: Int, minutes: Int = 30) -> Placement? {
+  Placement { slot, room, time: Span { start, end: start + minutes } }
+}
+
+fn accepts(timetable: [Placement?]) -> Bool { is_valid(three_talks(), timetable) }
+
+test "every talk has one entry" {
+  expect accepts([none, none, none])
+  expect not accepts([none, none]) and not accepts([none, none, none, none])
+}
+
+test "a talk has its full length, inside a real slot and room" {
+  expect accepts([at(0, 1, 60), none, none])
+  expect not accepts([each(at(0, 0, 61), at(1, 0, 89), at(2, 0, 0), at(0, 2, 0)), none, none])
+  expect not accepts([at(0, 0, 0, minutes: 29), none, none])
+}
+
+test "talks in one session have a changeover between them" {
+  expect accepts([at(0, 0, 0), none, at(0, 0, 35)])
+  expect not accepts([at(0, 0, 0), none, at(0, 0, 34)])
+  expect accepts([at(0, 0, 20), none, at(0, 1, 20)])
+}
+
+test "a speaker has a changeover to get to another room, even as a second speaker" {
+  expect accepts([at(0, 0, 0), at(0, 1, 35), none])
+  expect not accepts([at(0, 0, 0), at(0, 1, each(0, 29, 34)), none])
+}
+
+test "slots that touch need no changeover between them" {
+  expect accepts([at(0, 0, 60), at(1, 0, 90), none])
+}
+
+test "a speaker is available for the whole talk" {
+  expect accepts([none, none, at(0, 0, 20)])
+  expect not accepts([none, none, each(at(0, 0, 19), at(1, 0, 90))])
+}
