@@ -1,6 +1,6 @@
 // Estimates who will be at each talk, by walking every attendee through the timetable.
 import ./conference { TalkId }
-import ./timetable { Placement }
+import ./timetable { Placement, time_of }
 
 pub data Attendance {
   itineraries: List<List<TalkId>>,  // the talks that each attendee goes to
@@ -183,7 +183,8 @@ fn choose_itinerary(
 fn choose_next(talks: [TalkId], timetable: [Placement?], edit turns: Turns) -> TalkId {
   claim talks.has(result)
 
-  first = talks.min_by(talk => (end_of(timetable, talk), talk)) else panic("there's a talk left")
+  first =
+    talks.min_by(talk => (time_of(timetable, talk).end, talk)) else panic("there's a talk left")
   options = talks.filter(talk => overlap(timetable, talk, first)).sorted()
 
   // Each new rotation starts one step later, so that rare choices don't all go to the first option.
@@ -191,9 +192,4 @@ fn choose_next(talks: [TalkId], timetable: [Placement?], edit turns: Turns) -> T
   edit turn = turns.get_or_insert(options, choices_seen)
   turn += 1
   options[(turn - 1) % options.size]
-}
-
-fn end_of(timetable: [Placement?], talk: TalkId) -> Int {
-  placed = timetable[talk] else panic("only placed talks are on offer")
-  placed.time.end
 }

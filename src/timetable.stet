@@ -115,3 +115,31 @@ fn is_allowed(conference: Conference, talk: Talk, placed: Placement) -> Bool {
       speaker.windows.is_empty() or speaker.windows.any(window => window.covers(placed.time))
     })
 }
+
+spec fn is_in_session(entry: Placement?, slot: SlotId, room: RoomId) -> Bool {
+  entry is some(placed) and placed.slot == slot and placed.room == room
+}
+
+// Returns the talks of one session, in the order that they're given.
+pub fn session_talks(timetable: [Placement?], slot: SlotId, room: RoomId) -> List<TalkId> {
+  claim every talk in 0..timetable.size {
+    result.count(t => t == talk) == Int(is_in_session(timetable[talk], slot, room))
+  }
+
+  var talks = List<TalkId>()
+  for talk, entry in timetable {
+    invariant every other in 0..timetable.size {
+      talks.count(t => t == other)
+        == Int(other < talk and is_in_session(timetable[other], slot, room))
+    }
+
+    if entry is some(placed) and placed.slot == slot and placed.room == room { talks.push(talk) }
+  }
+
+  talks.sorted_by(talk => time_of(timetable, talk).start)
+}
+
+pub fn time_of(timetable: [Placement?], talk: TalkId) -> Span {
+  placed = timetable[talk] else panic("only a placed talk is asked for its time")
+  placed.time
+}

@@ -57,3 +57,8 @@ test "a speaker is available for the whole talk" {
   expect accepts([none, none, at(0, 0, 20)])
   expect not accepts([none, none, each(at(0, 0, 19), at(1, 0, 90))])
 }
+
+test "a session lists its own talks, by their start" {
+  timetable = [at(0, 0, 40), none, at(0, 1, 0), at(1, 0, 90), at(0, 0, 0)]
+  expect session_talks(timetable, 0, 0) == [4, 0] and session_talks(timetable, 1, 1) == []
+}
