@@ -1,0 +1,50 @@
+fn rooms_in(text: Str) -> List<Text> {
+  var rooms = List<Text>()
+  Sheet.rooms.each_row(text, row => rooms.push("{row.text("room")}={row.number("seats")}"))
+  rooms
+}
+
+fn complaint(sheet: Sheet, text: Str) -> Text {
+  sheet.each_row(text, row => {
+    if sheet is :slots { _ = row.span() } else { _ = (row.text("room"), row.number("seats")) }
+  }) catch e {
+    return "{e}"
+  }
+
+  "none"
+}
+
+test "a spreadsheet's export is read as it comes" {
+  expect rooms_in("\u{feff}Seats,Floor, Room\r\n 80 ,2,\"Main\u{a0} Hall, east\"\r\n,,\r\n")
+    == ["Main Hall, east=80"]
+  expect rooms_in(each("room;seats\nA,B;5\n", "room\tseats\nA,B\t5")) == ["A,B=5"]
+}
+
+test "a list is split at semicolons, even where most rows have one" {
+  var lists = List<Text>()
+  Sheet.interests.each_row("attendee,talks\nann,a; b;;c;\nbo,\ncy,a;b\n", row => {
+    lists.push(row.list("talks").join("|"))
+  })
+
+  expect lists == ["a|b|c", "", "a|b"]
+}
+
+test "a mistake says where it is" {
+  expect complaint(:rooms, each("", "name,seats\n"))
+    == "rooms.csv, line 1: there's no column called room"
+  expect complaint(:rooms, "room,seats\nA,1\n\n ,2\n") == "rooms.csv, line 4: room is empty"
+  expect complaint(:rooms, "room,seats\nA,many\n")
+    == `rooms.csv, line 2: seats must be a whole number, but is "many"`
+  expect complaint(:rooms, "room,seats\n\"A,1\n") == "rooms.csv, line 2: a quote isn't closed"
+  expect complaint(:rooms, "room,seats\nA,1,200\n").starts_with("rooms.csv, line 2: ")
+}
+
+test "a span needs a real date, and has to end after it starts" {
+  expect complaint(:slots, "date,start,end\n2027-03-04,9:00,24:00\n") == "none"
+  expect complaint(:slots, "date,start,end\n4/3/27,9:00,10:00\n")
+    == `slots.csv, line 2: date must be a date such as 2027-03-04, but is "4/3/27"`
+  expect complaint(:slots, "date,start,end\n2027-03-04,9am,10:00\n")
+    == `slots.csv, line 2: start must be a time such as 14:30, but is "9am"`
+  expect complaint(:slots, "date,start,end\n2027-03-04,9:00,9:00\n")
+    == `slots.csv, line 2: end must be later than start, but is "9:00"`
+}
