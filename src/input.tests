@@ -1,0 +1,115 @@
+import tasks
+
+// The dates are in 1970, so that the times are small numbers.
+fn small_files() -> Files {
+  Files {
+    talks: """
+      id,title,speakers,minutes,topics
+      A1,Indexes,Zoë Lee,30,Databases
+      B2,Locks,"Bo; ZOE\u{308}  LEE; bo",45,databases; Threads
+      C3,Open mic,,10,
+      """,
+    rooms: "room,seats\nHall,100\n",
+    slots: "date,start,end\n1970-01-01,2:00,3:00\n1970-01-01,1:00,2:00\n",
+    interests: "attendee,talks\nann,B2; a1\ncy,\nAnn,A1\nann,C3\n",
+    availability: "speaker,date,start,end\nbo,1970-01-02,,\nBo,1970-01-01,1:00,1:30\n",
+  }
+}
+
+// Adds a row to one of the small files, and returns the message with which they're refused.
+fn complaint(sheet: Sheet, row: Str) -> Text {
+  var files = small_files()
+  match sheet {
+    :talks => files.talks += "\n{row}"
+    :rooms => files.rooms += row
+    :slots => files.slots += row
+    :interests => files.interests += row
+    :availability => files.availability = files.availability.map(text => text + row)
+  }
+
+  _ = read(files, 5) catch e { return "{e}" }
+  "none"
+}
+
+test "names match whatever their case, spacing and way of writing accents" {
+  conference = read(small_files(), 5)
+  expect conference.speakers.map(speaker => speaker.name) == ["Zoë Lee", "Bo"]
+  expect conference.topics == ["Databases", "Threads"]
+  expect conference.talks[1]
+    == Talk { code: "B2", title: "Locks", minutes: 45, speakers: [1, 0], topics: [0, 1] }
+}
+
+test "an attendee's rows are joined, and each mark counts once" {
+  expect "{read(small_files(), 5).wishlists}" == "[[1, 0, 2], []]"
+}
+
+test "slots and windows are put in order, and a window with no times is a whole day" {
+  conference = read(small_files(), 5)
+  expect conference.slots == [Span { start: 60, end: 120 }, Span { start: 120, end: 180 }]
+  expect conference.speakers[0].windows == []
+  expect conference.speakers[1].windows
+    == [Span { start: 60, end: 90 }, Span { start: 1440, end: 2880 }]
+}
+
+type Small = Int where 0 <= it <= 12
+
+test "merged windows cover the same minutes, with gaps between them" (given: List<(Small, Small)>) {
+  windows = given.map(((start, extra)) => Span { start, end: start + extra / 3 + 1 })
+  joined = merged(windows)
+  for i in 1..joined.size { expect joined[i - 1].end < joined[i].start }
+  for minute in 0..20 {
+    expect joined.any(window => window.start <= minute < window.end)
+      == windows.any(window => window.start <= minute < window.end)
+  }
+}
+
+test "repeated names, numbers out of range and overlapping slots are refused" {
+  expect complaint(:talks, "a1,Again,,5,") == `talks.csv, line 5: id "a1" is already listed`
+  expect complaint(:talks, "D;4,Odd,,5,") == "talks.csv, line 5: an id can't contain a semicolon"
+  minutes = each("0", "1441")
+  expect complaint(:talks, "D4,Odd,,{minutes},")
+    == "talks.csv, line 5: minutes must be from 1 to 1440, but is \"{minutes}\""
+  expect complaint(:rooms, "HALL,5") == `rooms.csv, line 3: room "HALL" is already listed`
+  expect complaint(:rooms, "Closet,0") == `rooms.csv, line 3: seats must be at least 1, but is "0"`
+  expect complaint(:slots, "1970-01-01,2:59,4:00")
+    == "slots.csv, line 4: this overlaps an earlier slot"
+}
+
+test "a mark or a window for something unknown is refused" {
+  expect complaint(:interests, "cy,A1;Z9") == `interests.csv, line 6: no talk has the id "Z9"`
+  expect complaint(:availability, "Zoe Lee,1970-01-01,,")
+    == `availability.csv, line 4: no talk has the speaker "Zoe Lee"`
+  expect complaint(:availability, "Bo,1970-01-01,9:00,")
+    == `availability.csv, line 4: end must be a time such as 14:30, but is ""`
+}
+
+fn damaged(text: Str, position: u16, new_byte: u8?) -> Text {
+  var bytes = copy text.bytes
+  index = Int(position) % bytes.size
+  if new_byte is some(byte) { bytes[index] = byte } else { bytes.truncate(index) }
+  bytes.into_text_lossy()
+}
+
+test "a damaged file is read or refused, with no panic or hang" (
+  sheet: Sheet,
+  position: u16,
+  new_byte: u8?,
+) {
+  var files = small_files()
+  match sheet {
+    :talks => files.talks = damaged(files.talks, position, new_byte)
+    :rooms => files.rooms = damaged(files.rooms, position, new_byte)
+    :slots => files.slots = damaged(files.slots, position, new_byte)
+    :interests => files.interests = damaged(files.interests, position, new_byte)
+    :availability => {
+      files.availability = files.availability.map(text => damaged(text, position, new_byte))
+    }
+  }
+
+  tasks.isolated(limits: tasks.Limits { cpu: :total(1s), memory: 1 << 28 }, () => {
+    _ = read(files, 5) catch mistake {
+      expect mistake.line >= 1
+      return
+    }
+  })
+}
