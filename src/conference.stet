@@ -40,6 +40,9 @@ pub data Conference {
   changeover: Changeover,
 }
 
+// Returns every id of a list that has this many items.
+pub fn all_ids(count: Size) -> List<Size> { List.filled_by(count, id => id) }
+
 pub fn Span.overlaps(self, other: Span) -> Bool { @start < other.end and other.start < @end }
 
 pub fn Span.covers(self, other: Span) -> Bool { @start <= other.start and other.end <= @end }

@@ -101,19 +101,36 @@ fn Draft.append(edit self, session: SessionId, talk: TalkId) -> Bool {
 
 // Returns the first time in the slot at which all of the talk's speakers are there and free.
 fn Draft.earliest_time(self, id: TalkId, slot: SlotId, not_before: Int) -> Span? {
-  talk = @conference.talks[id]
   pause = @conference.changeover
   var start = not_before
-  while start + talk.minutes <= @conference.slots[slot].end {
-    tried = start
-    for speaker in talk.speakers {
-      start = try earliest_start(@conference.speakers[speaker].windows, start, talk.minutes)
+  loop {
+    time = try earliest_available(@conference, slot, id, start)
+    start = time.start
+    for speaker in @conference.talks[id].speakers {
       for other in @talks_by_speaker[speaker] {
         busy = @timetable[other] else continue
-        is_too_close =
-          start < busy.time.end + pause and busy.time.start < start + talk.minutes + pause
-        if busy.slot == slot and is_too_close { start = busy.time.end + pause }
+        is_too_close = time.start < busy.time.end + pause and busy.time.start < time.end + pause
+        if busy.slot == slot and is_too_close { start = max(start, busy.time.end + pause) }
       }
+    }
+
+    if start == time.start { return time }
+  }
+}
+
+// Says whether the slot could hold the talk if there were no others.
+pub fn could_hold(conference: Conference, slot: SlotId, talk: TalkId) -> Bool {
+  earliest_available(conference, slot, talk, conference.slots[slot].start) is not none
+}
+
+// Returns the first time in the slot that lies in a window of each of the talk's speakers.
+fn earliest_available(conference: Conference, slot: SlotId, id: TalkId, not_before: Int) -> Span? {
+  talk = conference.talks[id]
+  var start = not_before
+  while start + talk.minutes <= conference.slots[slot].end {
+    tried = start
+    for speaker in talk.speakers {
+      start = try earliest_start(conference.speakers[speaker].windows, start, talk.minutes)
     }
 
     if start == tried { return Span { start, end: start + talk.minutes } }

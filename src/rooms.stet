@@ -1,5 +1,5 @@
 // Gives the bigger crowds the bigger rooms.
-import ./conference { Conference, Room, RoomId, TalkId }
+import ./conference { Conference, Room, RoomId, TalkId, all_ids }
 import ./timetable { Placement, session_talks }
 
 // A session's room has to hold the crowd at its fullest talk. An empty session has no crowd.
@@ -34,9 +34,7 @@ fn match_by_size(crowds: [Int], rooms: [Room]) -> List<RoomId> {
     }
   }
 
-  by_crowd = positions(crowds.size).sorted_by(at => -crowds[at])
-  by_seats = positions(rooms.size).sorted_by(room => -rooms[room].seats)
+  by_crowd = all_ids(crowds.size).sorted_by(at => -crowds[at])
+  by_seats = all_ids(rooms.size).sorted_by(room => -rooms[room].seats)
   List.filled_by(crowds.size, at => by_seats[by_crowd.find(at) else panic("every crowd is ranked")])
 }
-
-fn positions(count: Size) -> List<Size> { List.filled_by(count, at => at) }

@@ -17,3 +17,39 @@ pub fn conference(talks: [Talk], slots: Size, seats: [Int]) -> Conference {
     changeover: 5,
   }
 }
+
+// A small conference for generated tests, in which talks often compete for speakers and space.
+pub data Sketch {
+  talks: [(Few, Set<Few>, Set<Few>)?; 8],  // a length, speakers and topics
+  slots: Few,
+  seats: [Few?; 3],
+  windows: [[Bool; 6]?; 4],  // for each speaker, the 40-minute periods in which they can come
+  marks: List<Set<OneOfEight>>,
+  changeover: Few,
+}
+
+pub type Few = Size where it < 4
+pub type OneOfEight = Size where it < 8
+
+pub fn Sketch.conference(self) -> Conference {
+  talks = @talks.filter_map(entry => entry.map(((length, speakers, topics)) => {
+    talk([10, 30, 45, 65][length], ids(speakers), ids(topics))
+  }))
+
+  var built = conference(talks, @slots, @seats.filter_map(seats => seats.map(n => Int(n) + 1)))
+  built.changeover = 5 * @changeover
+  built.wishlists = @marks.map(marked => {
+    marked.keys().map(id => Size(id)).filter(id => id < talks.size)
+  })
+
+  for speaker, entry in @windows {
+    for period, can_come in entry else continue {
+      window = Span { start: 41 * period, end: 41 * period + 40 }
+      if can_come { built.speakers[speaker].windows.push(window) }
+    }
+  }
+
+  built
+}
+
+fn ids(set: Set<Few>) -> List<Size> { set.keys().map(id => Size(id)) }

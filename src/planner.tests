@@ -1,0 +1,61 @@
+import ./conference { Span }
+import ./samples { Sketch, talk }
+
+fn unplaced(program: Program) -> List<Int> {
+  List.filled_by(program.timetable.size, id => id).filter(id => program.timetable[id] is none)
+}
+
+test "no gap in the grid could hold a talk that's left out" (sketch: Sketch) {
+  conference = sketch.conference()
+  program = plan(conference)
+  for id in unplaced(program) {
+    var timetable = copy program.timetable
+    for slot, hours in conference.slots {
+      for room in 0..conference.rooms.size {
+        for start in hours.start..hours.end {
+          time = Span { start, end: start + conference.talks[id].minutes }
+          timetable[id] = Placement { slot, room, time }
+          expect not is_valid(conference, timetable)
+        }
+      }
+    }
+  }
+}
+
+test "within a slot, a bigger crowd never has a smaller room" (sketch: Sketch) {
+  conference = sketch.conference()
+  program = plan(conference)
+  for slot in 0..conference.slots.size {
+    var peaks = List.filled(conference.rooms.size, 0)
+    for id, entry in program.timetable {
+      if entry is some(placed) and placed.slot == slot {
+        peaks[placed.room] = max(peaks[placed.room], program.attendance.crowds[id])
+      }
+    }
+
+    for a, first in conference.rooms {
+      for b, second in conference.rooms {
+        expect peaks[a] <= peaks[b] or first.seats >= second.seats
+      }
+    }
+  }
+}
+
+test "a speaker who can only come to one slot gets it" {
+  var conference = samples.conference([talk(65), talk(60, [0])], 2, [10])
+  conference.speakers[0].windows = [Span { start: 0, end: 70 }]
+  expect plan(conference).timetable.map(entry => entry?.slot) == [1, 0]
+}
+
+test "a talk that's left out has a reason" {
+  var conference = samples.conference([talk(66), talk(30, [0]), talk(65), talk(65)], 1, [10])
+  conference.speakers[0].windows = [Span { start: 40, end: 100 }]
+  expect unplaced(plan(conference)).map(id => obstacle(conference, id))
+    == [:too_long, :speakers_unavailable, :no_space]
+}
+
+test "a conference may have no talks, slots or rooms" {
+  expect plan(samples.conference([], 2, [10])).timetable == []
+  expect unplaced(plan(samples.conference([talk(5)], 0, [10]))) == [0]
+  expect unplaced(plan(samples.conference([talk(5)], 1, []))) == [0]
+}
