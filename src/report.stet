@@ -1,0 +1,165 @@
+// Writes a program out for the organizer to read.
+import printf
+import unicode
+import ./clock { day_text, hours_text }
+import ./conference { Conference, RoomId, SlotId, TalkId, all_ids }
+import ./interest { Interest }
+import ./planner { Program }
+import ./rooms { peak_crowd }
+import ./themes
+import ./timetable { session_talks, time_of }
+
+type Report { conference: read Conference, program: read Program, interest: Interest }
+
+pub fn text(conference: Conference, program: Program, max_clashes: Size) -> Text {
+  interest = Interest(conference.wishlists, conference.talks.size)
+  report = Report { conference, program, interest }
+  [
+    section("GRID", report.grid()),
+    section("SESSIONS", report.sessions()),
+    section("WORST CLASHES", report.clashes(max_clashes)),
+    section("UNPLACED TALKS", report.unplaced()),
+    section("SUMMARY", report.summary()),
+  ].join("\n")
+}
+
+fn section(heading: Str, body: Str) -> Text {
+  "{heading}\n\n{if body.is_empty() { "None.\n" } else { body }}"
+}
+
+// Has a table for each day, with a column for each room and three lines for each slot.
+fn Report.grid(self) -> Text {
+  var days = Map<Text, List<List<Text>>>()
+  for slot, hours in @conference.slots {
+    edit rows = days.get_or_insert(day_text(hours), [
+      [day_text(hours)]
+        + @conference.rooms.map(room => { "| {room.name} ({room.seats.with_noun("seat")})" }),
+    ])
+
+    cells = all_ids(@conference.rooms.size).map(room => @grid_cell(slot, room))
+    rows.push([""] + cells.map(_ => "|"))
+    for line in 0..3 {
+      label = if line == 0 { hours_text(hours) } else { "" }
+      rows.push([label] + cells.map(cell => "| {cell[line]}".trim_end()))
+    }
+  }
+
+  days.map((_, rows) => unicode.format_table(rows, [])).join("\n")
+}
+
+fn Report.grid_cell(self, slot: SlotId, room: RoomId) -> [Text; 3] {
+  talks = session_talks(@program.timetable, slot, room)
+  peak = peak_crowd(talks, @program.attendance.crowds) else return ["(free)", "", ""]
+  [
+    themes.title(@conference, talks),
+    talks.map(talk => @conference.talks[talk].code).join(", "),
+    ["up to {peak.with_commas()}", @shortage(peak, room)].filter(part => part != "").join(", "),
+  ]
+}
+
+fn Report.shortage(self, crowd: Size, room: RoomId) -> Text {
+  missing = crowd - @conference.rooms[room].seats
+  if missing > 0 { "{missing.with_noun("seat")} short" } else { "" }
+}
+
+// All talks are in one table, so that their columns line up from one session to the next.
+fn Report.sessions(self) -> Text {
+  var headings = Map<Int, Text>()
+  var rows: List<List<Text>> = [["Time", "Talk", "Title", "Speakers", "Marked", "Expected"]]
+  for slot, hours in @conference.slots {
+    for room in 0..@conference.rooms.size {
+      talks = session_talks(@program.timetable, slot, room)
+      if talks.is_empty() { continue }
+      place = "{day_text(hours)} {hours_text(hours)}, {@conference.rooms[room].name}"
+      headings[rows.size] = "{place}: {themes.title(@conference, talks)}"
+      for talk in talks { rows.push(@talk_row(talk, room)) }
+    }
+  }
+
+  if headings.is_empty() { return "" }
+  var text = ""
+  for at, line in unicode.format_table(rows, [:left, :left, :left, :left, :right, :right]).lines() {
+    if headings.get(at) is some(heading) { text.add("\n{printf.replace_control_chars(heading)}\n") }
+    text.add("  {line}\n")
+  }
+
+  text
+}
+
+fn Report.talk_row(self, id: TalkId, room: RoomId) -> List<Text> {
+  talk = @conference.talks[id]
+  crowd = @program.attendance.crowds[id]
+  var row: List<Text> = [
+    hours_text(time_of(@program.timetable, id)),
+    talk.code,
+    talk.title,
+    talk.speakers.map(speaker => @conference.speakers[speaker].name).join("; "),
+    @interest.marks[id].with_commas(),
+    crowd.with_commas(),
+  ]
+
+  shortage = @shortage(crowd, room)
+  if not shortage.is_empty() { row.push(shortage) }
+  row
+}
+
+fn Report.clashes(self, max_clashes: Size) -> Text {
+  clashes = @interest.clashes(@program.timetable)
+  var rows = List<List<Text>>()
+  for clash in clashes.first_items(max_clashes) {
+    rows.push([clash.people.with_noun("person", "people")] + @clash_side(clash.first))
+    rows.push([""] + @clash_side(clash.second))
+  }
+
+  var text = unicode.format_table(rows, [:right])
+  if clashes.size > max_clashes {
+    text.add("{(clashes.size - max_clashes).with_noun("clash", "clashes")} not shown.\n")
+  }
+
+  text
+}
+
+fn Report.clash_side(self, id: TalkId) -> List<Text> {
+  placed = @program.timetable[id] else panic("only placed talks clash")
+  [
+    "{day_text(placed.time)} {hours_text(placed.time)}",
+    @conference.rooms[placed.room].name,
+    @conference.talks[id].code,
+    @conference.talks[id].title,
+  ]
+}
+
+fn Report.unplaced(self) -> Text {
+  var rows = List<List<Text>>()
+  for id, talk in @conference.talks {
+    if @program.timetable[id] is not none { continue }
+    facts = "{talk.minutes} min, {@interest.marks[id].with_noun("mark")}"
+    rows.push([talk.code, talk.title, facts, planner.obstacle(@conference, id).message])
+  }
+
+  unicode.format_table(rows, [])
+}
+
+fn Report.summary(self) -> Text {
+  var placed_talks = 0, lost_to_clashes = 0, crowded_talks = 0
+  crowds = @program.attendance.crowds
+  for talk, entry in @program.timetable {
+    placed = entry else continue
+    placed_talks += 1
+    lost_to_clashes += @interest.marks[talk] - crowds[talk]
+    if crowds[talk] > @conference.rooms[placed.room].seats { crowded_talks += 1 }
+  }
+
+  marks = @interest.marks.sum(count => Int(count))
+  rows: List<List<Text>> = [
+    ["Talks placed", share(placed_talks, @conference.talks.size)],
+    ["Attendees", @conference.wishlists.size.with_commas()],
+    ["Marks that can be followed", share(crowds.sum(count => Int(count)), marks)],
+    ["Marks lost to clashes", lost_to_clashes.with_commas()],
+    ["Talks short of seats", crowded_talks.with_commas()],
+  ]
+
+  unicode.format_table(rows, [])
+}
+
+fn share(part: Int, whole: Int) -> Text { "{part.with_commas()} of {whole.with_commas()}" }

@@ -1,0 +1,72 @@
+import ./attendance
+import ./conference { Span }
+import ./input { Files }
+import ./samples { Sketch }
+import ./timetable { Placement }
+
+fn two_days(title: Str = "Indexes", room: Str = "Hall") -> Conference {
+  files = Files {
+    talks: """
+      id,title,speakers,minutes,topics
+      A,{title},Ann; Bo,30,Data
+      B,Locks,Cy,25,Threads
+      C,Crêpes,Di,45,Food
+      D,Joins,Ann,30,Data
+      E,Marathon,Ed,240,
+      """,
+    rooms: "room,seats\n{room},10\nNook,1\n",
+    slots: "date,start,end\n1970-01-01,9:00,10:00\n1970-01-02,9:00,10:00\n",
+    interests: "attendee,talks\np,B;C\nq,B;C\nr,A;C;E\ns,A;B;D\nt,C\n",
+  }
+
+  input.read(files, 5) catch e { panic("{e}") }
+}
+
+fn at(slot: SlotId, room: RoomId, start: Int, end: Int) -> Placement? {
+  Placement { slot, room, time: Span { start, end } }
+}
+
+fn by_hand(conference: Conference) -> Program {
+  timetable = [
+    at(0, 0, 540, 570),
+    at(0, 0, 575, 600),
+    at(0, 1, 540, 585),
+    at(1, 0, 1980, 2010),
+    none,
+  ]
+  Program { timetable, attendance: attendance.estimate(conference.wishlists, timetable) }
+}
+
+const expected: [u8] = embed "../test/report.txt"
+
+test "the whole report for a timetable that was made by hand" {
+  expect text(two_days(), by_hand(two_days()), 10) == expected.utf8_lossy()
+}
+
+test "the clashes past the limit are counted" {
+  expect text(two_days(), by_hand(two_days()), 1).contains("Crêpes\n1 clash not shown.\n")
+  expect not text(two_days(), by_hand(two_days()), 2).contains("not shown")
+}
+
+test "an escape code in a name doesn't reach the terminal" {
+  conference = two_days(title: "\u{1b}[2J", room: "\u{1b}[2J")
+  expect not text(conference, by_hand(conference), 10).has('\u{1b}')
+}
+
+fn body_of(report: Str, heading: Str, next_heading: Str) -> Str {
+  (before, _) = report.cut_text(next_heading)
+  before.cut_text(heading).1 else panic("the report has that section")
+}
+
+test "each talk is printed once, either in the grid and a session or as unplaced" (sketch: Sketch) {
+  var conference = sketch.conference()
+  for id in 0..conference.talks.size { conference.talks[id].code = "<{id}>" }
+  program = planner.plan(conference)
+  report = text(conference, program, 10)
+  for id, talk in conference.talks {
+    times_placed = Int(program.timetable[id] is not none)
+    expect body_of(report, "GRID", "SESSIONS").count(talk.code) == times_placed
+    expect body_of(report, "SESSIONS", "WORST").count(talk.code) == times_placed
+    expect body_of(report, "UNPLACED", "SUMMARY").count(talk.code) == 1 - times_placed
+  }
+}
