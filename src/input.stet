@@ -6,13 +6,7 @@ import ./conference {
 import ./sheet { Row, Sheet }
 
 // The text of each file.
-pub data Files {
-  talks: Text,
-  rooms: Text,
-  slots: Text,
-  interests: Text,
-  availability: Text? = none,
-}
+pub data Files { talks: Text, rooms: Text, slots: Text, interests: Text, availability: Text }
 
 // Numbers names in the order that they first appear, whatever their case.
 type Names { ids: Map<Text, Size> = Map(), spellings: List<Text> = [] }
@@ -110,9 +104,9 @@ fn read_interests(text: Str, codes: Names) -> List<List<TalkId>> {
 }
 
 // An unknown name is refused, since a misspelled speaker would otherwise be booked at any time.
-fn read_availability(text: Str?, names: Names) -> List<Speaker> {
+fn read_availability(text: Str, names: Names) -> List<Speaker> {
   var speakers = names.spellings.map(name => Speaker { name })
-  Sheet.availability.each_row(text else return speakers, row => {
+  Sheet.availability.each_row(text, row => {
     name = row.text("speaker")
     speaker = names.find(name) else fail row.mistake("no talk has the speaker \"{name}\"")
     speakers[speaker].windows.push(read_window(row))

@@ -24,7 +24,7 @@ fn complaint(sheet: Sheet, row: Str) -> Text {
     :rooms => files.rooms += row
     :slots => files.slots += row
     :interests => files.interests += row
-    :availability => files.availability = files.availability.map(text => text + row)
+    :availability => files.availability += row
   }
 
   _ = read(files, 5) catch e { return "{e}" }
@@ -101,9 +101,7 @@ test "a damaged file is read or refused, with no panic or hang" (
     :rooms => files.rooms = damaged(files.rooms, position, new_byte)
     :slots => files.slots = damaged(files.slots, position, new_byte)
     :interests => files.interests = damaged(files.interests, position, new_byte)
-    :availability => {
-      files.availability = files.availability.map(text => damaged(text, position, new_byte))
-    }
+    :availability => files.availability = damaged(files.availability, position, new_byte)
   }
 
   tasks.isolated(limits: tasks.Limits { cpu: :total(1s), memory: 1 << 28 }, () => {

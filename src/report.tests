@@ -17,6 +17,7 @@ fn two_days(title: Str = "Indexes", room: Str = "Hall") -> Conference {
     rooms: "room,seats\n{room},10\nNook,1\n",
     slots: "date,start,end\n1970-01-01,9:00,10:00\n1970-01-02,9:00,10:00\n",
     interests: "attendee,talks\np,B;C\nq,B;C\nr,A;C;E\ns,A;B;D\nt,C\n",
+    availability: "speaker,date,start,end\n",
   }
 
   input.read(files, 5) catch e { panic("{e}") }

@@ -1,0 +1,3 @@
+room,seats
+Studio,6
+Main Hall,20
