@@ -35,8 +35,10 @@ pub fn Draft.new(conference: Conference) -> Draft {
 
 pub fn Draft.slot_of(self, session: SessionId) -> SlotId { session / @conference.rooms.size }
 
-fn Draft.session_at(self, placed: Placement) -> SessionId {
-  placed.slot * @conference.rooms.size + placed.room
+pub fn Draft.first_session(self, slot: SlotId) -> SessionId { slot * @conference.rooms.size }
+
+pub fn Draft.session_at(self, placed: Placement) -> SessionId {
+  @first_session(placed.slot) + placed.room
 }
 
 // Returns the minutes that these talks and their changeovers would leave over in a session.

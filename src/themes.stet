@@ -2,7 +2,7 @@
 import ./conference { Conference, TalkId, TopicId }
 
 // Returns the topic that the most talks have. A tie goes to the one that comes up first.
-pub fn main_topic(conference: Conference, talks: [TalkId]) -> TopicId? {
+fn main_topic(conference: Conference, talks: [TalkId]) -> TopicId? {
   var best: TopicId? = none, most = 0
   for talk in talks {
     for topic in conference.talks[talk].topics {
@@ -12,6 +12,15 @@ pub fn main_topic(conference: Conference, talks: [TalkId]) -> TopicId? {
   }
 
   best
+}
+
+// Counts the talks that lack the main topic. A talk with no topics is at home anywhere.
+pub fn off_theme_count(conference: Conference, talks: [TalkId]) -> Int {
+  theme = main_topic(conference, talks) else return 0
+  talks.count(talk => {
+    topics = conference.talks[talk].topics
+    not topics.is_empty() and not topics.has(theme)
+  })
 }
 
 // Names a session after its main topic, and after as many more as it takes to cover its talks.

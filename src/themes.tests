@@ -11,3 +11,8 @@ test "a session's title covers all of its talks' topics, with the commonest firs
   expect title(with_topics(), [2, 0, 1]) == "Bees / Cats"
   expect title(with_topics(), [3]) == "General"
 }
+
+test "a talk is off theme if it has topics, but not the main one" {
+  expect off_theme_count(with_topics(), [0, 1, 3]) == 0
+  expect off_theme_count(with_topics(), [2, 0, 1]) == 1
+}

@@ -1,0 +1,89 @@
+// Puts a number on how badly a draft arranges the talks that it has placed.
+import ./conference { Conference, SlotId, TalkId }
+import ./draft { Draft, SessionId }
+import ./interest { Interest }
+import ./themes
+import ./timetable { time_of }
+
+// The cost of one person who can't hear a talk that they marked, or finds no seat there.
+const disappointment = 4
+
+// The cost of one person whose two talks are in parallel sessions, but don't overlap.
+const room_change = 1
+
+pub type Scorer {
+  pub readonly interest: Interest,
+  seats: List<Int>,  // largest first
+  // A talk that's outside its session's theme costs as much as disappointing an average audience.
+  pub readonly off_theme: Int,
+}
+
+pub fn Scorer.new(conference: Conference) -> Scorer {
+  interest = Interest(conference.wishlists, conference.talks.size)
+  average_audience = interest.marks.sum(marks => Int(marks)) / max(conference.talks.size, 1)
+  Scorer {
+    interest,
+    seats: conference.rooms.map(room => Int(room.seats)).sorted_by(seats => -seats),
+    off_theme: disappointment * max(average_audience, 1),
+  }
+}
+
+// Returns every part of the draft's cost that depends on these sessions. So if only they change,
+// this changes by as much as the whole draft's cost does.
+pub fn Scorer.cost(self, draft: Draft, sessions: [SessionId]) -> Int {
+  var total = 0
+  for at, session in sessions {
+    slot = draft.slot_of(session)
+    counted = sessions[..at]
+    total += @session_cost(draft.conference, draft.sessions[session])
+    for other in draft.first_session(slot)..draft.first_session(slot + 1) {
+      if other != session and not counted.has(other) { total += @rivalry(draft, session, other) }
+    }
+
+    if counted.all(other => draft.slot_of(other) != slot) { total += @crowding(draft, slot) }
+  }
+
+  total
+}
+
+// Opening a session costs less than going off theme, so related talks gather and others stay apart.
+fn Scorer.session_cost(self, conference: Conference, talks: [TalkId]) -> Int {
+  if talks.is_empty() { return 0 }
+  @off_theme / 2 + @off_theme * themes.off_theme_count(conference, talks)
+}
+
+// The cost of setting two sessions against each other.
+fn Scorer.rivalry(self, draft: Draft, first: SessionId, second: SessionId) -> Int {
+  var total = 0
+  for a in draft.sessions[first] {
+    time = time_of(draft.timetable, a)
+    for b in draft.sessions[second] {
+      weight = if time.overlaps(time_of(draft.timetable, b)) { disappointment } else { room_change }
+      total += weight * @interest.marked_both(a, b)
+    }
+  }
+
+  total
+}
+
+// The cost of the seats that a slot will lack once its rooms are given out by size. Marks stand in
+// for the crowds, which are too slow to estimate at every step.
+fn Scorer.crowding(self, draft: Draft, slot: SlotId) -> Int {
+  marks = @interest.marks
+  var peaks = List<(Int, SessionId)>()
+  for session in draft.first_session(slot)..draft.first_session(slot + 1) {
+    var peak = 0
+    for talk in draft.sessions[session] { peak = max(peak, marks[talk]) }
+
+    // A session that fits the smallest room lacks no seats, and ranks below all that might.
+    if peak > @seats[@seats.size - 1] { peaks.push((peak, session)) }
+  }
+
+  peaks.sort_by(((peak, _)) => -peak)
+  var lacking = 0
+  for rank, (_, session) in peaks {
+    lacking += draft.sessions[session].sum(talk => max(marks[talk] - @seats[rank], 0))
+  }
+
+  disappointment * lacking
+}
