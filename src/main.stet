@@ -6,6 +6,7 @@ import ./conference { Changeover, Conference }
 import ./input
 import ./planner
 import ./report
+import ./search
 import ./sheet { Sheet }
 
 // Groups talks into themed sessions and places them in rooms. FOLDER has talks.csv, rooms.csv,
@@ -14,6 +15,8 @@ data Options {
   folder: cli.File,
   changeover: Changeover = 5,  // minutes between talks
   clashes: Size = 10,          // how many of the worst clashes to list
+  effort: u32 = 10,            // how long to search, in thousands of moves for each talk
+  seed: Int = 1,               // another number may give another program
 }
 
 Options is cli.Cli { folder as "FOLDER" }
@@ -44,7 +47,8 @@ fn report_error(exit_code: u8, message: Str) -> u8 {
 fn main() -> u8 {
   options = cli.read<Options>("program-grid") catch e { return cli.report(e) }
   conference = read_conference(options) catch e { return report_error(bad_input, "{e}") }
-  program = planner.plan(conference)
+  settings = search.Settings { rounds: 1000 * Int(options.effort), seed: options.seed }
+  program = planner.plan(conference, settings)
   io.write_stdout(report.text(conference, program, options.clashes)) catch e {
     return report_error(output_lost, "the output is incomplete: {e}")
   }

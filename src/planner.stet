@@ -1,9 +1,9 @@
 // Turns a conference into a program.
 import ./attendance { Attendance, is_fair_count }
 import ./conference { Conference, TalkId }
-import ./draft { Draft }
 import ./filling
 import ./rooms
+import ./search
 import ./timetable { Placement, is_valid, obeys_rules }
 
 pub data Program { timetable: List<Placement?>, attendance: Attendance }
@@ -14,23 +14,17 @@ pub table Obstacle     | message: Str {
   no_space             | "no free time was found in a slot that suits it"
 }
 
-pub fn plan(conference: Conference) -> Program {
+pub fn plan(conference: Conference, settings: search.Settings) -> Program {
   claim obeys_rules(conference, result.timetable)
   claim is_fair_count(result.attendance, conference.wishlists, result.timetable)
 
-  proposal = propose(conference)
+  proposal = search.best_timetable(conference, settings)
   crowds = attendance.estimate(conference.wishlists, proposal).crowds
   timetable = rooms.assign(conference, proposal, crowds)
   if not is_valid(conference, timetable) { panic("the search only makes valid timetables") }
 
   // Rooms don't affect anyone's choices, so these are the crowds that the rooms were matched to.
   Program { timetable, attendance: attendance.estimate(conference.wishlists, timetable) }
-}
-
-fn propose(conference: Conference) -> List<Placement?> {
-  var draft = Draft(conference)
-  filling.fill_gaps(edit draft, filling.placeable_talks(conference))
-  draft.timetable
 }
 
 // Says why a talk was left unplaced.

@@ -1,13 +1,17 @@
 import ./conference { Span }
 import ./samples { Sketch, talk }
 
+fn quick_plan(conference: Conference) -> Program {
+  plan(conference, search.Settings { rounds: 10, seed: 1 })
+}
+
 fn unplaced(program: Program) -> List<Int> {
   List.filled_by(program.timetable.size, id => id).filter(id => program.timetable[id] is none)
 }
 
 test "no gap in the grid could hold a talk that's left out" (sketch: Sketch) {
   conference = sketch.conference()
-  program = plan(conference)
+  program = quick_plan(conference)
   for id in unplaced(program) {
     var timetable = copy program.timetable
     for slot, hours in conference.slots {
@@ -24,7 +28,7 @@ test "no gap in the grid could hold a talk that's left out" (sketch: Sketch) {
 
 test "within a slot, a bigger crowd never has a smaller room" (sketch: Sketch) {
   conference = sketch.conference()
-  program = plan(conference)
+  program = quick_plan(conference)
   for slot in 0..conference.slots.size {
     var peaks = List.filled(conference.rooms.size, 0)
     for id, entry in program.timetable {
@@ -44,18 +48,18 @@ test "within a slot, a bigger crowd never has a smaller room" (sketch: Sketch) {
 test "a speaker who can only come to one slot gets it" {
   var conference = samples.conference([talk(65), talk(60, [0])], 2, [10])
   conference.speakers[0].windows = [Span { start: 0, end: 70 }]
-  expect plan(conference).timetable.map(entry => entry?.slot) == [1, 0]
+  expect quick_plan(conference).timetable.map(entry => entry?.slot) == [1, 0]
 }
 
 test "a talk that's left out has a reason" {
   var conference = samples.conference([talk(66), talk(30, [0]), talk(65), talk(65)], 1, [10])
   conference.speakers[0].windows = [Span { start: 40, end: 100 }]
-  expect unplaced(plan(conference)).map(id => obstacle(conference, id))
+  expect unplaced(quick_plan(conference)).map(id => obstacle(conference, id))
     == [:too_long, :speakers_unavailable, :no_space]
 }
 
 test "a conference may have no talks, slots or rooms" {
-  expect plan(samples.conference([], 2, [10])).timetable == []
-  expect unplaced(plan(samples.conference([talk(5)], 0, [10]))) == [0]
-  expect unplaced(plan(samples.conference([talk(5)], 1, []))) == [0]
+  expect quick_plan(samples.conference([], 2, [10])).timetable == []
+  expect unplaced(quick_plan(samples.conference([talk(5)], 0, [10]))) == [0]
+  expect unplaced(quick_plan(samples.conference([talk(5)], 1, []))) == [0]
 }

@@ -2,6 +2,7 @@ import ./attendance
 import ./conference { Span }
 import ./input { Files }
 import ./samples { Sketch }
+import ./search
 import ./timetable { Placement }
 
 fn two_days(title: Str = "Indexes", room: Str = "Hall") -> Conference {
@@ -62,7 +63,7 @@ fn body_of(report: Str, heading: Str, next_heading: Str) -> Str {
 test "each talk is printed once, either in the grid and a session or as unplaced" (sketch: Sketch) {
   var conference = sketch.conference()
   for id in 0..conference.talks.size { conference.talks[id].code = "<{id}>" }
-  program = planner.plan(conference)
+  program = planner.plan(conference, search.Settings { rounds: 3, seed: 1 })
   report = text(conference, program, 10)
   for id, talk in conference.talks {
     times_placed = Int(program.timetable[id] is not none)

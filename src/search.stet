@@ -1,0 +1,89 @@
+// Looks for a good timetable by simulated annealing: it makes random moves, and grows steadily less
+// willing to keep one that makes things worse.
+import parallel
+import random { Rng }
+import ./conference { Conference, TalkId, all_ids }
+import ./draft { Draft, SessionId }
+import ./filling
+import ./moves { Move, Mover }
+import ./scoring { Scorer }
+import ./timetable { Placement }
+
+// In each round, the search tries as many moves as there are talks.
+pub data Settings { rounds: Size, seed: Int }
+
+// This is fixed, and not the number of cores, so that every machine prints the same program.
+const attempts = 4
+
+// The temperature ends at this fraction of where it starts.
+const cooling = 0.004
+
+type Search { draft: Draft, mover: Mover, talks: List<TalkId>, rng: Rng }
+
+type Outcome { timetable: List<Placement?>, unplaced_talks: Int, unplaced_marks: Int, cost: Int }
+
+pub fn best_timetable(conference: Conference, settings: Settings) -> List<Placement?> {
+  scorer = Scorer(conference)
+  outcomes = parallel.filled_by(attempts, index => {
+    attempt(conference, scorer, settings.rounds, random.stream(settings.seed, index))
+  })
+
+  best = outcomes.min_by(outcome => (outcome.unplaced_talks, outcome.unplaced_marks, outcome.cost))
+    else panic("there's at least one attempt")
+  best.timetable
+}
+
+fn attempt(conference: Conference, scorer: Scorer, rounds: Size, take rng: Rng) -> Outcome {
+  talks = filling.placeable_talks(conference)
+  var search = Search { draft: Draft(conference), mover: Mover(conference), talks, rng }
+  filling.fill_gaps(edit search.draft, search.talks)
+  if not search.draft.sessions.is_empty() { search.arrange(scorer, rounds) }
+  filling.fill_gaps(edit search.draft, search.talks)
+
+  unplaced = search.unplaced()
+  Outcome {
+    timetable: search.draft.timetable,
+    unplaced_talks: unplaced.size,
+    unplaced_marks: unplaced.sum(talk => Int(scorer.interest.marks[talk])),
+    cost: scorer.cost(search.draft, all_ids(search.draft.sessions.size)),
+  }
+}
+
+fn Search.unplaced(self) -> List<TalkId> { @talks.filter(talk => @draft.timetable[talk] is none) }
+
+fn Search.arrange(edit self, scorer: Scorer, rounds: Size) {
+  worths = scorer.interest.marks.map(marks => 1 + marks)
+  for round in 0..rounds {
+    temperature = F64(scorer.off_theme) / 2.0 * cooling.pow(F64(round) / F64(rounds))
+    @run_round(worths, temperature, (draft, sessions) => scorer.cost(draft, sessions))
+  }
+}
+
+// The worth of the placed talks comes first, and `cost` only judges the moves that leave it as is.
+fn Search.run_round(
+  edit self,
+  worths: [Int],
+  temperature: F64,
+  cost: fn(Draft, [SessionId]) -> Int,
+) {
+  unplaced = @unplaced()
+  for _ in 0..@talks.size {
+    pool = if not unplaced.is_empty() and @rng.below(8) == 0 { unplaced[..] } else { @talks[..] }
+    move = @mover.propose(@draft, pool[@rng.below(pool.size)], edit @rng)
+    gain = worth_gained(move, worths)
+    overruns = move.lineups.any(lineup => @draft.spare_minutes(lineup.session, lineup.talks) < 0)
+    if gain < 0 or overruns { continue }
+
+    sessions = move.lineups.map(lineup => lineup.session)
+    before = cost(@draft, sessions)
+    undo = @draft.change(move.lineups) else continue
+    tolerance = -temperature * (1.0 - @rng.float()).ln()
+    if gain == 0 and F64(cost(@draft, sessions) - before) > tolerance { @draft.restore(undo) }
+  }
+}
+
+fn worth_gained(move: Move, worths: [Int]) -> Int {
+  admitted = move.admitted else return 0
+  evicted = move.evicted else return worths[admitted]
+  worths[admitted] - worths[evicted]
+}

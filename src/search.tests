@@ -1,0 +1,58 @@
+import ./interest { Interest }
+import ./samples { talk }
+import ./themes
+import ./timetable { session_talks }
+
+fn search(conference: Conference, seed: Int, rounds: Size = 300) -> List<Placement?> {
+  best_timetable(conference, Settings { rounds, seed })
+}
+
+fn slot_of(timetable: [Placement?], talk: TalkId) -> Int {
+  timetable[talk]?.slot else panic("the talk is placed")
+}
+
+fn titles(conference: Conference, timetable: [Placement?]) -> List<Text> {
+  var found = List<Text>()
+  for slot in 0..conference.slots.size {
+    for room in 0..conference.rooms.size {
+      talks = session_talks(timetable, slot, room)
+      if not talks.is_empty() { found.push(themes.title(conference, talks)) }
+    }
+  }
+
+  found.sorted()
+}
+
+test "related talks gather in full sessions, even with no marks and rooms to spare" {
+  talks = List.filled_by(8, id => talk(30, [], [id % 4]))
+  conference = samples.conference(talks, 3, [10, 10, 10])
+  expect titles(conference, search(conference, each(1..4))) == ["Ants", "Bees", "Cats", "Dogs"]
+}
+
+test "sessions with different audiences are set against each other" {
+  var conference = samples.conference(List.filled_by(8, id => talk(30, [], [id % 4])), 2, [10, 10])
+  conference.wishlists = [[0, 4, 1, 5], [2, 6, 3, 7], [0, 4, 2, 6], [1, 5, 3, 7]]
+  timetable = search(conference, each(1..4))
+  expect titles(conference, timetable) == ["Ants", "Bees", "Cats", "Dogs"]
+  expect slot_of(timetable, 0) == slot_of(timetable, 3)
+  expect Interest(conference.wishlists, 8).clashes(timetable) == []
+}
+
+test "popular talks in parallel sessions are given at different times" {
+  var conference = samples.conference(List.filled_by(4, id => talk(30, [], [id / 2])), 1, [99, 99])
+  conference.wishlists = List.filled(20, copy [Size(0), 2][..]) + [[1], [3], [1], [3]]
+  expect Interest(conference.wishlists, 4).clashes(search(conference, each(1..4))) == []
+}
+
+test "two crowds that need the one big room come in different slots" {
+  var conference = samples.conference(List.filled(4, talk(65)), 2, [50, 2])
+  conference.wishlists = List.filled_by(40, person => copy [Size(person % 2)][..])
+  timetable = search(conference, each(1..4))
+  expect slot_of(timetable, 0) != slot_of(timetable, 1)
+}
+
+test "the least wanted talk is left out, even if the others overfill the room" {
+  var conference = samples.conference(List.filled(3, talk(65)), 2, [1])
+  conference.wishlists = [[0, 1, 2], [1, 2], [1, 2]]
+  expect search(conference, each(1..4)).map(entry => entry is none) == [true, false, false]
+}
