@@ -7,8 +7,10 @@ pub fn possible_slots(conference: Conference, talk: TalkId) -> Int {
   all_ids(conference.slots.size).count(slot => could_hold(conference, slot, talk))
 }
 
-// Returns the talks that some slot could hold, starting with those that are the hardest to place.
+// Returns the talks that some session could hold, starting with those that are the hardest to
+// place.
 pub fn placeable_talks(conference: Conference) -> List<TalkId> {
+  if conference.rooms.is_empty() { return [] }
   choices = all_ids(conference.talks.size).map(talk => possible_slots(conference, talk))
   all_ids(conference.talks.size)
     .filter(talk => choices[talk] > 0)

@@ -15,8 +15,9 @@ pub data Settings { rounds: Size, seed: Int }
 // This is fixed, and not the number of cores, so that every machine prints the same program.
 const attempts = 4
 
-// The temperature ends at this fraction of where it starts.
-const cooling = 0.004
+// These two were found by experiment. The first is in squared minutes, as the cost of a packing is.
+const packing_temperature = 200.0
+const final_temperature_fraction = 0.004
 
 type Search { draft: Draft, mover: Mover, talks: List<TalkId>, rng: Rng }
 
@@ -37,7 +38,8 @@ fn attempt(conference: Conference, scorer: Scorer, rounds: Size, take rng: Rng) 
   talks = filling.placeable_talks(conference)
   var search = Search { draft: Draft(conference), mover: Mover(conference), talks, rng }
   filling.fill_gaps(edit search.draft, search.talks)
-  if not search.draft.sessions.is_empty() { search.arrange(scorer, rounds) }
+  search.pack(rounds)
+  search.arrange(scorer, rounds)
   filling.fill_gaps(edit search.draft, search.talks)
 
   unplaced = search.unplaced()
@@ -51,12 +53,29 @@ fn attempt(conference: Conference, scorer: Scorer, rounds: Size, take rng: Rng) 
 
 fn Search.unplaced(self) -> List<TalkId> { @talks.filter(talk => @draft.timetable[talk] is none) }
 
+// Makes space for unplaced talks, by gathering the odd minutes of many sessions into a few.
+fn Search.pack(edit self, rounds: Size) {
+  worths = List.filled(@draft.timetable.size, 1)
+  for round in 0..rounds {
+    if @unplaced().is_empty() { return }
+    temperature = packing_temperature * cooled(round, rounds)
+    @run_round(worths, temperature, (draft, sessions) => {
+      -sessions.sum(session => draft.spare_minutes(session, draft.sessions[session]).pow(2))
+    })
+  }
+}
+
+// Improves the themes, clashes and seats, and lets an unplaced talk replace a less wanted one.
 fn Search.arrange(edit self, scorer: Scorer, rounds: Size) {
   worths = scorer.interest.marks.map(marks => 1 + marks)
   for round in 0..rounds {
-    temperature = F64(scorer.off_theme) / 2.0 * cooling.pow(F64(round) / F64(rounds))
+    temperature = F64(scorer.off_theme) / 2.0 * cooled(round, rounds)
     @run_round(worths, temperature, (draft, sessions) => scorer.cost(draft, sessions))
   }
+}
+
+fn cooled(round: Int, rounds: Int) -> F64 {
+  final_temperature_fraction.pow(F64(round) / F64(rounds))
 }
 
 // The worth of the placed talks comes first, and `cost` only judges the moves that leave it as is.

@@ -1,3 +1,4 @@
+import ./conference { Talk }
 import ./interest { Interest }
 import ./samples { talk }
 import ./themes
@@ -55,4 +56,17 @@ test "the least wanted talk is left out, even if the others overfill the room" {
   var conference = samples.conference(List.filled(3, talk(65)), 2, [1])
   conference.wishlists = [[0, 1, 2], [1, 2], [1, 2]]
   expect search(conference, each(1..4)).map(entry => entry is none) == [true, false, false]
+}
+
+test "talks that fill the grid to the minute are all placed, where first fit leaves some out" {
+  var talks = List<Talk>()
+  for session in 0..12 {
+    first = 14 + session % 5
+    second = 17 + session % 7
+    talks.extend([talk(first), talk(second), talk(55 - first - second)])
+  }
+
+  conference = samples.conference(talks, 4, [10, 10, 10])
+  expect search(conference, 1, rounds: 0).has(none)
+  expect not search(conference, each(1..4)).has(none)
 }
