@@ -1,6 +1,7 @@
 // Writes a program out for the organizer to read.
 import printf
 import unicode
+import unicode/wrapping
 import ./clock { day_text, hours_text }
 import ./conference { Conference, RoomId, SlotId, TalkId, all_ids }
 import ./interest { Interest }
@@ -8,6 +9,8 @@ import ./planner { Program }
 import ./rooms { peak_crowd }
 import ./themes
 import ./timetable { session_talks, time_of }
+
+const cell_width = 28.0
 
 type Report { conference: read Conference, program: read Program, interest: Interest }
 
@@ -27,7 +30,7 @@ fn section(heading: Str, body: Str) -> Text {
   "{heading}\n\n{if body.is_empty() { "None.\n" } else { body }}"
 }
 
-// Has a table for each day, with a column for each room and three lines for each slot.
+// Has a table for each day, with a column for each room and a row for each slot.
 fn Report.grid(self) -> Text {
   var days = Map<Text, List<List<Text>>>()
   for slot, hours in @conference.slots {
@@ -38,23 +41,25 @@ fn Report.grid(self) -> Text {
 
     cells = all_ids(@conference.rooms.size).map(room => @grid_cell(slot, room))
     rows.push([""] + cells.map(_ => "|"))
-    for line in 0..3 {
+    for line in 0..(cells.map(cell => cell.size).max() else 1) {
       label = if line == 0 { hours_text(hours) } else { "" }
-      rows.push([label] + cells.map(cell => "| {cell[line]}".trim_end()))
+      rows.push([label] + cells.map(cell => if line < cell.size { "| {cell[line]}" } else { "|" }))
     }
   }
 
   days.map((_, rows) => unicode.format_table(rows, [])).join("\n")
 }
 
-fn Report.grid_cell(self, slot: SlotId, room: RoomId) -> [Text; 3] {
+// Returns the lines that show a session's theme, talks and biggest crowd.
+fn Report.grid_cell(self, slot: SlotId, room: RoomId) -> List<Text> {
   talks = session_talks(@program.timetable, slot, room)
-  peak = peak_crowd(talks, @program.attendance.crowds) else return ["(free)", "", ""]
-  [
+  peak = peak_crowd(talks, @program.attendance.crowds) else return ["(free)"]
+  text = [
     themes.title(@conference, talks),
     talks.map(talk => @conference.talks[talk].code).join(", "),
     ["up to {peak.with_commas()}", @shortage(peak, room)].filter(part => part != "").join(", "),
-  ]
+  ].join("\n")
+  wrapping.at_spaces(text, cell_width, word => F64(unicode.display_width(word)))
 }
 
 fn Report.shortage(self, crowd: Size, room: RoomId) -> Text {

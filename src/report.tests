@@ -72,3 +72,11 @@ test "each talk is printed once, either in the grid and a session or as unplaced
     expect body_of(report, "UNPLACED", "SUMMARY").count(talk.code) == 1 - times_placed
   }
 }
+
+test "a long theme is wrapped to keep the grid narrow" {
+  var conference = two_days()
+  conference.topics[1] = "Threads, locks and other hazards"
+  report = text(conference, by_hand(conference), 10)
+  expect report.contains("09:00-10:00     | Data / Threads, locks and  | Food\n")
+  expect report.contains("                | other hazards              | C\n")
+}
