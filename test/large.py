@@ -1,0 +1,117 @@
+#!/usr/bin/env python3
+"""Plans a conference of about 1,000 talks, and checks the printed report against the input."""
+import collections
+import itertools
+import os
+import random
+import re
+import subprocess
+
+ROOMS, DAYS, PEOPLE, TOPICS, CHANGEOVER = 20, 3, 10_000, 70, 5
+SLOT_MINUTES = 95
+LINEUPS = [[20, 20, 20, 20], [45, 45], [45, 20, 20], [30, 30, 25], [60, 30]]
+
+Talk = collections.namedtuple("Talk", "minutes speaker topic")
+Placed = collections.namedtuple("Placed", "code day slot room start end marked expected")
+
+rng = random.Random(1)
+seats = {f"R{room}": 5000 // (5 + room) for room in range(ROOMS)}
+slots = [(f"2027-03-0{1 + day}", 480 + 120 * n) for day in range(DAYS) for n in range(6)]
+
+# The talks come from a program that leaves one room free, so they can all be placed.
+talks, only_day = {}, {}
+for (day, _), room in itertools.product(slots, range(ROOMS - 1)):
+    topic = rng.randrange(TOPICS)
+    for minutes in rng.choice(LINEUPS):
+        speaker = f"busy{room}" if rng.random() < 0.2 else f"guest{len(talks)}"
+        if speaker.startswith("guest") and rng.random() < 0.2:
+            only_day[speaker] = day
+        talks[f"T{len(talks)}"] = Talk(minutes, speaker, topic)
+codes = rng.sample(list(talks), len(talks))
+by_topic = [[code for code in codes if talks[code].topic == topic] for topic in range(TOPICS)]
+wishlists = [
+    set(rng.sample(codes, 5) + [code for code in rng.choice(by_topic) if rng.random() < 0.5])
+    for _ in range(PEOPLE)
+]
+
+
+def clock(minutes):
+    return f"{minutes // 60}:{minutes % 60:02}"
+
+
+def minutes_of(time):
+    return 60 * int(time[:2]) + int(time[3:])
+
+
+def write(name, header, rows):
+    with open(name, "w") as file:
+        file.writelines(",".join(map(str, row)) + "\n" for row in [[header], *rows])
+
+
+write("talks.csv", "id,title,minutes,speakers,topics", [(c, "Title", *talks[c]) for c in codes])
+write("rooms.csv", "room,seats", seats.items())
+write("slots.csv", "date,start,end", [(d, clock(s), clock(s + SLOT_MINUTES)) for d, s in slots])
+write("availability.csv", "speaker,date,start,end", [(*row, "", "") for row in only_day.items()])
+write("interests.csv", "attendee,talks", [(n, ";".join(sorted(w))) for n, w in enumerate(wishlists)])
+
+
+def plan(effort):
+    command = [os.environ["PROGRAM"], ".", "--effort", str(effort)]
+    return subprocess.run(command, check=True, capture_output=True, text=True).stdout
+
+
+def placements(report):
+    found = []
+    for line in report.split("SESSIONS")[1].split("WORST CLASHES")[0].splitlines():
+        if heading := re.match(r"\w+ (\S+) (\S+)-\S+, (\w+):", line):
+            session = (heading[1], minutes_of(heading[2]), heading[3])
+        elif row := re.match(r"  (\S+)-(\S+) +(\w+) +Title +\w+ +(\d+) +(\d+)", line):
+            times = minutes_of(row[1]), minutes_of(row[2])
+            found.append(Placed(row[3], *session, *times, int(row[4]), int(row[5])))
+    return found
+
+
+def lost_to_clashes(report):
+    return sum(talk.marked - talk.expected for talk in placements(report))
+
+
+report = plan(1)
+placed = placements(report)
+assert sorted(talk.code for talk in placed) == sorted(codes), "each talk is placed once"
+
+fans = {code: set() for code in codes}
+for person, wishlist in enumerate(wishlists):
+    for code in wishlist:
+        fans[code].add(person)
+
+for talk in placed:
+    assert talk.end - talk.start == talks[talk.code].minutes, talk
+    assert talk.slot <= talk.start and talk.end <= talk.slot + SLOT_MINUTES, talk
+    assert only_day.get(talks[talk.code].speaker, talk.day) == talk.day, talk
+    assert talk.expected <= talk.marked == len(fans[talk.code]), talk
+
+worst_clash = 0
+for slot in slots:
+    together = [talk for talk in placed if (talk.day, talk.slot) == slot]
+    for a, b in itertools.combinations(together, 2):
+        gap = max(a.start - b.end, b.start - a.end)
+        if a.room == b.room or talks[a.code].speaker == talks[b.code].speaker:
+            assert gap >= CHANGEOVER, (a, b)
+        if gap < 0:
+            worst_clash = max(worst_clash, len(fans[a.code] & fans[b.code]))
+
+    for minute in {talk.start for talk in together}:
+        running = [talk for talk in together if talk.start <= minute < talk.end]
+        interested = set().union(*(fans[talk.code] for talk in running))
+        assert sum(talk.expected for talk in running) <= len(interested), (slot, minute)
+
+    peaks = [max((t.expected for t in together if t.room == room), default=0) for room in seats]
+    assert peaks == sorted(peaks, reverse=True), f"the rooms of {slot} are given out by size"
+
+assert re.search(rf"WORST CLASHES\n\n *{worst_clash} people", report)
+
+themes = re.findall(r", R\d+: (.*)", report)
+mixed = sum("/" in theme for theme in themes)
+assert mixed <= len(themes) / 10, f"{mixed} of {len(themes)} sessions mix topics"
+assert lost_to_clashes(report) < 0.6 * lost_to_clashes(plan(0)), "the search avoids clashes"
+assert plan(1) == report, "the same input gives the same program"
