@@ -52,6 +52,7 @@ pub fn read(files: Files, changeover: Changeover) -> Conference {
     talks.push(talk)
   })
 
+  refuse_joined_speakers(files.talks, speakers)
   Conference {
     talks,
     speakers: read_availability(files.availability, speakers),
@@ -61,6 +62,18 @@ pub fn read(files: Files, changeover: Changeover) -> Conference {
     wishlists: read_interests(files.interests, codes),
     changeover,
   }
+}
+
+// "Ann Lee, Bo Chen" reads as one speaker, who could then be set against Ann Lee's other talk.
+fn refuse_joined_speakers(talks: Str, speakers: Names) {
+  Sheet.talks.each_row(talks, row => {
+    for name in row.list("speakers") {
+      parts = name.replace("&", ",").replace(" and ", ",")
+      if parts.has(',') and parts.split(',').any(part => speakers.find(part) is not none) {
+        fail row.mistake("\"{name}\" looks like several speakers, who need a ; between them")
+      }
+    }
+  })
 }
 
 fn read_rooms(text: Str) -> List<Room> {

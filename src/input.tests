@@ -83,6 +83,13 @@ test "a mark or a window for something unknown is refused" {
     == `availability.csv, line 4: end must be a time such as 14:30, but is ""`
 }
 
+test "a name that hides another talk's speaker is refused" {
+  name = each("Cy, Bo", "Bo & Cy", "Cy and bo")
+  expect complaint(:talks, "D4,Panel,\"{name}\",5,")
+    == "talks.csv, line 5: \"{name}\" looks like several speakers, who need a ; between them"
+  expect complaint(:talks, "D4,Solo,\"Okafor, Cy\",5,") == "none"
+}
+
 fn damaged(text: Str, position: u16, new_byte: u8?) -> Text {
   var bytes = copy text.bytes
   index = Int(position) % bytes.size
