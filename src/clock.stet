@@ -10,9 +10,11 @@ pub fn parse_date(text: Str) -> Int? {
   date.day_number() * minutes_per_day
 }
 
-// Returns the minutes since midnight of a time from 0:00 to 24:00.
+// Returns the minutes since midnight of a time from 0:00 to 24:00. Spreadsheets may add zero
+// seconds.
 pub fn parse_time(text: Str) -> Int? {
-  (hours_text, some(minutes_text)) = text.cut(':') else return none
+  (hours_text, some(rest)) = text.cut(':') else return none
+  minutes_text = rest.trim_suffix(":00")
   if hours_text.size > 2 or minutes_text.size != 2 { return none }
   hours = try hours_text.parse_digits(10)
   minutes = try minutes_text.parse_digits(10)
@@ -37,6 +39,11 @@ fn time_text(minutes: Int) -> Text { "{(minutes / 60).zero_pad(2)}:{(minutes % 6
 test "times run from 0:00 to 24:00" {
   expect parse_time("0:00") == 0 and parse_time("09:05") == 545 and parse_time("24:00") == 1440
   expect parse_time(each("24:01", "9:60", "9:5", "9", ":30", "-1:00", "9:00pm", "009:00")) is none
+}
+
+test "seconds are allowed only if they're zero" {
+  expect parse_time("09:05:00") == 545 and parse_time("9:00:00") == 540
+  expect parse_time(each("09:05:30", "9:00:00:00", "9::00")) is none
 }
 
 test "a span is shown as it was written" {
