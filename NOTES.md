@@ -6,7 +6,8 @@ SPEC.md leaves these open. Each has the answer that the program uses today.
 - **Do people stay for a whole session?** No, they may change rooms between talks. So two talks clash only if their times overlap.
 - **Who decides when sessions are?** The organizer lists time slots, and every room holds at most one session in each. All rooms are open in all slots.
 - **What if a crowd is too big for its room?** The talk is still placed, and the report says by how many the room is short. Nobody is assumed to go elsewhere.
-- **What gives way when not everything can be had?** Placing every talk comes first. Themes, clashes and seats are then weighed against each other.
+- **What gives way when not everything can be had?** Placing as many talks as possible comes first, so even a popular long talk may be left out for two short ones. Next, the talks that are left out should have the fewest marks. Themes, clashes and seats are then weighed against each other.
+- **Which topics are related?** Talks are related if they list the same topic. A session mixes topics only where the search finds that worth its cost.
 
 ## Rules that must always hold
 1. No talk goes missing or appears twice: each is placed once, or listed as unplaced.
@@ -16,3 +17,17 @@ SPEC.md leaves these open. Each has the answer that the program uses today.
 5. Expected attendance counts each person in at most one room at a time, and only at talks that they marked.
 6. Of two sessions in one slot, the bigger crowd never has the smaller room.
 7. A talk isn't left out while the grid has a gap that could hold it.
+
+## Other rules
+- A talk outside its session's main topic weighs as much as disappointing an average talk's audience, and one more session weighs half of that. A person who has to change rooms within a slot weighs a quarter of one who misses a talk or finds no seat.
+- A session is named after the topic that most of its talks have, and then as many more as cover the rest. With no topics it's called General. A talk with no topics suits any session.
+- A talk starts as early in its session as it can. There's a gap only where it has to wait for a speaker.
+- A speaker's talks in one slot are a changeover apart, even in different rooms. No changeover is added before a slot's first talk, after its last, or between slots.
+- A clash is counted as the people who marked both talks. One person can be in several clashes, while "Marks lost to clashes" counts each missed talk once.
+- People who face the same choice between overlapping talks are divided evenly among them.
+- If a slot has rooms to spare, the smallest stay empty.
+- Ids, names and topics match whatever their case and spacing. A repeated mark counts once.
+- Slots and availability lie within one day, and may end at 24:00. All times are on the venue's clock. A speaker's times that touch or overlap are joined.
+- The first mistake in the input stops the run, with its file and line. That includes a mark for an unknown talk, availability for an unknown speaker, a repeated talk id or room, and a talk of over 1,440 minutes.
+- A speaker's name with a comma, "&" or "and" in it is refused if one of its parts is another speaker's name. Otherwise it's one speaker.
+- All five files are required, though a file may have only its column names.
