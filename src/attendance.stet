@@ -130,12 +130,6 @@ proof fn is_in_one_room(itinerary: [TalkId], timetable: [Placement?], minute: In
         talk => visits_at(itinerary, timetable, talk, minute),
         talk => visits_at(rest, timetable, talk, minute),
       )
-    } else {
-      sum_same(
-        range_list(0, timetable.size),
-        talk => visits_at(itinerary, timetable, talk, minute),
-        talk => visits_at(rest, timetable, talk, minute),
-      )
     }
   }
 }
