@@ -8,6 +8,7 @@ SPEC.md leaves these open. Each has the answer that the program uses today.
 - **What if a crowd is too big for its room?** The talk is still placed, and the report says by how many the room is short. Nobody is assumed to go elsewhere.
 - **What gives way when not everything can be had?** Placing as many talks as possible comes first, so even a popular long talk may be left out for two short ones. Next, the talks that are left out should have the fewest marks. Themes, clashes and seats are then weighed against each other.
 - **Which topics are related?** Talks are related if they list the same topic. A session mixes topics only where the search finds that worth its cost.
+- **Is "Lee, Ann" one speaker or two?** One, unless that could hide a double booking. "Lee, Ann" beside "Lee, Bo" can't be told from "Ann, Bo" beside "Ann, Cy", so both pairs are refused, as are two names that end in ", PhD". The organizer has to take out the commas, or put a `;` there.
 
 ## Rules that must always hold
 1. No talk goes missing or appears twice: each is placed once, or listed as unplaced.
@@ -29,5 +30,5 @@ SPEC.md leaves these open. Each has the answer that the program uses today.
 - Ids, names and topics match whatever their case and spacing. A repeated mark counts once.
 - Slots and availability lie within one day, and may end at 24:00. All times are on the venue's clock. A speaker's times that touch or overlap are joined.
 - The first mistake in the input stops the run, with its file and line. That includes a mark for an unknown talk, availability for an unknown speaker, a repeated talk id or room, and a talk of over 1,440 minutes.
-- A speaker's name with a comma, "&" or "and" in it is refused if one of its parts is another speaker's name. Otherwise it's one speaker.
+- A speaker's name is refused if it may be several people, and one of them is another speaker or a part of another such name. The parts are what lies between commas, line breaks, tabs, "&", "/", "+", "|", bullets, "and" or "with". Otherwise it's one speaker.
 - All five files are required, though a file may have only its column names.

@@ -3,7 +3,8 @@ import unicode
 import ./conference {
   Changeover, Conference, Room, Seats, Span, Speaker, Talk, TalkId, TalkMinutes, minutes_per_day,
 }
-import ./sheet { Row, Sheet }
+import ./joined_names { possible_people }
+import ./sheet { Row, Sheet, tidied }
 
 // The text of each file.
 pub data Files { talks: Text, rooms: Text, slots: Text, interests: Text, availability: Text }
@@ -22,7 +23,7 @@ fn Names.find_or_add(edit self, name: Str) -> Size {
 }
 
 // Returns each name's id once.
-fn Names.find_or_add_all(edit self, names: [Str]) -> List<Size> {
+fn Names.find_or_add_all(edit self, names: [Text]) -> List<Size> {
   var ids = List<Size>()
   for name in names { ids.push_unique(@find_or_add(name)) }
   ids
@@ -52,7 +53,7 @@ pub fn read(files: Files, changeover: Changeover) -> Conference {
     talks.push(talk)
   })
 
-  refuse_joined_speakers(files.talks, speakers)
+  refuse_joined_speakers(files.talks)
   Conference {
     talks,
     speakers: read_availability(files.availability, speakers),
@@ -64,13 +65,29 @@ pub fn read(files: Files, changeover: Changeover) -> Conference {
   }
 }
 
-// "Ann Lee, Bo Chen" reads as one speaker, who could then be set against Ann Lee's other talk.
-fn refuse_joined_speakers(talks: Str, speakers: Names) {
+// "Ann Lee, Bo Chen" reads as one speaker, who could then be set against a talk by "Ann Lee" or by
+// "Ann Lee, Cy Okafor". So no two speakers' names may have a person in common.
+fn refuse_joined_speakers(talks: Str) {
+  var names_by_person = Map<Text, Set<Text>>()
   Sheet.talks.each_row(talks, row => {
-    for name in row.list("speakers") {
-      parts = name.replace("&", ",").replace(" and ", ",")
-      if parts.has(',') and parts.split(',').any(part => speakers.find(part) is not none) {
-        fail row.mistake("\"{name}\" looks like several speakers, who need a ; between them")
+    for name in row.list_as_typed("speakers") {
+      for person in possible_people(name) {
+        names_by_person.get_or_insert(person, Set()).add(unicode.name_key(tidied(name)))
+      }
+    }
+  })
+
+  Sheet.talks.each_row(talks, row => {
+    for typed in row.list_as_typed("speakers") {
+      name = tidied(typed)
+      for person in possible_people(typed) {
+        names = names_by_person.get(person) else panic("the first pass saw every name")
+        if person != unicode.name_key(name) and names.size > 1 {
+          fail row.mistake(
+            "\"{name}\" looks like several speakers, who need a ; between them. "
+              + "If it's one, write it on one line, with only spaces between its parts"
+          )
+        }
       }
     }
   })

@@ -83,11 +83,39 @@ test "a mark or a window for something unknown is refused" {
     == `availability.csv, line 4: end must be a time such as 14:30, but is ""`
 }
 
+fn looks_like_several(name: Str) -> Text {
+  "talks.csv, line 5: \"{name}\" looks like several speakers, who need a ; between them. "
+    + "If it's one, write it on one line, with only spaces between its parts"
+}
+
+// Adds two talks with these cells for their speakers.
+fn complaint_about_speakers(first: Str, second: Str) -> Text {
+  complaint(:talks, "D4,Panel,\"{first}\",60,\nE5,Panel,\"{second}\",60,")
+}
+
 test "a name that hides another talk's speaker is refused" {
-  name = each("Cy, Bo", "Bo & Cy", "Cy and bo")
-  expect complaint(:talks, "D4,Panel,\"{name}\",5,")
-    == "talks.csv, line 5: \"{name}\" looks like several speakers, who need a ; between them"
+  name =
+    each("Cy, Bo", "Bo & Cy", "Cy and bo", "CY AND BO", "Cy/Bo", "Cy + Bo", "Cy with Bo", "Bo,")
+  expect complaint(:talks, "D4,Panel,\"{name}\",5,") == looks_like_several(name)
   expect complaint(:talks, "D4,Solo,\"Okafor, Cy\",5,") == "none"
+}
+
+test "two joined names that have a person in common are refused" {
+  other = each("Ann Lee, Cy Okafor", "Bo Chen, Ann Lee", "Cy Okafor\nann lee", "Ann Lee & Bo Chen")
+  expect complaint_about_speakers("Ann Lee, Bo Chen", other)
+    == looks_like_several("Ann Lee, Bo Chen")
+}
+
+test "speakers on two lines of a cell can't hide one who has another talk" {
+  cell = "Ann Lee{each("\n", "\r\n", "\r", "\t")}Bo Chen"
+  expect complaint_about_speakers(cell, "Ann Lee") == looks_like_several("Ann Lee Bo Chen")
+  expect complaint_about_speakers("Ann\nLee, Di", "Ann Lee") == looks_like_several("Ann Lee, Di")
+}
+
+test "names that can't hide a double booking are accepted" {
+  expect complaint_about_speakers("Ann Lee, Bo Chen", each("ann lee,  bo chen", "Cy, Di")) == "none"
+  expect complaint_about_speakers("Ann Lee;\nBo Chen", "Ann Lee") == "none"
+  expect complaint_about_speakers(each("Ann\nLee", "Mary Ann Lee"), "Ann Lee") == "none"
 }
 
 fn damaged(text: Str, position: u16, new_byte: u8?) -> Text {

@@ -38,7 +38,7 @@ pub fn Sheet.each_row(self, text: Str, visit: fn(Row) fails Mistake) {
     while reader.next() {
       if reader.row.all(cell => unicode.trim(cell).is_empty()) { continue }
       var cells = Map<Text, Text>()
-      for at, name in reader.names { cells[name] = unicode.words(reader.row[at]).join(" ") }
+      for at, name in reader.names { cells[name] = reader.row[at] }
       visit(Row { sheet: self, line: reader.line, cells })
     }
   } catch csv.ParseError(e) {
@@ -50,19 +50,33 @@ pub fn Row.mistake(self, message: Str) -> Mistake {
   Mistake { sheet: @sheet, line: @line, message }
 }
 
-// Returns a cell that may be empty, with its spacing tidied.
-pub fn Row.cell(self, column: Str) -> Str {
+// Leaves one space between words, whatever was there.
+pub fn tidied(text: Str) -> Text { unicode.words(text).join(" ") }
+
+fn Row.cell_as_typed(self, column: Str) -> Str {
   @cells.get(column) else panic("the column is one of the sheet's")
 }
 
-pub fn Row.text(self, column: Str) -> Str {
-  if @cell(column).is_empty() { fail @mistake("{column} is empty") }
-  @cell(column)
+// Returns a cell that may be empty, with its spacing tidied.
+pub fn Row.cell(self, column: Str) -> Text { tidied(@cell_as_typed(column)) }
+
+pub fn Row.text(self, column: Str) -> Text {
+  text = @cell(column)
+  if text.is_empty() { fail @mistake("{column} is empty") }
+  text
 }
 
 // Returns the items of a cell such as "Ann Lee; Bo Chen".
-pub fn Row.list(self, column: Str) -> List<Str> {
-  @cell(column).split(';').map(item => item.trim()).filter(item => not item.is_empty())
+pub fn Row.list(self, column: Str) -> List<Text> {
+  @list_as_typed(column).map(item => tidied(item))
+}
+
+// The same items, with any line breaks still in them.
+pub fn Row.list_as_typed(self, column: Str) -> List<Str> {
+  @cell_as_typed(column)
+    .split(';')
+    .map(item => unicode.trim(item))
+    .filter(item => not item.is_empty())
 }
 
 pub fn Row.number(self, column: Str) -> Int {
