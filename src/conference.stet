@@ -27,6 +27,9 @@ pub data Talk {
 
 // A speaker with no windows is always available. Windows are in order, with gaps between them.
 pub data Speaker { name: Text, windows: List<Span> = [] }
+  where every i in 0..windows.size {
+    every j in 0..i { windows[j].end < windows[i].start }
+  }
 
 pub data Room { name: Text, seats: Seats }
 
@@ -35,9 +38,27 @@ pub data Conference {
   speakers: List<Speaker>,
   topics: List<Text>,
   rooms: List<Room>,
-  slots: List<Span>,              // in order, and never overlapping
-  wishlists: List<List<TalkId>>,  // the talks that each attendee marked, without repeats
+  slots: List<Span>,
+  wishlists: List<List<TalkId>>,  // the talks that each attendee marked
   changeover: Changeover,
+}
+  where are_in_order(slots),
+    every talk in talks { are_distinct_ids(talk.speakers, speakers.size) },
+    every talk in talks { are_distinct_ids(talk.topics, topics.size) },
+    every wishlist in wishlists { are_distinct_ids(wishlist, talks.size) }
+
+// Each span ends by the time that any later one starts.
+pub fn are_in_order(spans: [Span]) -> Bool {
+  every i in 0..spans.size {
+    every j in 0..i { spans[j].end <= spans[i].start }
+  }
+}
+
+// Each is a position in a list of this many items, and none is repeated.
+pub fn are_distinct_ids(ids: [Size], count: Int) -> Bool {
+  every i, id in ids {
+    id < count and every j in 0..i { ids[j] != id }
+  }
 }
 
 // Returns every id of a list that has this many items.
@@ -52,4 +73,15 @@ test "spans overlap if they share a minute, and not if they only touch" {
   expect hour.overlaps(Span { start: 59, end: 70 }) and hour.overlaps(Span { start: 5, end: 6 })
   expect not hour.overlaps(Span { start: 60, end: 70 })
   expect not hour.overlaps(Span { start: -10, end: 0 })
+}
+
+test "spans that are in order may touch, but not overlap" {
+  hour = Span { start: 0, end: 60 }
+  expect are_in_order([]) and are_in_order([hour, Span { start: 60, end: 70 }])
+  expect not are_in_order([hour, Span { start: each(-20, 0, 59), end: 70 }])
+}
+
+test "ids are in range, with no repeats" {
+  expect are_distinct_ids([], 0) and are_distinct_ids([2, 0, 1], 3)
+  expect not are_distinct_ids([2, 0, 2], 3) and not are_distinct_ids([3], 3)
 }

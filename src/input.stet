@@ -1,7 +1,10 @@
 // Builds a Conference from the organizer's files, and refuses files that disagree with each other.
+must only panic explicitly
+
 import unicode
 import ./conference {
-  Changeover, Conference, Room, Seats, Span, Speaker, Talk, TalkId, TalkMinutes, minutes_per_day,
+  Changeover, Conference, Room, Seats, Span, Speaker, Talk, TalkId, TalkMinutes, are_distinct_ids,
+  are_in_order, minutes_per_day,
 }
 import ./joined_names { possible_people }
 import ./sheet { Row, Sheet, tidied }
@@ -11,10 +14,13 @@ pub data Files { talks: Text, rooms: Text, slots: Text, interests: Text, availab
 
 // Numbers names in the order that they first appear, whatever their case.
 type Names { ids: Map<Text, Size> = Map(), spellings: List<Text> = [] }
+  claim every _, id in @ids { id < @spellings.size }
 
 fn Names.find(self, name: Str) -> Size? { @ids.get(unicode.name_key(name)) }
 
 fn Names.find_or_add(edit self, name: Str) -> Size {
+  claim result < @spellings.size and @spellings.size >= old @spellings.size
+
   if @find(name) is some(id) { return id }
   id = @spellings.size
   @ids[unicode.name_key(name)] = id
@@ -24,6 +30,8 @@ fn Names.find_or_add(edit self, name: Str) -> Size {
 
 // Returns each name's id once.
 fn Names.find_or_add_all(edit self, names: [Text]) -> List<Size> {
+  claim are_distinct_ids(result, @spellings.size) and @spellings.size >= old @spellings.size
+
   var ids = List<Size>()
   for name in names { ids.push_unique(@find_or_add(name)) }
   ids
@@ -40,6 +48,10 @@ fn Names.add_new(edit self, row: Row, column: Str) -> Text {
 pub fn read(files: Files, changeover: Changeover) -> Conference {
   var talks = List<Talk>(), codes = Names {}, speakers = Names {}, topics = Names {}
   Sheet.talks.each_row(files.talks, row => {
+    invariant codes.spellings.size == talks.size
+    invariant every talk in talks { are_distinct_ids(talk.speakers, speakers.spellings.size) }
+    invariant every talk in talks { are_distinct_ids(talk.topics, topics.spellings.size) }
+
     talk = Talk {
       code: codes.add_new(row, "id"),
       title: row.text("title"),
@@ -54,6 +66,8 @@ pub fn read(files: Files, changeover: Changeover) -> Conference {
   })
 
   refuse_joined_speakers(files.talks)
+
+  // allow(slow-guard): It runs once, and takes less time than reading the files.
   Conference {
     talks,
     speakers: read_availability(files.availability, speakers),
@@ -105,8 +119,14 @@ fn read_rooms(text: Str) -> List<Room> {
 }
 
 fn read_slots(text: Str) -> List<Span> {
+  claim if succeeds { are_in_order(result) }
+
   var slots = List<Span>()
   Sheet.slots.each_row(text, row => {
+    invariant every i in 0..slots.size {
+      every j in 0..i { not slots[i].overlaps(slots[j]) }
+    }
+
     slot = row.span()
     if slots.any(other => other.overlaps(slot)) {
       fail row.mistake("this overlaps an earlier slot")
@@ -120,8 +140,16 @@ fn read_slots(text: Str) -> List<Span> {
 
 // An attendee may have any number of rows, and a repeated mark counts once.
 fn read_interests(text: Str, codes: Names) -> List<List<TalkId>> {
+  claim if succeeds {
+    every wishlist in result { are_distinct_ids(wishlist, codes.spellings.size) }
+  }
+
   var attendees = Names {}, marks = List<Set<TalkId>>()
   Sheet.interests.each_row(text, row => {
+    invariant every marked in marks {
+      every talk in marked { talk < codes.spellings.size }
+    }
+
     attendee = attendees.find_or_add(row.text("attendee"))
     marks.grow_to(attendee + 1, Set())
     for code in row.list("talks") {
@@ -135,14 +163,19 @@ fn read_interests(text: Str, codes: Names) -> List<List<TalkId>> {
 
 // An unknown name is refused, since a misspelled speaker would otherwise be booked at any time.
 fn read_availability(text: Str, names: Names) -> List<Speaker> {
-  var speakers = names.spellings.map(name => Speaker { name })
+  claim if succeeds { result.size == names.spellings.size }
+
+  var windows = List.filled(names.spellings.size, List<Span>())
   Sheet.availability.each_row(text, row => {
     name = row.text("speaker")
     speaker = names.find(name) else fail row.mistake("no talk has the speaker \"{name}\"")
-    speakers[speaker].windows.push(read_window(row))
+    windows[speaker].push(read_window(row))
   })
 
-  speakers.map(speaker => Speaker { ..speaker, windows: merged(speaker.windows) })
+  List.filled_by(windows.size, id => Speaker {
+    name: names.spellings[id],
+    windows: merged(windows[id]),
+  })
 }
 
 // A row with no start and no end stands for the whole day.
@@ -153,8 +186,26 @@ fn read_window(row: Row) -> Span {
 
 // Joins the windows that touch or overlap, so that a talk can run from one into the next.
 fn merged(windows: [Span]) -> List<Span> {
+  claim every i in 0..result.size {
+    every j in 0..i { result[j].end < result[i].start }
+  }
+
+  // A speaker gains no minute and loses none, and doesn't come to look always available.
+  claim every minute: Int { has_minute(result, minute) == has_minute(windows, minute) }
+  claim result.is_empty() == windows.is_empty()
+
   var joined = List<Span>()
-  for window in windows.sorted_by(window => window.start) {
+  sorted = windows.sorted_by(window => window.start)
+  for at, window in sorted {
+    invariant joined.is_empty() == (at == 0)
+    invariant every span in joined {
+      every later in at..sorted.size { span.start <= sorted[later].start }
+    }
+
+    invariant every minute: Int {
+      has_minute(joined, minute) == has_minute(sorted[..at], minute)
+    }
+
     if edit joined.last() is some(last) and window.start <= last.end {
       last.end = max(last.end, window.end)
     } else {
@@ -163,4 +214,8 @@ fn merged(windows: [Span]) -> List<Span> {
   }
 
   joined
+}
+
+spec fn has_minute(spans: [Span], minute: Int) -> Bool {
+  any span in spans { span.start <= minute < span.end }
 }
