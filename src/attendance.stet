@@ -1,6 +1,6 @@
 // Estimates who will be at each talk, by walking every attendee through the timetable.
 import ./conference { TalkId }
-import ./timetable { Placement, time_of }
+import ./timetable { Placement, have_same_times, time_of }
 
 pub data Attendance {
   itineraries: List<List<TalkId>>,  // the talks that each attendee goes to
@@ -76,6 +76,24 @@ pub fn estimate(wishlists: [List<TalkId>], timetable: [Placement?]) -> Attendanc
 
   crowds = count_by_talk(itineraries, timetable.size)
   Attendance { itineraries, crowds }
+}
+
+// An estimate still holds after sessions have changed rooms.
+pub proof fn rooms_change_no_choice(
+  attendance: Attendance,
+  wishlists: [List<TalkId>],
+  before: [Placement?],
+  after: [Placement?],
+) {
+  require is_fair_count(attendance, wishlists, before), have_same_times(after, before)
+  claim is_fair_count(attendance, wishlists, after)
+
+  prove every a: TalkId { is_placed(after, a) == is_placed(before, a) }
+  prove every a: TalkId {
+    every b: TalkId {
+      are_simultaneous(after, a, b) == are_simultaneous(before, a, b)
+    }
+  }
 }
 
 // The harm that an estimate must never do: at any minute, all the rooms together hold no more

@@ -2,7 +2,7 @@
 import ./attendance { Attendance, is_fair_count }
 import ./conference { Conference, TalkId }
 import ./filling
-import ./rooms
+import ./rooms { rooms_suit_crowds }
 import ./search
 import ./timetable { Placement, is_valid, obeys_rules }
 
@@ -17,14 +17,15 @@ pub table Obstacle     | message: Str {
 pub fn plan(conference: Conference, settings: search.Settings) -> Program {
   claim obeys_rules(conference, result.timetable)
   claim is_fair_count(result.attendance, conference.wishlists, result.timetable)
+  claim rooms_suit_crowds(conference, result.timetable, result.attendance.crowds)
 
   proposal = search.best_timetable(conference, settings)
-  crowds = attendance.estimate(conference.wishlists, proposal).crowds
-  timetable = rooms.assign(conference, proposal, crowds)
+  expected = attendance.estimate(conference.wishlists, proposal)
+  timetable = rooms.assign(conference, proposal, expected.crowds)
   if not is_valid(conference, timetable) { panic("the search only makes valid timetables") }
 
-  // Rooms don't affect anyone's choices, so these are the crowds that the rooms were matched to.
-  Program { timetable, attendance: attendance.estimate(conference.wishlists, timetable) }
+  proof attendance.rooms_change_no_choice(expected, conference.wishlists, proposal, timetable)
+  Program { timetable, attendance: expected }
 }
 
 // Says why a talk was left unplaced.

@@ -1,32 +1,166 @@
 // Gives the bigger crowds the bigger rooms.
-import ./conference { Conference, Room, RoomId, TalkId, all_ids }
-import ./timetable { Placement, session_talks }
+import ./conference { Conference, Room, RoomId, SlotId, TalkId, all_ids }
+import ./timetable { Placement, have_same_times, is_in_session, session_talks }
+
+// If a talk draws more people than every talk of another session in its slot, that session doesn't
+// have a bigger room. Nor is a bigger room left empty.
+pub spec fn rooms_suit_crowds(
+  conference: Conference,
+  timetable: [Placement?],
+  crowds: [Size],
+) -> Bool {
+  crowds.size == timetable.size and every talk, entry in timetable {
+    if entry is some(placed) {
+      placed.room < conference.rooms.size and every room in 0..conference.rooms.size {
+        if draws_fewer(timetable, crowds, placed.slot, room, crowds[talk]) {
+          conference.rooms[room].seats <= conference.rooms[placed.room].seats
+        }
+      }
+    }
+  }
+}
+
+spec fn draws_fewer(
+  timetable: [Placement?],
+  crowds: [Size],
+  slot: Int,
+  room: Int,
+  limit: Int,
+) -> Bool {
+  crowds.size == timetable.size and every talk, entry in timetable {
+    if is_in_session(entry, slot, room) { crowds[talk] < limit }
+  }
+}
+
+// Each room's session goes to a real room, and each room gets exactly one.
+spec fn is_shuffle(moves: [RoomId], count: Int) -> Bool {
+  moves.size == count
+    and (every a, room in moves {
+      room < count and every b in 0..a { moves[b] != room }
+    })
+    and (every room in 0..count { moves.has(room) })
+}
+
+// `moves` says, for each slot and room, where that session went.
+spec fn is_moved(
+  after: [Placement?],
+  before: [Placement?],
+  moves: [List<RoomId>],
+  conference: Conference,
+) -> Bool {
+  moves.size == conference.slots.size
+    and (every slot_moves in moves { is_shuffle(slot_moves, conference.rooms.size) })
+    and have_same_times(after, before)
+    and every talk, entry in before {
+      if entry is some(placed) {
+        placed.slot < conference.slots.size
+          and placed.room < conference.rooms.size
+          and is_in_session(after[talk], placed.slot, moves[placed.slot][placed.room])
+      }
+    }
+}
 
 // A session's room has to hold the crowd at its fullest talk. An empty session has no crowd.
 pub fn peak_crowd(talks: [TalkId], crowds: [Size]) -> Size? {
+  claim (result is none) == talks.is_empty()
+  claim if result is some(peak) {
+    (every talk in talks { talk < crowds.size and crowds[talk] <= peak })
+      and any talk in talks { crowds[talk] == peak }
+  }
+
   talks.map(talk => crowds[talk]).max()
 }
 
 // Moves whole sessions between the rooms of each slot. `crowds` has one number for each talk.
 pub fn assign(conference: Conference, timetable: [Placement?], crowds: [Size]) -> List<Placement?> {
-  moves = List.filled_by(conference.slots.size, slot => {
-    // An empty session ranks below one that nobody marked, so the smallest rooms are left unused.
-    peaks: List<Int> = List.filled_by(conference.rooms.size, room => {
-      peak_crowd(session_talks(timetable, slot, room), crowds) else -1
-    })
+  proved require crowds.size == timetable.size
+  claim have_same_times(result, timetable)
+  claim rooms_suit_crowds(conference, result, crowds)
 
-    match_by_size(peaks, conference.rooms)
-  })
-
-  timetable.map(entry => entry.map(placed => {
+  moves =
+    List.filled_by(conference.slots.size, slot => slot_moves(conference, timetable, crowds, slot))
+  moved = timetable.map(entry => entry.map(placed => {
     Placement { ..placed, room: moves[placed.slot][placed.room] }
   }))
+
+  prove is_moved(moved, timetable, moves, conference)
+  prove every slot in 0..moves.size {
+    suits_crowds(moves[slot], conference, timetable, crowds, slot)
+  }
+
+  proof moved_rooms_suit_crowds(moved, timetable, moves, conference, crowds)
+  moved
+}
+
+// What `rooms_suit_crowds` asks of one slot, in terms of the sessions before they're moved.
+spec fn suits_crowds(
+  moves: [RoomId],
+  conference: Conference,
+  timetable: [Placement?],
+  crowds: [Size],
+  slot: Int,
+) -> Bool {
+  is_shuffle(moves, conference.rooms.size)
+    and crowds.size == timetable.size
+    and every talk, entry in timetable {
+      every home in 0..moves.size {
+        every room in 0..moves.size {
+          if is_in_session(entry, slot, home)
+              and draws_fewer(timetable, crowds, slot, room, crowds[talk]) {
+            conference.rooms[moves[room]].seats <= conference.rooms[moves[home]].seats
+          }
+        }
+      }
+    }
+}
+
+// Returns the room that each of the slot's sessions should move to.
+fn slot_moves(
+  conference: Conference,
+  timetable: [Placement?],
+  crowds: [Size],
+  slot: SlotId,
+) -> List<RoomId> {
+  proved require crowds.size == timetable.size
+  claim suits_crowds(result, conference, timetable, crowds, slot)
+
+  peaks = List.filled_by(conference.rooms.size, room => rank(timetable, crowds, slot, room))
+  match_by_size(peaks, conference.rooms)
+}
+
+// An empty session ranks below one that nobody marked, so the smallest rooms are left unused.
+fn rank(timetable: [Placement?], crowds: [Size], slot: SlotId, room: RoomId) -> Int {
+  proved require crowds.size == timetable.size
+  claim every talk, entry in timetable {
+    if is_in_session(entry, slot, room) { crowds[talk] <= result }
+  }
+
+  claim result == -1
+    or any talk, entry in timetable { is_in_session(entry, slot, room) and crowds[talk] == result }
+
+  peak_crowd(session_talks(timetable, slot, room), crowds) else -1
+}
+
+proof fn moved_rooms_suit_crowds(
+  after: [Placement?],
+  before: [Placement?],
+  moves: [List<RoomId>],
+  conference: Conference,
+  crowds: [Size],
+) {
+  require is_moved(after, before, moves, conference), crowds.size == before.size
+  require every slot in 0..moves.size {
+    suits_crowds(moves[slot], conference, before, crowds, slot)
+  }
+
+  claim rooms_suit_crowds(conference, after, crowds)
 }
 
 // Returns a different room for each crowd.
 fn match_by_size(crowds: [Int], rooms: [Room]) -> List<RoomId> {
   require crowds.size == rooms.size
   claim result.size == crowds.size and every room in result { room < rooms.size }
+  claim every room in 0..rooms.size { result.has(room) }
   claim every a in 0..crowds.size {
     every b in 0..crowds.size {
       (a == b or result[a] != result[b])
@@ -36,5 +170,18 @@ fn match_by_size(crowds: [Int], rooms: [Room]) -> List<RoomId> {
 
   by_crowd = all_ids(crowds.size).sorted_by(at => -crowds[at])
   by_seats = all_ids(rooms.size).sorted_by(room => -rooms[room].seats)
-  List.filled_by(crowds.size, at => by_seats[by_crowd.find(at) else panic("every crowd is ranked")])
+  matched = List.filled_by(
+    crowds.size,
+    at => by_seats[by_crowd.find(at) else panic("every crowd is ranked")],
+  )
+  prove every place, at in by_crowd {
+    by_crowd.find(at) == place and matched[at] == by_seats[place]
+  }
+
+  prove every room in 0..rooms.size { matched.has(room) } by {
+    prove all_ids(rooms.size)[room] == room and by_seats.has(room)
+    if by_seats.find(room) is some(place) { prove matched[by_crowd[place]] == room }
+  }
+
+  matched
 }

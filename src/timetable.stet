@@ -116,7 +116,7 @@ fn is_allowed(conference: Conference, talk: Talk, placed: Placement) -> Bool {
     })
 }
 
-spec fn is_in_session(entry: Placement?, slot: SlotId, room: RoomId) -> Bool {
+pub spec fn is_in_session(entry: Placement?, slot: Int, room: Int) -> Bool {
   entry is some(placed) and placed.slot == slot and placed.room == room
 }
 
@@ -124,6 +124,10 @@ spec fn is_in_session(entry: Placement?, slot: SlotId, room: RoomId) -> Bool {
 pub fn session_talks(timetable: [Placement?], slot: SlotId, room: RoomId) -> List<TalkId> {
   claim every talk in 0..timetable.size {
     result.count(t => t == talk) == Int(is_in_session(timetable[talk], slot, room))
+  }
+
+  claim every talk in result {
+    talk < timetable.size and is_in_session(timetable[talk], slot, room)
   }
 
   var talks = List<TalkId>()
@@ -142,4 +146,15 @@ pub fn session_talks(timetable: [Placement?], slot: SlotId, room: RoomId) -> Lis
 pub fn time_of(timetable: [Placement?], talk: TalkId) -> Span {
   placed = timetable[talk] else panic("only a placed talk is asked for its time")
   placed.time
+}
+
+// The same talks are placed, at the same times. Only their rooms may differ.
+pub spec fn have_same_times(a: [Placement?], b: [Placement?]) -> Bool {
+  a.size == b.size and every talk in 0..a.size {
+    if a[talk] is some(first) {
+      b[talk] is some(second) and first.slot == second.slot and first.time == second.time
+    } else {
+      b[talk] is none
+    }
+  }
 }
