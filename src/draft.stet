@@ -1,7 +1,11 @@
 // A timetable that's being worked on. Its user chooses the talks of each session and their order,
 // and the draft works out their times and refuses whatever would break a rule.
-import ./conference { Conference, SlotId, Span, TalkId }
-import ./timetable { Placement, time_of }
+part proofs/draft
+
+import ./conference { Conference, SlotId, Span, Speaker, TalkId }
+import ./timetable {
+  Placement, can_come, gap, gaps_match_rules, obeys_rules, speakers_are_free, suits_talk, time_of,
+}
 
 // Sessions are numbered slot by slot, with one for each room.
 pub type SessionId = Size
@@ -12,25 +16,97 @@ pub type Draft {
   pub readonly sessions: List<List<TalkId>>,
   talks_by_speaker: List<List<TalkId>>,
 }
+  claim obeys_rules(@conference, @timetable)
+  claim @sessions.size == @conference.slots.size * @conference.rooms.size
+  claim every session, talks in @sessions {
+    is_running_order(@conference, @timetable, session, talks)
+  }
+  claim lists_each_speakers_talks(@conference, @talks_by_speaker, @conference.talks.size)
 
 // The talks that a session should have, in order.
 pub data Lineup { session: SessionId, talks: List<TalkId> }
 
 // What some sessions held before a change.
-pub type Undo { sessions: List<SessionId>, placements: List<(TalkId, Placement)> }
+pub type Undo {
+  pub readonly sessions: List<SessionId>,
+  placements: List<(TalkId, Placement)>,
+  pub readonly before: ProofOnly<List<Placement?>>,  // the whole timetable
+}
+
+pub spec fn session_of(conference: Conference, placed: Placement) -> Int {
+  placed.slot * conference.rooms.size + placed.room
+}
+
+pub spec fn is_in(
+  conference: Conference,
+  timetable: [Placement?],
+  talk: Int,
+  session: Int,
+) -> Bool {
+  0 <= talk < timetable.size
+    and timetable[talk] is some(placed)
+    and session_of(conference, placed) == session
+}
+
+// The second talk starts at least a changeover after the first one ends.
+pub spec fn comes_before(conference: Conference, timetable: [Placement?], a: Int, b: Int) -> Bool {
+  0 <= a < timetable.size
+    and 0 <= b < timetable.size
+    and timetable[a] is some(first)
+    and timetable[b] is some(second)
+    and first.time.end + conference.changeover <= second.time.start
+}
+
+// These are all of the session's talks, in the order that they're given.
+pub spec fn is_running_order(
+  conference: Conference,
+  timetable: [Placement?],
+  session: Int,
+  talks: [TalkId],
+) -> Bool {
+  (every talk in talks { is_in(conference, timetable, talk, session) })
+    and (every talk in 0..timetable.size {
+      if is_in(conference, timetable, talk, session) { talks.has(talk) }
+    })
+    and every i in 0..talks.size {
+      every j in 0..i { comes_before(conference, timetable, talks[j], talks[i]) }
+    }
+}
+
+// Nothing has changed since the undo was made, other than in its sessions.
+pub spec fn Undo.applies_to(self, conference: Conference, timetable: [Placement?]) -> Bool {
+  obeys_rules(conference, @before)
+    and is_full_record(conference, @placements, @before, @sessions)
+    and differ_only_in(conference, timetable, @before, @sessions)
+}
 
 pub fn Draft.new(conference: Conference) -> Draft {
-  var talks_by_speaker = List.filled(conference.speakers.size, List<TalkId>())
-  for id, talk in conference.talks {
-    for speaker in talk.speakers { talks_by_speaker[speaker].push(id) }
-  }
+  claim identical(result.conference, conference)
 
   Draft {
     conference,
     timetable: List<Placement?>.filled(conference.talks.size, none),
     sessions: List.filled(conference.slots.size * conference.rooms.size, List<TalkId>()),
-    talks_by_speaker,
+    talks_by_speaker: talks_by_speaker(conference),
   }
+}
+
+fn talks_by_speaker(conference: Conference) -> List<List<TalkId>> {
+  claim lists_each_speakers_talks(conference, result, conference.talks.size)
+
+  var lists = List.filled(conference.speakers.size, List<TalkId>())
+  for id, talk in conference.talks {
+    invariant lists_each_speakers_talks(conference, lists, id)
+
+    for at, speaker in talk.speakers {
+      invariant lists_each_speakers_talks(conference, lists, id)
+      invariant every i in 0..at { lists[talk.speakers[i]].has(id) }
+
+      lists[speaker].push(id)
+    }
+  }
+
+  lists
 }
 
 pub fn Draft.slot_of(self, session: SessionId) -> SlotId { session / @conference.rooms.size }
@@ -51,43 +127,160 @@ pub fn Draft.spare_minutes(self, session: SessionId, talks: [TalkId]) -> Int {
 // Gives some sessions new lineups, and leaves unplaced any talk that they no longer have. If that
 // can't be done, it changes nothing and returns none.
 pub fn Draft.change(edit self, lineups: [Lineup]) -> Undo? {
-  var undo = Undo { sessions: lineups.map(lineup => lineup.session), placements: [] }
-  for session in undo.sessions {
-    for talk in @sessions[session] {
-      undo.placements.push((talk, @timetable[talk] else panic("a session's talks are placed")))
-    }
-
-    @clear(session)
+  claim if result is some(undo) {
+    undo.applies_to(@conference, @timetable)
+  } else {
+    @timetable == old @timetable
   }
 
+  undo = @empty(lineups.map(lineup => lineup.session))
   for lineup in lineups {
-    for talk in lineup.talks {
-      if not @append(lineup.session, talk) {
-        @restore(undo)
-        return none
-      }
+    invariant differ_only_in(@conference, @timetable, undo.before, undo.sessions)
+
+    if not @fill(lineup.session, lineup.talks) {
+      @restore(undo)
+      return none
     }
   }
 
   undo
 }
 
+// Leaves the talks of these sessions unplaced.
+fn Draft.empty(edit self, take sessions: List<SessionId>) -> Undo {
+  claim result.sessions == old sessions and result.before == old @timetable
+  claim result.applies_to(@conference, @timetable)
+  claim every talk, entry in old @timetable {
+    @timetable[talk] == outside(@conference, entry, result.sessions)
+  }
+
+  var placements = List<(TalkId, Placement)>()
+  for at, session in sessions {
+    invariant every talk, entry in old @timetable {
+      @timetable[talk] == outside(@conference, entry, sessions[..at])
+    }
+
+    invariant is_full_record(@conference, placements, old @timetable, sessions[..at])
+
+    spec earlier = placements
+    record(edit placements, @timetable, @sessions[session])
+    proof record_one_more(
+      @conference,
+      earlier,
+      placements,
+      old @timetable,
+      @timetable,
+      sessions[..at],
+      session,
+      @sessions[session],
+    )
+    prove sessions[..at + 1] == sessions[..at] + [session]
+    @clear(session)
+  }
+
+  Undo { sessions, placements, before: proof_only(old @timetable) }
+}
+
+fn record(edit placements: List<(TalkId, Placement)>, timetable: [Placement?], talks: [TalkId]) {
+  claim is_recorded(placements, old placements, timetable, talks)
+
+  for at, talk in talks {
+    invariant is_recorded(placements, old placements, timetable, talks[..at])
+
+    placements.push((talk, timetable[talk] else panic("a session's talks are placed")))
+  }
+}
+
 // Takes back the latest change.
 pub fn Draft.restore(edit self, undo: Undo) {
-  for session in undo.sessions { @clear(session) }
-  for (talk, placed) in undo.placements {
-    @timetable[talk] = placed
-    @sessions[@session_at(placed)].push(talk)
+  proved require undo.applies_to(@conference, @timetable)
+  claim @timetable == undo.before
+
+  for at, session in undo.sessions {
+    invariant every talk, entry in old @timetable {
+      @timetable[talk] == outside(@conference, entry, undo.sessions[..at])
+    }
+
+    @clear(session)
+  }
+
+  for at, (talk, placed) in undo.placements {
+    invariant is_partly_restored(@conference, @timetable, undo, at)
+
+    proof next_can_be_restored(@conference, @timetable, undo, at)
+    @put(talk, placed)
   }
 }
 
 fn Draft.clear(edit self, session: SessionId) {
-  for talk in @sessions[session] { @timetable[talk] = none }
+  claim @timetable.size == old @timetable.size
+  claim every talk, entry in old @timetable {
+    @timetable[talk] == if is_in(@conference, old @timetable, talk, session) { none } else { entry }
+  }
+
+  for at, talk in @sessions[session] {
+    invariant every other, entry in old @timetable {
+      @timetable[other] == if @sessions[session][..at].has(other) { none } else { entry }
+    }
+
+    @timetable[talk] = none
+  }
+
   @sessions[session].clear()
 }
 
-fn Draft.append(edit self, session: SessionId, talk: TalkId) -> Bool {
+// The talk is unplaced, and could be given here after the rest of the session.
+spec fn can_come_last(
+  conference: Conference,
+  timetable: [Placement?],
+  talk: TalkId,
+  placed: Placement,
+) -> Bool {
+  talk < timetable.size
+    and timetable[talk] is none
+    and placed.room < conference.rooms.size
+    and suits_talk(conference, talk, placed.slot, placed.time)
+    and speakers_are_free(conference, timetable, talk, placed.slot, placed.time)
+    and every entry in timetable {
+      if entry is some(busy) and busy.slot == placed.slot and busy.room == placed.room {
+        busy.time.end + conference.changeover <= placed.time.start
+      }
+    }
+}
+
+// Every talk gets its place from here.
+fn Draft.put(edit self, talk: TalkId, placed: Placement) {
+  proved require can_come_last(@conference, @timetable, talk, placed)
+  claim @timetable == (old @timetable).with_item_at(talk, some(placed))
+
+  proof gaps_match_rules(@conference, @timetable, talk, placed)
+  session = @session_at(placed)
+  prove session == session_of(@conference, placed)
+  @timetable[talk] = placed
+  @sessions[session].push(talk)
+}
+
+// Adds the talks to the end of a session, and stops at the first that doesn't fit.
+fn Draft.fill(edit self, session: SessionId, talks: [TalkId]) -> Bool {
+  claim differ_only_in(@conference, @timetable, old @timetable, [session])
+
+  for talk in talks {
+    invariant differ_only_in(@conference, @timetable, old @timetable, [session])
+
+    placed = @next_place(session, talk) else return false
+    @put(talk, placed)
+  }
+
+  true
+}
+
+// Returns the first place for the talk after the rest of the session.
+fn Draft.next_place(self, session: SessionId, talk: TalkId) -> Placement? {
   require @timetable[talk] is none
+  claim if result is some(placed) {
+    session_of(@conference, placed) == session
+      and can_come_last(@conference, @timetable, talk, placed)
+  }
 
   slot = @slot_of(session)
   room_is_free = match @sessions[session].last() {
@@ -95,29 +288,64 @@ fn Draft.append(edit self, session: SessionId, talk: TalkId) -> Bool {
     none => @conference.slots[slot].start
   }
 
-  time = @earliest_time(talk, slot, room_is_free) else return false
-  @timetable[talk] = Placement { slot, room: session % @conference.rooms.size, time }
-  @sessions[session].push(talk)
-  true
+  time = try @earliest_time(talk, slot, room_is_free)
+  Placement { slot, room: session % @conference.rooms.size, time }
 }
 
 // Returns the first time in the slot at which all of the talk's speakers are there and free.
 fn Draft.earliest_time(self, id: TalkId, slot: SlotId, not_before: Int) -> Span? {
-  pause = @conference.changeover
+  proved require slot < @conference.slots.size and @conference.slots[slot].start <= not_before
+  claim if result is some(time) {
+    time.start >= not_before
+      and suits_talk(@conference, id, slot, time)
+      and speakers_are_free(@conference, @timetable, id, slot, time)
+  }
+
   var start = not_before
   loop {
+    invariant start >= not_before
+
     time = try earliest_available(@conference, slot, id, start)
-    start = time.start
-    for speaker in @conference.talks[id].speakers {
-      for other in @talks_by_speaker[speaker] {
-        busy = @timetable[other] else continue
-        is_too_close = time.start < busy.time.end + pause and busy.time.start < time.end + pause
-        if busy.slot == slot and is_too_close { start = max(start, busy.time.end + pause) }
+    start = @after_conflicts(id, slot, time)
+    if start == time.start { return time }
+  }
+}
+
+// Returns the time's own start if the talk's speakers are free for it, and otherwise the minute
+// when they're done with the talks that are in the way.
+fn Draft.after_conflicts(self, id: TalkId, slot: SlotId, time: Span) -> Int {
+  claim result >= time.start
+  claim if result == time.start { speakers_are_free(@conference, @timetable, id, slot, time) }
+
+  pause = @conference.changeover
+  speakers = @conference.talks[id].speakers
+  var start = time.start
+  for at, speaker in speakers {
+    invariant start >= time.start
+    invariant if start == time.start {
+      every i in 0..at {
+        every other in @talks_by_speaker[speakers[i]] {
+          not is_in_the_way(@timetable[other], slot, time, pause)
+        }
       }
     }
 
-    if start == time.start { return time }
+    spec start_so_far = start
+    for done, other in @talks_by_speaker[speaker] {
+      invariant start >= start_so_far
+      invariant if start == time.start {
+        every i in 0..done {
+          not is_in_the_way(@timetable[@talks_by_speaker[speaker][i]], slot, time, pause)
+        }
+      }
+
+      busy = @timetable[other] else continue
+      is_too_close = time.start < busy.time.end + pause and busy.time.start < time.end + pause
+      if busy.slot == slot and is_too_close { start = max(start, busy.time.end + pause) }
+    }
   }
+
+  start
 }
 
 // Says whether the slot could hold the talk if there were no others.
@@ -127,22 +355,35 @@ pub fn could_hold(conference: Conference, slot: SlotId, talk: TalkId) -> Bool {
 
 // Returns the first time in the slot that lies in a window of each of the talk's speakers.
 fn earliest_available(conference: Conference, slot: SlotId, id: TalkId, not_before: Int) -> Span? {
+  proved require slot < conference.slots.size and conference.slots[slot].start <= not_before
+  claim if result is some(time) {
+    time.start >= not_before and suits_talk(conference, id, slot, time)
+  }
+
   talk = conference.talks[id]
   var start = not_before
   while start + talk.minutes <= conference.slots[slot].end {
-    tried = start
-    for speaker in talk.speakers {
-      start = try earliest_start(conference.speakers[speaker].windows, start, talk.minutes)
+    invariant start >= not_before
+
+    tried = Span { start, end: start + talk.minutes }
+    for at, speaker in talk.speakers {
+      invariant start >= tried.start
+      invariant if start == tried.start {
+        every i in 0..at { can_come(conference.speakers[talk.speakers[i]], tried) }
+      }
+
+      start = try earliest_start(conference.speakers[speaker], start, talk.minutes)
     }
 
-    if start == tried { return Span { start, end: start + talk.minutes } }
+    if start == tried.start { return tried }
   }
 
   none
 }
 
-fn earliest_start(windows: [Span], not_before: Int, minutes: Int) -> Int? {
-  if windows.is_empty() { return not_before }
-  window = try windows.first_where(window => max(window.start, not_before) + minutes <= window.end)
+fn earliest_start(speaker: Speaker, not_before: Int, minutes: Int) -> Int? {
+  if speaker.windows.is_empty() { return not_before }
+  window =
+    try speaker.windows.first_where(window => max(window.start, not_before) + minutes <= window.end)
   max(window.start, not_before)
 }

@@ -4,7 +4,7 @@ import ./conference { Conference, TalkId }
 import ./filling
 import ./rooms { rooms_suit_crowds }
 import ./search
-import ./timetable { Placement, is_valid, obeys_rules }
+import ./timetable { Placement, obeys_rules }
 
 pub data Program { timetable: List<Placement?>, attendance: Attendance }
 
@@ -22,8 +22,6 @@ pub fn plan(conference: Conference, settings: search.Settings) -> Program {
   proposal = search.best_timetable(conference, settings)
   expected = attendance.estimate(conference.wishlists, proposal)
   timetable = rooms.assign(conference, proposal, expected.crowds)
-  if not is_valid(conference, timetable) { panic("the search only makes valid timetables") }
-
   proof attendance.rooms_change_no_choice(expected, conference.wishlists, proposal, timetable)
   Program { timetable, attendance: expected }
 }

@@ -1,8 +1,11 @@
 import ./conference { Span }
 import ./samples { Sketch, talk }
+import ./timetable { is_valid }
 
 fn quick_plan(conference: Conference) -> Program {
-  plan(conference, search.Settings { rounds: 10, seed: 1 })
+  program = plan(conference, search.Settings { rounds: 10, seed: 1 })
+  expect is_valid(conference, program.timetable)
+  program
 }
 
 fn unplaced(program: Program) -> List<Int> {

@@ -1,6 +1,8 @@
 // Gives the bigger crowds the bigger rooms.
+part proofs/rooms
+
 import ./conference { Conference, Room, RoomId, SlotId, TalkId, all_ids }
-import ./timetable { Placement, have_same_times, is_in_session, session_talks }
+import ./timetable { Placement, have_same_times, is_in_session, obeys_rules, session_talks }
 
 // If a talk draws more people than every talk of another session in its slot, that session doesn't
 // have a bigger room. Nor is a bigger room left empty.
@@ -32,34 +34,6 @@ spec fn draws_fewer(
   }
 }
 
-// Each room's session goes to a real room, and each room gets exactly one.
-spec fn is_shuffle(moves: [RoomId], count: Int) -> Bool {
-  moves.size == count
-    and (every a, room in moves {
-      room < count and every b in 0..a { moves[b] != room }
-    })
-    and (every room in 0..count { moves.has(room) })
-}
-
-// `moves` says, for each slot and room, where that session went.
-spec fn is_moved(
-  after: [Placement?],
-  before: [Placement?],
-  moves: [List<RoomId>],
-  conference: Conference,
-) -> Bool {
-  moves.size == conference.slots.size
-    and (every slot_moves in moves { is_shuffle(slot_moves, conference.rooms.size) })
-    and have_same_times(after, before)
-    and every talk, entry in before {
-      if entry is some(placed) {
-        placed.slot < conference.slots.size
-          and placed.room < conference.rooms.size
-          and is_in_session(after[talk], placed.slot, moves[placed.slot][placed.room])
-      }
-    }
-}
-
 // A session's room has to hold the crowd at its fullest talk. An empty session has no crowd.
 pub fn peak_crowd(talks: [TalkId], crowds: [Size]) -> Size? {
   claim (result is none) == talks.is_empty()
@@ -74,7 +48,8 @@ pub fn peak_crowd(talks: [TalkId], crowds: [Size]) -> Size? {
 // Moves whole sessions between the rooms of each slot. `crowds` has one number for each talk.
 pub fn assign(conference: Conference, timetable: [Placement?], crowds: [Size]) -> List<Placement?> {
   proved require crowds.size == timetable.size
-  claim have_same_times(result, timetable)
+  proved require obeys_rules(conference, timetable)
+  claim obeys_rules(conference, result) and have_same_times(result, timetable)
   claim rooms_suit_crowds(conference, result, crowds)
 
   moves =
@@ -88,30 +63,9 @@ pub fn assign(conference: Conference, timetable: [Placement?], crowds: [Size]) -
     suits_crowds(moves[slot], conference, timetable, crowds, slot)
   }
 
+  proof moving_keeps_rules(moved, timetable, moves, conference)
   proof moved_rooms_suit_crowds(moved, timetable, moves, conference, crowds)
   moved
-}
-
-// What `rooms_suit_crowds` asks of one slot, in terms of the sessions before they're moved.
-spec fn suits_crowds(
-  moves: [RoomId],
-  conference: Conference,
-  timetable: [Placement?],
-  crowds: [Size],
-  slot: Int,
-) -> Bool {
-  is_shuffle(moves, conference.rooms.size)
-    and crowds.size == timetable.size
-    and every talk, entry in timetable {
-      every home in 0..moves.size {
-        every room in 0..moves.size {
-          if is_in_session(entry, slot, home)
-              and draws_fewer(timetable, crowds, slot, room, crowds[talk]) {
-            conference.rooms[moves[room]].seats <= conference.rooms[moves[home]].seats
-          }
-        }
-      }
-    }
 }
 
 // Returns the room that each of the slot's sessions should move to.
@@ -139,21 +93,6 @@ fn rank(timetable: [Placement?], crowds: [Size], slot: SlotId, room: RoomId) -> 
     or any talk, entry in timetable { is_in_session(entry, slot, room) and crowds[talk] == result }
 
   peak_crowd(session_talks(timetable, slot, room), crowds) else -1
-}
-
-proof fn moved_rooms_suit_crowds(
-  after: [Placement?],
-  before: [Placement?],
-  moves: [List<RoomId>],
-  conference: Conference,
-  crowds: [Size],
-) {
-  require is_moved(after, before, moves, conference), crowds.size == before.size
-  require every slot in 0..moves.size {
-    suits_crowds(moves[slot], conference, before, crowds, slot)
-  }
-
-  claim rooms_suit_crowds(conference, after, crowds)
 }
 
 // Returns a different room for each crowd.

@@ -7,7 +7,7 @@ import ./draft { Draft, SessionId }
 import ./filling
 import ./moves { Move, Mover }
 import ./scoring { Scorer }
-import ./timetable { Placement }
+import ./timetable { Placement, obeys_rules }
 
 // In each round, the search tries as many moves as there are talks.
 pub data Settings { rounds: Size, seed: Int }
@@ -24,6 +24,8 @@ type Search { draft: Draft, mover: Mover, talks: List<TalkId>, rng: Rng }
 type Outcome { timetable: List<Placement?>, unplaced_talks: Int, unplaced_marks: Int, cost: Int }
 
 pub fn best_timetable(conference: Conference, settings: Settings) -> List<Placement?> {
+  claim obeys_rules(conference, result)
+
   scorer = Scorer(conference)
   outcomes = parallel.filled_by(attempts, index => {
     attempt(conference, scorer, settings.rounds, random.stream(settings.seed, index))
@@ -35,6 +37,8 @@ pub fn best_timetable(conference: Conference, settings: Settings) -> List<Placem
 }
 
 fn attempt(conference: Conference, scorer: Scorer, rounds: Size, take rng: Rng) -> Outcome {
+  claim obeys_rules(conference, result.timetable)
+
   talks = filling.placeable_talks(conference)
   var search = Search { draft: Draft(conference), mover: Mover(conference), talks, rng }
   filling.fill_gaps(edit search.draft, search.talks)

@@ -33,7 +33,7 @@ pub spec fn speakers_are_available(conference: Conference, timetable: [Placement
   }
 }
 
-spec fn can_come(speaker: Speaker, time: Span) -> Bool {
+pub spec fn can_come(speaker: Speaker, time: Span) -> Bool {
   speaker.windows.size == 0
     or any window in speaker.windows { window.start <= time.start and time.end <= window.end }
 }
@@ -53,16 +53,83 @@ pub spec fn nothing_is_double_booked(conference: Conference, timetable: [Placeme
   }
 }
 
-spec fn share_a_speaker(a: Talk, b: Talk) -> Bool {
+pub spec fn share_a_speaker(a: Talk, b: Talk) -> Bool {
   any speaker in a.speakers { b.speakers.has(speaker) }
 }
 
-spec fn gap(a: Span, b: Span) -> Int { max(a.start - b.end, b.start - a.end) }
+pub spec fn gap(a: Span, b: Span) -> Int { max(a.start - b.end, b.start - a.end) }
 
 pub spec fn obeys_rules(conference: Conference, timetable: [Placement?]) -> Bool {
   talks_fit_slots(conference, timetable)
     and speakers_are_available(conference, timetable)
     and nothing_is_double_booked(conference, timetable)
+}
+
+// The talk could be given at this time in this slot, if there were no other talks.
+pub spec fn suits_talk(conference: Conference, talk: Int, slot: Int, time: Span) -> Bool {
+  0 <= talk < conference.talks.size
+    and 0 <= slot < conference.slots.size
+    and conference.slots[slot].start <= time.start
+    and time.end <= conference.slots[slot].end
+    and time.end - time.start == conference.talks[talk].minutes
+    and every speaker in conference.talks[talk].speakers {
+      speaker < conference.speakers.size and can_come(conference.speakers[speaker], time)
+    }
+}
+
+// The talk's speakers have no other talk in this slot within a changeover of this time.
+pub spec fn speakers_are_free(
+  conference: Conference,
+  timetable: [Placement?],
+  talk: Int,
+  slot: Int,
+  time: Span,
+) -> Bool {
+  timetable.size == conference.talks.size
+    and 0 <= talk < timetable.size
+    and every other, entry in timetable {
+      if entry is some(busy)
+          and busy.slot == slot
+          and share_a_speaker(conference.talks[talk], conference.talks[other]) {
+        gap(time, busy.time) >= conference.changeover
+      }
+    }
+}
+
+// The talk could be given here, with no other talk moved.
+pub spec fn is_gap_for(
+  conference: Conference,
+  timetable: [Placement?],
+  talk: Int,
+  placed: Placement,
+) -> Bool {
+  placed.room < conference.rooms.size
+    and suits_talk(conference, talk, placed.slot, placed.time)
+    and speakers_are_free(conference, timetable, talk, placed.slot, placed.time)
+    and every entry in timetable {
+      if entry is some(busy) and busy.slot == placed.slot and busy.room == placed.room {
+        gap(placed.time, busy.time) >= conference.changeover
+      }
+    }
+}
+
+// A gap is just what the rules call for: it's a place where adding the talk breaks none of them.
+pub proof fn gaps_match_rules(
+  conference: Conference,
+  timetable: [Placement?],
+  talk: TalkId,
+  placed: Placement,
+) {
+  require obeys_rules(conference, timetable), talk < timetable.size, timetable[talk] is none
+  claim if is_gap_for(conference, timetable, talk, placed) {
+    obeys_rules(conference, timetable.with_item_at(talk, some(placed)))
+  }
+
+  claim if obeys_rules(conference, timetable.with_item_at(talk, some(placed))) {
+    is_gap_for(conference, timetable, talk, placed)
+  }
+
+  prove timetable.with_item_at(talk, some(placed))[talk] == some(placed)
 }
 
 // The harm that the rules are there to prevent: at any minute, a speaker is needed in one place.
@@ -81,6 +148,7 @@ pub proof fn no_speaker_is_in_two_places(
   claim a == b
 }
 
+// The rules in a form that tests can run.
 pub fn is_valid(conference: Conference, timetable: [Placement?]) -> Bool {
   claim result == obeys_rules(conference, timetable)
 
