@@ -119,9 +119,34 @@ pub fn Draft.session_at(self, placed: Placement) -> SessionId {
 
 // Returns the minutes that these talks and their changeovers would leave over in a session.
 pub fn Draft.spare_minutes(self, session: SessionId, talks: [TalkId]) -> Int {
+  claim every goal: List<Placement?> {
+    if obeys_rules(@conference, goal) and is_running_order(@conference, goal, session, talks) {
+      result >= 0
+    }
+  } by {
+    if obeys_rules(@conference, goal)
+        and is_running_order(@conference, goal, session, talks)
+        and talks.size > 0 {
+      session_fits_slot(@conference, goal, session, talks)
+    }
+  }
+
   slot = @conference.slots[@slot_of(session)]
   changeovers = max(talks.size - 1, 0) * @conference.changeover
   slot.end - slot.start - changeovers - talks.sum(talk => @conference.talks[talk].minutes)
+}
+
+// The goal is a valid timetable in which the session has these talks, and no other has changed.
+pub spec fn is_goal(
+  conference: Conference,
+  goal: [Placement?],
+  timetable: [Placement?],
+  session: SessionId,
+  talks: [TalkId],
+) -> Bool {
+  obeys_rules(conference, goal)
+    and is_running_order(conference, goal, session, talks)
+    and differ_only_in(conference, goal, timetable, [session])
 }
 
 // Gives some sessions new lineups, and leaves unplaced any talk that they no longer have. If that
@@ -133,8 +158,30 @@ pub fn Draft.change(edit self, lineups: [Lineup]) -> Undo? {
     @timetable == old @timetable
   }
 
+  // A change to one session is refused only if no times at all would make it work.
+  claim every goal: List<Placement?> {
+    if lineups.size == 1
+        and is_goal(@conference, goal, old @timetable, lineups[0].session, lineups[0].talks) {
+      result is not none
+    }
+  }
+
   undo = @empty(lineups.map(lineup => lineup.session))
-  for lineup in lineups {
+  spec emptied = @timetable
+  prove if lineups.size == 1 {
+    undo.sessions == [lineups[0].session]
+      and is_empty_session(@conference, emptied, lineups[0].session)
+  }
+
+  prove every goal: List<Placement?> {
+    if lineups.size == 1
+        and is_goal(@conference, goal, old @timetable, lineups[0].session, lineups[0].talks) {
+      is_goal(@conference, goal, emptied, lineups[0].session, lineups[0].talks)
+    }
+  }
+
+  for at, lineup in lineups {
+    invariant at > 0 or @timetable == emptied
     invariant differ_only_in(@conference, @timetable, undo.before, undo.sessions)
 
     if not @fill(lineup.session, lineup.talks) {
@@ -263,12 +310,44 @@ fn Draft.put(edit self, talk: TalkId, placed: Placement) {
 // Adds the talks to the end of a session, and stops at the first that doesn't fit.
 fn Draft.fill(edit self, session: SessionId, talks: [TalkId]) -> Bool {
   claim differ_only_in(@conference, @timetable, old @timetable, [session])
+  claim every goal: List<Placement?> {
+    if is_empty_session(@conference, old @timetable, session)
+        and is_goal(@conference, goal, old @timetable, session, talks) {
+      result
+    }
+  }
 
-  for talk in talks {
+  for at, talk in talks {
     invariant differ_only_in(@conference, @timetable, old @timetable, [session])
+    invariant every goal: List<Placement?> {
+      if is_empty_session(@conference, old @timetable, session)
+          and is_goal(@conference, goal, old @timetable, session, talks) {
+        is_ahead_of(@conference, goal, @timetable, session, talks[..at])
+      }
+    }
 
-    placed = @next_place(session, talk) else return false
-    @put(talk, placed)
+    next = @next_place(session, talk)
+    prove every goal: List<Placement?> {
+      if is_empty_session(@conference, old @timetable, session)
+          and is_goal(@conference, goal, old @timetable, session, talks) {
+        next is not none
+          and is_ahead_of(
+            @conference,
+            goal,
+            @timetable.with_item_at(talk, next),
+            session,
+            talks[..at + 1],
+          )
+      }
+    } by {
+      next_of_goal_fits(@conference, goal, @timetable, session, talks, at)
+      if goal[talk] is some(wanted) {
+        prove can_come_last(@conference, @timetable, talk, wanted)
+        prove next is some(found) and found.time.end <= wanted.time.end
+      }
+    }
+
+    @put(talk, next else return false)
   }
 
   true
@@ -280,6 +359,13 @@ fn Draft.next_place(self, session: SessionId, talk: TalkId) -> Placement? {
   claim if result is some(placed) {
     session_of(@conference, placed) == session
       and can_come_last(@conference, @timetable, talk, placed)
+  }
+
+  claim every other: Placement {
+    if session_of(@conference, other) == session
+        and can_come_last(@conference, @timetable, talk, other) {
+      result is some(placed) and placed.time.end <= other.time.end
+    }
   }
 
   slot = @slot_of(session)
@@ -301,9 +387,24 @@ fn Draft.earliest_time(self, id: TalkId, slot: SlotId, not_before: Int) -> Span?
       and speakers_are_free(@conference, @timetable, id, slot, time)
   }
 
+  claim every other: Span {
+    if other.start >= not_before
+        and suits_talk(@conference, id, slot, other)
+        and speakers_are_free(@conference, @timetable, id, slot, other) {
+      result is some(time) and time.start <= other.start
+    }
+  }
+
   var start = not_before
   loop {
     invariant start >= not_before
+    invariant every other: Span {
+      if other.start >= not_before
+          and suits_talk(@conference, id, slot, other)
+          and speakers_are_free(@conference, @timetable, id, slot, other) {
+        start <= other.start
+      }
+    }
 
     time = try earliest_available(@conference, slot, id, start)
     start = @after_conflicts(id, slot, time)
@@ -316,12 +417,23 @@ fn Draft.earliest_time(self, id: TalkId, slot: SlotId, not_before: Int) -> Span?
 fn Draft.after_conflicts(self, id: TalkId, slot: SlotId, time: Span) -> Int {
   claim result >= time.start
   claim if result == time.start { speakers_are_free(@conference, @timetable, id, slot, time) }
+  claim every later: Span {
+    if later.end >= time.end and speakers_are_free(@conference, @timetable, id, slot, later) {
+      result <= max(later.start, time.start)
+    }
+  }
 
   pause = @conference.changeover
   speakers = @conference.talks[id].speakers
   var start = time.start
   for at, speaker in speakers {
     invariant start >= time.start
+    invariant every later: Span {
+      if later.end >= time.end and speakers_are_free(@conference, @timetable, id, slot, later) {
+        start <= max(later.start, time.start)
+      }
+    }
+
     invariant if start == time.start {
       every i in 0..at {
         every other in @talks_by_speaker[speakers[i]] {
@@ -333,6 +445,12 @@ fn Draft.after_conflicts(self, id: TalkId, slot: SlotId, time: Span) -> Int {
     spec start_so_far = start
     for done, other in @talks_by_speaker[speaker] {
       invariant start >= start_so_far
+      invariant every later: Span {
+        if later.end >= time.end and speakers_are_free(@conference, @timetable, id, slot, later) {
+          start <= max(later.start, time.start)
+        }
+      }
+
       invariant if start == time.start {
         every i in 0..done {
           not is_in_the_way(@timetable[@talks_by_speaker[speaker][i]], slot, time, pause)
@@ -350,6 +468,8 @@ fn Draft.after_conflicts(self, id: TalkId, slot: SlotId, time: Span) -> Int {
 
 // Says whether the slot could hold the talk if there were no others.
 pub fn could_hold(conference: Conference, slot: SlotId, talk: TalkId) -> Bool {
+  claim result == any time: Span { suits_talk(conference, talk, slot, time) }
+
   earliest_available(conference, slot, talk, conference.slots[slot].start) is not none
 }
 
@@ -360,14 +480,31 @@ fn earliest_available(conference: Conference, slot: SlotId, id: TalkId, not_befo
     time.start >= not_before and suits_talk(conference, id, slot, time)
   }
 
+  claim every other: Span {
+    if other.start >= not_before and suits_talk(conference, id, slot, other) {
+      result is some(time) and time.start <= other.start
+    }
+  }
+
   talk = conference.talks[id]
   var start = not_before
   while start + talk.minutes <= conference.slots[slot].end {
     invariant start >= not_before
+    invariant every other: Span {
+      if other.start >= not_before and suits_talk(conference, id, slot, other) {
+        start <= other.start
+      }
+    }
 
     tried = Span { start, end: start + talk.minutes }
     for at, speaker in talk.speakers {
       invariant start >= tried.start
+      invariant every other: Span {
+        if other.start >= not_before and suits_talk(conference, id, slot, other) {
+          start <= other.start
+        }
+      }
+
       invariant if start == tried.start {
         every i in 0..at { can_come(conference.speakers[talk.speakers[i]], tried) }
       }
@@ -382,6 +519,19 @@ fn earliest_available(conference: Conference, slot: SlotId, id: TalkId, not_befo
 }
 
 fn earliest_start(speaker: Speaker, not_before: Int, minutes: Int) -> Int? {
+  claim every time: Span {
+    if time.start >= not_before and time.end - time.start == minutes and can_come(speaker, time) {
+      result is some(start) and start <= time.start
+    }
+  }
+
+  claim if result is some(start) {
+    start >= not_before
+      and (speaker.windows.is_empty() or any window in speaker.windows {
+        window.start <= start and start + minutes <= window.end
+      })
+  }
+
   if speaker.windows.is_empty() { return not_before }
   window =
     try speaker.windows.first_where(window => max(window.start, not_before) + minutes <= window.end)

@@ -4,7 +4,7 @@ import ./conference { Conference, TalkId }
 import ./filling
 import ./rooms { rooms_suit_crowds }
 import ./search
-import ./timetable { Placement, obeys_rules }
+import ./timetable { Placement, leaves_no_gap, obeys_rules }
 
 pub data Program { timetable: List<Placement?>, attendance: Attendance }
 
@@ -16,6 +16,7 @@ pub table Obstacle     | message: Str {
 
 pub fn plan(conference: Conference, settings: search.Settings) -> Program {
   claim obeys_rules(conference, result.timetable)
+  claim leaves_no_gap(conference, result.timetable)
   claim is_fair_count(result.attendance, conference.wishlists, result.timetable)
   claim rooms_suit_crowds(conference, result.timetable, result.attendance.crowds)
 
@@ -28,6 +29,8 @@ pub fn plan(conference: Conference, settings: search.Settings) -> Program {
 
 // Says why a talk was left unplaced.
 pub fn obstacle(conference: Conference, talk: TalkId) -> Obstacle {
+  claim (result == :no_space) == not filling.suits_no_slot(conference, talk)
+
   if conference.slots.all(slot => slot.end - slot.start < conference.talks[talk].minutes) {
     :too_long
   } else if filling.possible_slots(conference, talk) == 0 {

@@ -2,7 +2,9 @@
 part proofs/rooms
 
 import ./conference { Conference, Room, RoomId, SlotId, TalkId, all_ids }
-import ./timetable { Placement, have_same_times, is_in_session, obeys_rules, session_talks }
+import ./timetable {
+  Placement, have_same_times, is_gap_for, is_in_session, leaves_no_gap, obeys_rules, session_talks,
+}
 
 // If a talk draws more people than every talk of another session in its slot, that session doesn't
 // have a bigger room. Nor is a bigger room left empty.
@@ -51,6 +53,7 @@ pub fn assign(conference: Conference, timetable: [Placement?], crowds: [Size]) -
   proved require obeys_rules(conference, timetable)
   claim obeys_rules(conference, result) and have_same_times(result, timetable)
   claim rooms_suit_crowds(conference, result, crowds)
+  claim if leaves_no_gap(conference, timetable) { leaves_no_gap(conference, result) }
 
   moves =
     List.filled_by(conference.slots.size, slot => slot_moves(conference, timetable, crowds, slot))
@@ -64,6 +67,7 @@ pub fn assign(conference: Conference, timetable: [Placement?], crowds: [Size]) -
   }
 
   proof moving_keeps_rules(moved, timetable, moves, conference)
+  proof moving_opens_no_gap(moved, timetable, moves, conference)
   proof moved_rooms_suit_crowds(moved, timetable, moves, conference, crowds)
   moved
 }

@@ -7,7 +7,7 @@ import ./draft { Draft, SessionId }
 import ./filling
 import ./moves { Move, Mover }
 import ./scoring { Scorer }
-import ./timetable { Placement, obeys_rules }
+import ./timetable { Placement, leaves_no_gap, obeys_rules }
 
 // In each round, the search tries as many moves as there are talks.
 pub data Settings { rounds: Size, seed: Int }
@@ -24,7 +24,7 @@ type Search { draft: Draft, mover: Mover, talks: List<TalkId>, rng: Rng }
 type Outcome { timetable: List<Placement?>, unplaced_talks: Int, unplaced_marks: Int, cost: Int }
 
 pub fn best_timetable(conference: Conference, settings: Settings) -> List<Placement?> {
-  claim obeys_rules(conference, result)
+  claim obeys_rules(conference, result) and leaves_no_gap(conference, result)
 
   scorer = Scorer(conference)
   outcomes = parallel.filled_by(attempts, index => {
@@ -37,7 +37,7 @@ pub fn best_timetable(conference: Conference, settings: Settings) -> List<Placem
 }
 
 fn attempt(conference: Conference, scorer: Scorer, rounds: Size, take rng: Rng) -> Outcome {
-  claim obeys_rules(conference, result.timetable)
+  claim obeys_rules(conference, result.timetable) and leaves_no_gap(conference, result.timetable)
 
   talks = filling.placeable_talks(conference)
   var search = Search { draft: Draft(conference), mover: Mover(conference), talks, rng }

@@ -113,6 +113,17 @@ pub spec fn is_gap_for(
     }
 }
 
+pub spec fn has_no_gap_for(conference: Conference, timetable: [Placement?], talk: Int) -> Bool {
+  every placed: Placement { not is_gap_for(conference, timetable, talk, placed) }
+}
+
+// No talk is left out while the grid has a gap that could hold it.
+pub spec fn leaves_no_gap(conference: Conference, timetable: [Placement?]) -> Bool {
+  every talk, entry in timetable {
+    if entry is none { has_no_gap_for(conference, timetable, talk) }
+  }
+}
+
 // A gap is just what the rules call for: it's a place where adding the talk breaks none of them.
 pub proof fn gaps_match_rules(
   conference: Conference,

@@ -165,3 +165,83 @@ proof fn next_can_be_restored(
 spec fn is_in_the_way(entry: Placement?, slot: SlotId, time: Span, pause: Int) -> Bool {
   entry is some(busy) and busy.slot == slot and gap(time, busy.time) < pause
 }
+
+spec fn is_empty_session(
+  conference: Conference,
+  timetable: [Placement?],
+  session: SessionId,
+) -> Bool {
+  every talk in 0..timetable.size { not is_in(conference, timetable, talk, session) }
+}
+
+// The session has only these talks so far, and none ends later than it does in the goal.
+spec fn is_ahead_of(
+  conference: Conference,
+  goal: [Placement?],
+  timetable: [Placement?],
+  session: SessionId,
+  done: [TalkId],
+) -> Bool {
+  goal.size == timetable.size and every talk, entry in timetable {
+    if entry is some(placed) and session_of(conference, placed) == session {
+      (any other in done { other == talk })
+        and goal[talk] is some(wanted)
+        and placed.time.end <= wanted.time.end
+    }
+  }
+}
+
+// Starting talks as early as they can never takes away the place that the next one has in the goal.
+proof fn next_of_goal_fits(
+  conference: Conference,
+  goal: [Placement?],
+  timetable: [Placement?],
+  session: SessionId,
+  talks: [TalkId],
+  at: Size,
+) {
+  require at < talks.size,
+    is_goal(conference, goal, timetable, session, talks),
+    obeys_rules(conference, timetable)
+  require is_ahead_of(conference, goal, timetable, session, talks[..at])
+  claim talks[at] < goal.size
+    and goal[talks[at]] is some(wanted)
+    and session_of(conference, wanted) == session
+    and can_come_last(conference, timetable, talks[at], wanted)
+
+  prove is_in(conference, goal, talks[at], session)
+
+  if goal[talks[at]] is some(wanted) {
+    prove every entry in timetable {
+      if entry is some(placed) and session_of(conference, placed) == session {
+        placed.time.end + conference.changeover <= wanted.time.start
+      }
+    }
+
+    prove timetable[talks[at]] is none
+    prove suits_talk(conference, talks[at], wanted.slot, wanted.time)
+    prove speakers_are_free(conference, timetable, talks[at], wanted.slot, wanted.time)
+  }
+}
+
+// A session's talks and changeovers add up to no more than the time until its last talk ends.
+proof fn session_fits_slot(
+  conference: Conference,
+  timetable: [Placement?],
+  session: SessionId,
+  talks: [TalkId],
+) {
+  require obeys_rules(conference, timetable), talks.size > 0
+  require every talk in talks { is_in(conference, timetable, talk, session) }
+  require every i in 1..talks.size { comes_before(conference, timetable, talks[i - 1], talks[i]) }
+  claim timetable[talks[talks.size - 1]] is some(last)
+    and conference.slots[last.slot].start
+        + talks.sum(talk => conference.talks[talk].minutes)
+        + (talks.size - 1) * conference.changeover
+      <= last.time.end
+  decreases talks.size
+
+  if talks.size > 1 {
+    session_fits_slot(conference, timetable, session, talks[..talks.size - 1])
+  }
+}

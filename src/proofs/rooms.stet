@@ -75,3 +75,29 @@ proof fn moved_rooms_suit_crowds(
 
   claim rooms_suit_crowds(conference, after, crowds)
 }
+
+// A gap after the move would have been one before it, in the room that its session came from.
+proof fn moving_opens_no_gap(
+  after: [Placement?],
+  before: [Placement?],
+  moves: [List<RoomId>],
+  conference: Conference,
+) {
+  require is_moved(after, before, moves, conference)
+  claim if leaves_no_gap(conference, before) { leaves_no_gap(conference, after) }
+
+  prove every talk, entry in after {
+    every placed: Placement {
+      if entry is none and is_gap_for(conference, after, talk, placed) {
+        not leaves_no_gap(conference, before)
+      }
+    }
+  } by {
+    if entry is none and is_gap_for(conference, after, talk, placed) {
+      prove moves[placed.slot].has(placed.room)
+      if moves[placed.slot].find(placed.room) is some(room) {
+        prove is_gap_for(conference, before, talk, Placement { ..placed, room })
+      }
+    }
+  }
+}
