@@ -60,10 +60,7 @@ pub fn fill_gaps(edit draft: Draft, talks: [TalkId]) {
     before = copy draft.timetable
 
     // A talk may still be waiting for a speaker whose other talk has since moved.
-    for session in 0..draft.sessions.size {
-      _ = draft.change([Lineup { session, talks: draft.sessions[session] }])
-        else panic("a session's own talks still fit it")
-    }
+    for session in 0..draft.sessions.size { close_up(edit draft, session) }
 
     var has_added = false
     for at, talk in talks {
@@ -74,6 +71,21 @@ pub fn fill_gaps(edit draft: Draft, talks: [TalkId]) {
 
     if not has_added and draft.timetable == before { return }
   }
+}
+
+// Starts each of the session's talks as early as it can.
+fn close_up(edit draft: Draft, session: SessionId) {
+  lineups = [Lineup { session, talks: draft.sessions[session] }]
+  prove is_goal(
+    draft.conference,
+    draft.timetable,
+    draft.timetable,
+    lineups[0].session,
+    lineups[0].talks,
+  )
+  undo = draft.change(lineups)
+  prove undo is not none  // The session's own talks still fit it, so the panic can't happen.
+  if undo is none { panic("a session's own talks still fit it") }
 }
 
 pub spec fn is_settled(draft: Draft, talk: TalkId) -> Bool {

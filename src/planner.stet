@@ -29,6 +29,8 @@ pub fn plan(conference: Conference, settings: search.Settings) -> Program {
 
 // Says why a talk was left unplaced.
 pub fn obstacle(conference: Conference, talk: TalkId) -> Obstacle {
+  claim (result == :too_long)
+    == every slot in conference.slots { slot.end - slot.start < conference.talks[talk].minutes }
   claim (result == :no_space) == not filling.suits_no_slot(conference, talk)
 
   if conference.slots.all(slot => slot.end - slot.start < conference.talks[talk].minutes) {

@@ -51,12 +51,20 @@ pub fn peak_crowd(talks: [TalkId], crowds: [Size]) -> Size? {
 pub fn assign(conference: Conference, timetable: [Placement?], crowds: [Size]) -> List<Placement?> {
   proved require crowds.size == timetable.size
   proved require obeys_rules(conference, timetable)
+  claim never panics
   claim obeys_rules(conference, result) and have_same_times(result, timetable)
   claim rooms_suit_crowds(conference, result, crowds)
   claim if leaves_no_gap(conference, timetable) { leaves_no_gap(conference, result) }
 
   moves =
     List.filled_by(conference.slots.size, slot => slot_moves(conference, timetable, crowds, slot))
+  prove every slot in 0..moves.size { moves[slot].size == conference.rooms.size }
+  prove every entry in timetable {
+    if entry is some(placed) {
+      placed.slot < moves.size and placed.room < moves[placed.slot].size
+    }
+  }
+
   moved = timetable.map(entry => entry.map(placed => {
     Placement { ..placed, room: moves[placed.slot][placed.room] }
   }))
@@ -102,6 +110,8 @@ fn rank(timetable: [Placement?], crowds: [Size], slot: SlotId, room: RoomId) -> 
 // Returns a different room for each crowd.
 fn match_by_size(crowds: [Int], rooms: [Room]) -> List<RoomId> {
   require crowds.size == rooms.size
+  proved require every crowd in crowds { crowd >= -1 }
+  claim never panics
   claim result.size == crowds.size and every room in result { room < rooms.size }
   claim every room in 0..rooms.size { result.has(room) }
   claim every a in 0..crowds.size {
@@ -112,6 +122,7 @@ fn match_by_size(crowds: [Int], rooms: [Room]) -> List<RoomId> {
   }
 
   by_crowd = all_ids(crowds.size).sorted_by(at => -crowds[at])
+  prove every at in 0..crowds.size { all_ids(crowds.size)[at] == at and by_crowd.has(at) }
   by_seats = all_ids(rooms.size).sorted_by(room => -rooms[room].seats)
   matched = List.filled_by(
     crowds.size,

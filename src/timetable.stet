@@ -124,6 +124,30 @@ pub spec fn leaves_no_gap(conference: Conference, timetable: [Placement?]) -> Bo
   }
 }
 
+// The harm that leaving no gap prevents: a talk is turned away while a room stands empty for a slot
+// that suits it, and none of its speakers has another talk.
+pub proof fn no_empty_room_is_wasted(
+  conference: Conference,
+  timetable: [Placement?],
+  talk: TalkId,
+  slot: SlotId,
+  room: RoomId,
+  time: Span,
+) {
+  require obeys_rules(conference, timetable), leaves_no_gap(conference, timetable)
+  require room < conference.rooms.size, suits_talk(conference, talk, slot, time)
+  require every entry in timetable { not is_in_session(entry, slot, room) }
+  require every other, details in conference.talks {
+    other == talk or not share_a_speaker(conference.talks[talk], details)
+  }
+
+  claim timetable[talk] is not none
+
+  prove if timetable[talk] is none {
+    is_gap_for(conference, timetable, talk, Placement { slot, room, time })
+  }
+}
+
 // A gap is just what the rules call for: it's a place where adding the talk breaks none of them.
 pub proof fn gaps_match_rules(
   conference: Conference,
