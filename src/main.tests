@@ -43,6 +43,22 @@ test "bad input exits with 2, and prints no program" with scenarios {
   })
 }
 
+test "a speaker who's hidden in a joined name gets no program with two rooms at once"
+    with scenarios {
+  speakers = each(("Ann, Bo", "Ann, Cy"), ("Ann\nBo", "Ann"))
+  with_folder(() => {
+    write_file("in/rooms.csv", "room,seats\nHall,10\nNook,5\n")
+    write_file(
+      "in/talks.csv",
+      "id,title,speakers,minutes,topics\nA,Ants,\"{speakers.0}\",60,\nB,Bees,\"{speakers.1}\",60,\n",
+    )
+
+    result = run_command("in")
+    expect result.exit_code == 2 and result.stdout == ""
+    expect result.stderr.contains("looks like several speakers")
+  })
+}
+
 test "output that can't be written exits with 3" with scenarios {
   with_folder(() => {
     process = start_command("in")

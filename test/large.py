@@ -55,9 +55,11 @@ write("availability.csv", "speaker,date,start,end", [(*row, "", "") for row in o
 write("interests.csv", "attendee,talks", [(n, ";".join(sorted(w))) for n, w in enumerate(wishlists)])
 
 
-def plan(effort):
-    command = [os.environ["PROGRAM"], ".", "--effort", str(effort)]
-    return subprocess.run(command, check=True, capture_output=True, text=True).stdout
+def plan(effort, clashes=10, exit_code=0):
+    command = [os.environ["PROGRAM"], ".", "--effort", str(effort), "--clashes", str(clashes)]
+    result = subprocess.run(command, capture_output=True, text=True)
+    assert result.returncode == exit_code, (result.returncode, result.stderr)
+    return result.stdout
 
 
 def placements(report):
@@ -71,11 +73,18 @@ def placements(report):
     return found
 
 
+def listed_clashes(report):
+    """Returns the pair of talks and the number of people for each clash, as they're printed."""
+    side = r" +\w+ \S+ \S+ +R\d+ +(\w+) +Title\n"
+    found = re.findall(r"(\d+) (?:person|people)" + side + side, report)
+    return [(frozenset([a, b]), int(people)) for people, a, b in found]
+
+
 def lost_to_clashes(report):
     return sum(talk.marked - talk.expected for talk in placements(report))
 
 
-report = plan(1)
+report = plan(1, clashes=1_000_000)
 placed = placements(report)
 assert sorted(talk.code for talk in placed) == sorted(codes), "each talk is placed once"
 
@@ -90,15 +99,15 @@ for talk in placed:
     assert only_day.get(talks[talk.code].speaker, talk.day) == talk.day, talk
     assert talk.expected <= talk.marked == len(fans[talk.code]), talk
 
-worst_clash = 0
+clashes = {}
 for slot in slots:
     together = [talk for talk in placed if (talk.day, talk.slot) == slot]
     for a, b in itertools.combinations(together, 2):
         gap = max(a.start - b.end, b.start - a.end)
         if a.room == b.room or talks[a.code].speaker == talks[b.code].speaker:
             assert gap >= CHANGEOVER, (a, b)
-        if gap < 0:
-            worst_clash = max(worst_clash, len(fans[a.code] & fans[b.code]))
+        if gap < 0 and (both := fans[a.code] & fans[b.code]):
+            clashes[frozenset([a.code, b.code])] = len(both)
 
     for minute in {talk.start for talk in together}:
         running = [talk for talk in together if talk.start <= minute < talk.end]
@@ -108,10 +117,36 @@ for slot in slots:
     peaks = [max((t.expected for t in together if t.room == room), default=0) for room in seats]
     assert peaks == sorted(peaks, reverse=True), f"the rooms of {slot} are given out by size"
 
-assert re.search(rf"WORST CLASHES\n\n *{worst_clash} people", report)
+listed = listed_clashes(report)
+assert dict(listed) == clashes, "every clash is listed, with the people who marked both talks"
+assert [people for _, people in listed] == sorted(clashes.values(), reverse=True)
+
+shorter = plan(1)
+assert listed_clashes(shorter) == listed[:10], "a shorter list has the worst clashes"
+assert f"\n{len(clashes) - 10:,} clashes not shown.\n" in shorter
 
 themes = re.findall(r", R\d+: (.*)", report)
 mixed = sum("/" in theme for theme in themes)
 assert mixed <= len(themes) / 10, f"{mixed} of {len(themes)} sessions mix topics"
 assert lost_to_clashes(report) < 0.6 * lost_to_clashes(plan(0)), "the search avoids clashes"
-assert plan(1) == report, "the same input gives the same program"
+assert plan(1, clashes=1_000_000) == report, "the same input gives the same program"
+
+# With a quarter of the rooms gone, some talks have to be left out.
+few_rooms = list(seats)[: ROOMS * 3 // 4]
+write("rooms.csv", "room,seats", [(room, seats[room]) for room in few_rooms])
+report = plan(0, exit_code=1)
+placed = placements(report)
+left_out = re.findall(r"^(T\d+) +Title", report.split("UNPLACED TALKS")[1], re.MULTILINE)
+assert sorted([talk.code for talk in placed] + left_out) == sorted(codes), "each is printed once"
+
+for day, slot in slots:
+    together = [talk for talk in placed if (talk.day, talk.slot) == (day, slot)]
+    for code, room in itertools.product(left_out, few_rooms):
+        minutes, speaker, _ = talks[code]
+        busy = [t for t in together if t.room == room or talks[t.code].speaker == speaker]
+        for start in [slot] + [talk.end + CHANGEOVER for talk in busy]:
+            assert not (
+                only_day.get(speaker, day) == day
+                and start + minutes <= slot + SLOT_MINUTES
+                and all(max(start - t.end, t.start - start - minutes) >= CHANGEOVER for t in busy)
+            ), f"{code} would fit in {room} on {day} at {clock(start)}"
