@@ -18,6 +18,7 @@ SPEC.md leaves these open. Each has the answer that the program uses today.
 5. Expected attendance counts each person in at most one room at a time, and only at talks that they marked.
 6. Of two sessions in one slot, the bigger crowd never has the smaller room.
 7. A talk isn't left out while the grid has a gap that could hold it.
+8. The list of clashes has every overlapping pair that somebody marked both of, with the right count, and the worst first.
 
 ## Other rules
 - A talk outside its session's main topic weighs as much as disappointing an average talk's audience, and one more session weighs half of that. A person who has to change rooms within a slot weighs a quarter of one who misses a talk or finds no seat.

@@ -41,13 +41,25 @@ The folder has five UTF-8 CSV files, as in [example/](example). Each starts with
 | availability.csv | `speaker,date,start,end` | A time when a speaker can come, or the whole day if it has no times. A speaker with no rows can always come |
 
 ## What's proved, checked and tested
-**Proved:**
-- Expected attendance counts each person in at most one room at a time, and only at talks that they marked. They miss a placed talk only because they're at one that overlaps it. At no minute do all the rooms together hold more people than there are.
-- Given the crowds of a slot's sessions, each gets a different room, and a bigger crowd never gets a smaller one. Working out those crowds and moving the sessions is only tested.
-
-**Checked on every run,** by a check that's proved to match these rules. If the search ever broke one, the command would crash and print no program.
+**Proved** of the program that's planned, for any conference, effort and seed:
 - Each talk has one place or none.
 - A talk has its full length inside its slot, and the talks of a session are at least a changeover apart.
-- No speaker is needed in two rooms at once, or outside the times that they gave.
+- No speaker is needed in two rooms at once, or outside the times that they gave. Joining a speaker's times adds no minute and loses none.
+- Expected attendance counts each person in at most one room at a time, and only at talks that they marked. They miss a placed talk only because they're at one that overlaps it. At no minute do all the rooms together hold more people than there are.
+- Of two sessions in a slot, the one with the bigger crowd at its fullest talk never has the smaller room, and no bigger room stands empty. Those crowds are the program's expected attendance.
+- No talk is left out if it could be added, in any room and at any minute, with the other talks staying where they are.
 
-**Only tested:** reading the files, printing the report (including that it shows each talk once), the list of clashes, that no gap in the grid could hold an unplaced talk, and how good the themes and the choice of clashes are. The search is a heuristic, so a better program may exist, and in a very tight grid more `--effort` may place another talk.
+**Also proved:**
+- The list of clashes has every pair of overlapping talks that somebody marked both of, once each, and no other pair. Each has the number of people who marked both, and the worst come first. Cutting the list to `--clashes` is only tested.
+- An unplaced talk's reason is "longer than any slot" exactly when that's so, and "no free time" exactly when some slot is long enough at a time when its speakers can come.
+- In any conference that's read, slots are in order and never overlap, every id refers to something, and no attendee's marks or talk's speakers have a repeat.
+- Giving out the rooms can't crash.
+
+**Where the proofs stop:**
+- They begin with the conference as it was read, and end before the report is written. That those match the files and the printed page is only tested.
+- A speaker is known only by name. "Ann Lee" and "A. Lee" are two speakers, who may be set against each other. So are "Ann Lee" and "Ann Lee Bo Chen", or "Ann Lee (Acme)". Names that are joined by a comma, a line break or the like are refused if that could hide a double booking ([NOTES.md](NOTES.md) lists the marks), which is only tested.
+- They cover the runs that finish. That the rest of the planner finishes and doesn't crash is only tested.
+
+**Checked at run time:** that the search never tries to place a talk that already has a place, and that no number overflows or index is out of range. If one failed, the command would crash and print no program.
+
+**Only tested:** reading the files, printing the report (including that it shows each talk once, and its summary), the exit codes, that people who face a choice are divided evenly, that talks start as early as they can, and how good the themes and the choice of clashes are. The search is a heuristic, so a better program may exist, and in a very tight grid more `--effort` may place another talk by moving others.
