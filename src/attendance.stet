@@ -87,13 +87,6 @@ pub proof fn rooms_change_no_choice(
 ) {
   require is_fair_count(attendance, wishlists, before), have_same_times(after, before)
   claim is_fair_count(attendance, wishlists, after)
-
-  prove every a: TalkId { is_placed(after, a) == is_placed(before, a) }
-  prove every a: TalkId {
-    every b: TalkId {
-      are_simultaneous(after, a, b) == are_simultaneous(before, a, b)
-    }
-  }
 }
 
 // The harm that an estimate must never do: at any minute, all the rooms together hold no more

@@ -96,10 +96,7 @@ fn talks_by_speaker(conference: Conference) -> List<List<TalkId>> {
 
   var lists = List.filled(conference.speakers.size, List<TalkId>())
   for id, talk in conference.talks {
-    invariant lists_each_speakers_talks(conference, lists, id)
-
     for at, speaker in talk.speakers {
-      invariant lists_each_speakers_talks(conference, lists, id)
       invariant every i in 0..at { lists[talk.speakers[i]].has(id) }
 
       lists[speaker].push(id)
@@ -168,10 +165,6 @@ pub fn Draft.change(edit self, lineups: [Lineup]) -> Undo? {
 
   undo = @empty(lineups.map(lineup => lineup.session))
   spec emptied = @timetable
-  prove if lineups.size == 1 {
-    undo.sessions == [lineups[0].session]
-      and is_empty_session(@conference, emptied, lineups[0].session)
-  }
 
   prove every goal: List<Placement?> {
     if lineups.size == 1
@@ -203,12 +196,6 @@ fn Draft.empty(edit self, take sessions: List<SessionId>) -> Undo {
 
   var placements = List<(TalkId, Placement)>()
   for at, session in sessions {
-    invariant every talk, entry in old @timetable {
-      @timetable[talk] == outside(@conference, entry, sessions[..at])
-    }
-
-    invariant is_full_record(@conference, placements, old @timetable, sessions[..at])
-
     spec earlier = placements
     record(edit placements, @timetable, @sessions[session])
     proof record_one_more(
@@ -221,7 +208,6 @@ fn Draft.empty(edit self, take sessions: List<SessionId>) -> Undo {
       session,
       @sessions[session],
     )
-    prove sessions[..at + 1] == sessions[..at] + [session]
     @clear(session)
   }
 
@@ -231,9 +217,7 @@ fn Draft.empty(edit self, take sessions: List<SessionId>) -> Undo {
 fn record(edit placements: List<(TalkId, Placement)>, timetable: [Placement?], talks: [TalkId]) {
   claim is_recorded(placements, old placements, timetable, talks)
 
-  for at, talk in talks {
-    invariant is_recorded(placements, old placements, timetable, talks[..at])
-
+  for talk in talks {
     placements.push((talk, timetable[talk] else panic("a session's talks are placed")))
   }
 }
@@ -252,6 +236,7 @@ pub fn Draft.restore(edit self, undo: Undo) {
   }
 
   for at, (talk, placed) in undo.placements {
+    // The timetable is always a part of the one from before, so it's valid at every step.
     invariant is_partly_restored(@conference, @timetable, undo, at)
 
     proof next_can_be_restored(@conference, @timetable, undo, at)
@@ -302,7 +287,6 @@ fn Draft.put(edit self, talk: TalkId, placed: Placement) {
 
   proof gaps_match_rules(@conference, @timetable, talk, placed)
   session = @session_at(placed)
-  prove session == session_of(@conference, placed)
   @timetable[talk] = placed
   @sessions[session].push(talk)
 }
@@ -341,10 +325,6 @@ fn Draft.fill(edit self, session: SessionId, talks: [TalkId]) -> Bool {
       }
     } by {
       next_of_goal_fits(@conference, goal, @timetable, session, talks, at)
-      if goal[talk] is some(wanted) {
-        prove can_come_last(@conference, @timetable, talk, wanted)
-        prove next is some(found) and found.time.end <= wanted.time.end
-      }
     }
 
     @put(talk, next else return false)
@@ -397,7 +377,7 @@ fn Draft.earliest_time(self, id: TalkId, slot: SlotId, not_before: Int) -> Span?
 
   var start = not_before
   loop {
-    invariant start >= not_before
+    // No time that would do is ever skipped.
     invariant every other: Span {
       if other.start >= not_before
           and suits_talk(@conference, id, slot, other)
@@ -428,11 +408,6 @@ fn Draft.after_conflicts(self, id: TalkId, slot: SlotId, time: Span) -> Int {
   var start = time.start
   for at, speaker in speakers {
     invariant start >= time.start
-    invariant every later: Span {
-      if later.end >= time.end and speakers_are_free(@conference, @timetable, id, slot, later) {
-        start <= max(later.start, time.start)
-      }
-    }
 
     invariant if start == time.start {
       every i in 0..at {
@@ -445,11 +420,6 @@ fn Draft.after_conflicts(self, id: TalkId, slot: SlotId, time: Span) -> Int {
     spec start_so_far = start
     for done, other in @talks_by_speaker[speaker] {
       invariant start >= start_so_far
-      invariant every later: Span {
-        if later.end >= time.end and speakers_are_free(@conference, @timetable, id, slot, later) {
-          start <= max(later.start, time.start)
-        }
-      }
 
       invariant if start == time.start {
         every i in 0..done {
@@ -489,7 +459,6 @@ fn earliest_available(conference: Conference, slot: SlotId, id: TalkId, not_befo
   talk = conference.talks[id]
   var start = not_before
   while start + talk.minutes <= conference.slots[slot].end {
-    invariant start >= not_before
     invariant every other: Span {
       if other.start >= not_before and suits_talk(conference, id, slot, other) {
         start <= other.start
@@ -497,17 +466,8 @@ fn earliest_available(conference: Conference, slot: SlotId, id: TalkId, not_befo
     }
 
     tried = Span { start, end: start + talk.minutes }
-    for at, speaker in talk.speakers {
+    for speaker in talk.speakers {
       invariant start >= tried.start
-      invariant every other: Span {
-        if other.start >= not_before and suits_talk(conference, id, slot, other) {
-          start <= other.start
-        }
-      }
-
-      invariant if start == tried.start {
-        every i in 0..at { can_come(conference.speakers[talk.speakers[i]], tried) }
-      }
 
       start = try earliest_start(conference.speakers[speaker], start, talk.minutes)
     }

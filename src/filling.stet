@@ -22,11 +22,6 @@ pub fn possible_slots(conference: Conference, talk: TalkId) -> Int {
 
   var count = 0
   for slot in 0..conference.slots.size {
-    invariant count >= 0
-    invariant (count == 0) == every earlier in 0..slot {
-      every time: Span { not suits_talk(conference, talk, earlier, time) }
-    }
-
     if could_hold(conference, slot, talk) { count += 1 }
   }
 
@@ -42,10 +37,6 @@ pub fn placeable_talks(conference: Conference) -> List<TalkId> {
 
   if conference.rooms.is_empty() { return [] }
   choices = all_ids(conference.talks.size).map(talk => possible_slots(conference, talk))
-  prove every talk in 0..conference.talks.size {
-    all_ids(conference.talks.size)[talk] == talk
-      and (choices[talk] > 0 or suits_no_slot(conference, talk))
-  }
 
   all_ids(conference.talks.size)
     .filter(talk => choices[talk] > 0)

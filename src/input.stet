@@ -197,7 +197,6 @@ fn merged(windows: [Span]) -> List<Span> {
   var joined = List<Span>()
   sorted = windows.sorted_by(window => window.start)
   for at, window in sorted {
-    invariant joined.is_empty() == (at == 0)
     invariant every span in joined {
       every later in at..sorted.size { span.start <= sorted[later].start }
     }

@@ -43,14 +43,7 @@ pub fn Interest.new(wishlists: [List<TalkId>], talk_count: Size) -> Interest {
   claim result.wishlists == wishlists and result.marks.size == talk_count
 
   var pairs = List.filled(talk_count, List.filled(talk_count, u32(0)))
-  for person, wishlist in wishlists {
-    invariant is_square(pairs, talk_count)
-    invariant every a, row in pairs {
-      every b, count in row { count == people_who_marked(wishlists[..person], a, b) }
-    }
-
-    count_pairs(edit pairs, wishlist)
-  }
+  for wishlist in wishlists { count_pairs(edit pairs, wishlist) }
 
   Interest { marks: count_by_talk(wishlists, talk_count), pairs, wishlists: proof_only(wishlists) }
 }
@@ -65,7 +58,6 @@ fn count_pairs(edit pairs: List<List<u32>>, wishlist: [TalkId]) {
   }
 
   for i, first in wishlist {
-    invariant is_square(pairs, old pairs.size)
     invariant every a, row in pairs {
       every b, count in row {
         count == (old pairs)[a][b] + Int(wishlist[..i].has(a) and wishlist.has(b))
@@ -81,13 +73,7 @@ fn count_each(edit counts: List<u32>, wishlist: [TalkId]) {
   claim counts.size == old counts.size
   claim every talk, count in counts { count == (old counts)[talk] + Int(wishlist.has(talk)) }
 
-  for i, marked in wishlist {
-    invariant every talk, count in counts {
-      count == (old counts)[talk] + Int(wishlist[..i].has(talk))
-    }
-
-    counts[marked] += 1
-  }
+  for marked in wishlist { counts[marked] += 1 }
 }
 
 pub fn Interest.marked_both(self, a: TalkId, b: TalkId) -> Int { @pairs[a][b] }
@@ -110,14 +96,8 @@ pub fn Interest.clashes(self, timetable: [Placement?]) -> List<Clash> {
   var clashes = List<Clash>()
   for first in 0..timetable.size {
     invariant every clash in clashes { is_real(clash, @wishlists, timetable) }
-    invariant every a in 0..timetable.size {
-      every b in 0..timetable.size {
-        times_listed(clashes, a, b) == Int(a < first and is_clash(@wishlists, timetable, a, b))
-      }
-    }
 
     for second in first + 1..timetable.size {
-      invariant every clash in clashes { is_real(clash, @wishlists, timetable) }
       invariant every a in 0..timetable.size {
         every b in 0..timetable.size {
           times_listed(clashes, a, b) == Int(

@@ -23,6 +23,8 @@ pub fn plan(conference: Conference, settings: search.Settings) -> Program {
   proposal = search.best_timetable(conference, settings)
   expected = attendance.estimate(conference.wishlists, proposal)
   timetable = rooms.assign(conference, proposal, expected.crowds)
+
+  // Only the rooms have changed, so the crowds that they were matched to are still the right ones.
   proof attendance.rooms_change_no_choice(expected, conference.wishlists, proposal, timetable)
   Program { timetable, attendance: expected }
 }

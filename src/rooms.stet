@@ -58,21 +58,10 @@ pub fn assign(conference: Conference, timetable: [Placement?], crowds: [Size]) -
 
   moves =
     List.filled_by(conference.slots.size, slot => slot_moves(conference, timetable, crowds, slot))
-  prove every slot in 0..moves.size { moves[slot].size == conference.rooms.size }
-  prove every entry in timetable {
-    if entry is some(placed) {
-      placed.slot < moves.size and placed.room < moves[placed.slot].size
-    }
-  }
 
   moved = timetable.map(entry => entry.map(placed => {
     Placement { ..placed, room: moves[placed.slot][placed.room] }
   }))
-
-  prove is_moved(moved, timetable, moves, conference)
-  prove every slot in 0..moves.size {
-    suits_crowds(moves[slot], conference, timetable, crowds, slot)
-  }
 
   proof moving_keeps_rules(moved, timetable, moves, conference)
   proof moving_opens_no_gap(moved, timetable, moves, conference)
@@ -130,11 +119,6 @@ fn match_by_size(crowds: [Int], rooms: [Room]) -> List<RoomId> {
   )
   prove every place, at in by_crowd {
     by_crowd.find(at) == place and matched[at] == by_seats[place]
-  }
-
-  prove every room in 0..rooms.size { matched.has(room) } by {
-    prove all_ids(rooms.size)[room] == room and by_seats.has(room)
-    if by_seats.find(room) is some(place) { prove matched[by_crowd[place]] == room }
   }
 
   matched

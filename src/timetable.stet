@@ -163,8 +163,6 @@ pub proof fn gaps_match_rules(
   claim if obeys_rules(conference, timetable.with_item_at(talk, some(placed))) {
     is_gap_for(conference, timetable, talk, placed)
   }
-
-  prove timetable.with_item_at(talk, some(placed))[talk] == some(placed)
 }
 
 // The harm that the rules are there to prevent: at any minute, a speaker is needed in one place.

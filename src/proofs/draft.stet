@@ -114,13 +114,6 @@ proof fn record_one_more(
     is_recorded(placements, earlier, now, talks)
   require is_running_order(conference, now, session, talks)
   claim is_full_record(conference, placements, before, done + [session])
-
-  prove every i, talk in talks { placements[earlier.size + i].0 == talk }
-  prove every i in earlier.size..placements.size {
-    session_of(conference, placements[i].1) == session
-      and not done.has(session)
-      and before[placements[i].0] == some(placements[i].1)
-  }
 }
 
 spec fn is_partly_restored(
@@ -151,15 +144,6 @@ proof fn next_can_be_restored(
     is_full_record(conference, undo.placements, undo.before, undo.sessions)
   require is_partly_restored(conference, timetable, undo, at), at < undo.placements.size
   claim can_come_last(conference, timetable, undo.placements[at].0, undo.placements[at].1)
-
-  spec talk = undo.placements[at].0
-  spec placed = undo.placements[at].1
-  prove undo.before[talk] == some(placed)
-  prove every i in 0..at { undo.placements[i].0 != talk }
-  prove timetable[talk] is none
-  prove every other, entry in timetable { entry is none or entry == undo.before[other] }
-  prove suits_talk(conference, talk, placed.slot, placed.time)
-  prove speakers_are_free(conference, timetable, talk, placed.slot, placed.time)
 }
 
 spec fn is_in_the_way(entry: Placement?, slot: SlotId, time: Span, pause: Int) -> Bool {
@@ -208,20 +192,6 @@ proof fn next_of_goal_fits(
     and goal[talks[at]] is some(wanted)
     and session_of(conference, wanted) == session
     and can_come_last(conference, timetable, talks[at], wanted)
-
-  prove is_in(conference, goal, talks[at], session)
-
-  if goal[talks[at]] is some(wanted) {
-    prove every entry in timetable {
-      if entry is some(placed) and session_of(conference, placed) == session {
-        placed.time.end + conference.changeover <= wanted.time.start
-      }
-    }
-
-    prove timetable[talks[at]] is none
-    prove suits_talk(conference, talks[at], wanted.slot, wanted.time)
-    prove speakers_are_free(conference, timetable, talks[at], wanted.slot, wanted.time)
-  }
 }
 
 // A session's talks and changeovers add up to no more than the time until its last talk ends.

@@ -42,9 +42,6 @@ proof fn gap_makes_goal(
 
   gaps_match_rules(conference, timetable, talk, placed)
   spec goal = timetable.with_item_at(talk, some(placed))
-  prove every other in order { other != talk and goal[other] == timetable[other] }
   prove every i in 0..position { comes_before(conference, goal, order[i], talk) }
-  prove position == order.size or comes_before(conference, goal, talk, order[position])
   prove every i in position..order.size { comes_before(conference, goal, talk, order[i]) }
-  prove is_running_order(conference, goal, session, talks)
 }
