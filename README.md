@@ -58,6 +58,7 @@ The folder has five UTF-8 CSV files, as in [example/](example). Each starts with
 **Where the proofs stop:**
 - They begin with the conference as it was read, and end before the report is written. That those match the files and the printed page is only tested.
 - A speaker is known only by name. "Ann Lee" and "A. Lee" are two speakers, who may be set against each other. So are "Ann Lee" and "Ann Lee Bo Chen", or "Ann Lee (Acme)". Names that are joined by a comma, a line break or the like are refused if that could hide a double booking ([NOTES.md](NOTES.md) lists the marks), which is only tested.
+- They take the claims of Stet's libraries as given.
 - They cover the runs that finish. That the rest of the planner finishes and doesn't crash is only tested.
 
 **Checked at run time:** that the search never tries to place a talk that already has a place, and that no number overflows or index is out of range. If one failed, the command would crash and print no program.

@@ -66,6 +66,8 @@ pub fn fill_gaps(edit draft: Draft, talks: [TalkId]) {
 
 // Starts each of the session's talks as early as it can.
 fn close_up(edit draft: Draft, session: SessionId) {
+  claim Draft.change returned some(_)  // So the panic can't happen.
+
   lineups = [Lineup { session, talks: draft.sessions[session] }]
   prove is_goal(
     draft.conference,
@@ -74,9 +76,7 @@ fn close_up(edit draft: Draft, session: SessionId) {
     lineups[0].session,
     lineups[0].talks,
   )
-  undo = draft.change(lineups)
-  prove undo is not none  // The session's own talks still fit it, so the panic can't happen.
-  if undo is none { panic("a session's own talks still fit it") }
+  _ = draft.change(lineups) else panic("a session's own talks still fit it")
 }
 
 pub spec fn is_settled(draft: Draft, talk: TalkId) -> Bool {
