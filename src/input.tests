@@ -100,6 +100,11 @@ test "a name that hides another talk's speaker is refused" {
   expect complaint(:talks, "D4,Solo,\"Okafor, Cy\",5,") == "none"
 }
 
+test "a name that hides a speaker is refused in other scripts too" {
+  name = each("Cy\u{60c} Bo", "Cy\u{61b} Bo", "Cy \u{ff06} Bo", "Cy, \u{200e}Bo")
+  expect complaint(:talks, "D4,Panel,\"{name}\",5,") == looks_like_several(name)
+}
+
 test "two joined names that have a person in common are refused" {
   other = each("Ann Lee, Cy Okafor", "Bo Chen, Ann Lee", "Cy Okafor\nann lee", "Ann Lee & Bo Chen")
   expect complaint_about_speakers("Ann Lee, Bo Chen", other)

@@ -59,6 +59,28 @@ test "a speaker who's hidden in a joined name gets no program with two rooms at 
   })
 }
 
+test "a speaker whose name was typed in two ways isn't needed in two rooms at once" with scenarios {
+  (first, second) = each(
+    ("Pat O'Neil", "Pat O\u{2019}Neil"),
+    ("Ann Lee", "\u{202a}Ann Lee\u{202c}"),
+    ("Ann Lee", "Ann Lee\u{200b}"),
+    ("J. R. Roy", "J.R. Roy"),
+    ("山田 太郎", "山田太郎"),
+    ("Işık", "IŞIK"),
+  )
+  with_folder(() => {
+    write_file("in/rooms.csv", "room,seats\nHall,10\nNook,5\n")
+    write_file("in/availability.csv", "speaker,date,start,end\n")
+    write_file(
+      "in/talks.csv",
+      "id,title,speakers,minutes,topics\nA,Ants,{first},60,\nB,Bees,{second},60,\n",
+    )
+
+    result = run_command("in")
+    expect result.exit_code == 1 and result.stdout.contains("Talks placed                1 of 2")
+  })
+}
+
 test "output that can't be written exits with 3" with scenarios {
   with_folder(() => {
     process = start_command("in")
