@@ -39,6 +39,69 @@ test "names match whatever their case, spacing and way of writing accents" {
     == Talk { code: "B2", title: "Locks", minutes: 45, speakers: [1, 0], topics: [0, 1] }
 }
 
+// Each row has the ways to type one piece of a name, which a reader would take for the same.
+const pieces: List<List<Text>> = [
+  ["J", "j", "\u{ff2a}"],
+  [".", ". ", " .", "\u{ff0e}"],
+  ["O", "o"],
+  ["'", "\u{2019}", "\u{2018}", "\u{2bc}", "\u{b4}", "`", "\u{ff07}"],
+  ["fi", "FI", "Fİ", "\u{fb01}"],
+  ["ş", "Ş", "s\u{327}"],
+  ["ı", "I"],
+  [" ", "  ", "\u{a0}", "\u{3000}"],
+  ["Roy", "ROY"],
+  ["-", " - ", "\u{2010}", "\u{2011}", "\u{2013}", "\u{2212}"],
+  ["ß", "SS"],
+  ["山田", " 山田", "山 田"],
+]
+
+const invisible_marks: List<Text> = [
+  "\u{ad}",
+  "\u{200b}",
+  "\u{200d}",
+  "\u{200e}",
+  "\u{202c}",
+  "\u{2060}",
+  "\u{fe0f}",
+  "\u{feff}",
+]
+
+// For each piece, which way it's typed and any invisible mark that follows it.
+data Typing { choices: [(u8, u8?); 12] }
+
+fn Typing.name(self) -> Text {
+  var name = ""
+  for at, (way, mark) in @choices {
+    name.add(pieces[at][Int(way) % pieces[at].size])
+    if mark is some(index) { name.add(invisible_marks[Int(index) % invisible_marks.size]) }
+  }
+
+  name
+}
+
+test "a name means the same in every file, however it's typed" (first: Typing, second: Typing) {
+  (a, b) = (first.name(), second.name())
+  var files = Files {
+    ..small_files(),
+    talks: "id,title,speakers,minutes,topics\n{a},Ants,{a},5,{a}\nB,Bees,{b},5,{b}\n",
+    interests: "attendee,talks\n{a},{b}\n{b},B\n",
+    availability: "speaker,date,start,end\n{b},1970-01-01,,\n",
+  }
+
+  conference = read(files, 5)
+  expect conference.talks.all(talk => talk.speakers == [0] and talk.topics == [0])
+  expect conference.speakers[0].windows == [Span { start: 0, end: 1440 }]
+  expect "{conference.wishlists}" == "[[0, 1]]"
+  expect complaint(:rooms, "{a},5\n{b},5").ends_with("is already listed")
+  joined = "{b}{each(", ", " and ", "\n", "\u{ff0f}")}Cy"
+  expect complaint_about_speakers(a, joined).contains("looks like several speakers")
+}
+
+test "names that a reader can tell apart stay apart" {
+  (a, b) = each(("1 2", "12"), ("1.2", "12"), ("Li An", "Lian"), ("C", "C++"), ("Müller", "Muller"))
+  expect complaint(:rooms, "{a},5\n{b},5") == "none"
+}
+
 test "an attendee's rows are joined, and each mark counts once" {
   expect "{read(small_files(), 5).wishlists}" == "[[1, 0, 2], []]"
 }
