@@ -1,29 +1,29 @@
 // Builds a Conference from the organizer's files, and refuses files that disagree with each other.
 must only panic explicitly
 
-import unicode
 import ./conference {
   Changeover, Conference, Room, Seats, Span, Speaker, Talk, TalkId, TalkMinutes, are_distinct_ids,
   are_in_order, minutes_per_day,
 }
 import ./joined_names { possible_people }
 import ./sheet { Row, Sheet, tidied }
+import ./spelling
 
 // The text of each file.
 pub data Files { talks: Text, rooms: Text, slots: Text, interests: Text, availability: Text }
 
-// Numbers names in the order that they first appear, whatever their case.
+// Numbers names in the order that they first appear, however they're typed.
 type Names { ids: Map<Text, Size> = Map(), spellings: List<Text> = [] }
   claim every _, id in @ids { id < @spellings.size }
 
-fn Names.find(self, name: Str) -> Size? { @ids.get(unicode.name_key(name)) }
+fn Names.find(self, name: Str) -> Size? { @ids.get(spelling.key(name)) }
 
 fn Names.find_or_add(edit self, name: Str) -> Size {
   claim result < @spellings.size and @spellings.size >= old @spellings.size
 
   if @find(name) is some(id) { return id }
   id = @spellings.size
-  @ids[unicode.name_key(name)] = id
+  @ids[spelling.key(name)] = id
   @spellings.push(name)
   id
 }
@@ -86,7 +86,7 @@ fn refuse_joined_speakers(talks: Str) {
   Sheet.talks.each_row(talks, row => {
     for name in row.list_as_typed("speakers") {
       for person in possible_people(name) {
-        names_by_person.get_or_insert(person, Set()).add(unicode.name_key(tidied(name)))
+        names_by_person.get_or_insert(person, Set()).add(spelling.key(name))
       }
     }
   })
@@ -96,7 +96,7 @@ fn refuse_joined_speakers(talks: Str) {
       name = tidied(typed)
       for person in possible_people(typed) {
         names = names_by_person.get(person) else panic("the first pass saw every name")
-        if person != unicode.name_key(name) and names.size > 1 {
+        if person != spelling.key(name) and names.size > 1 {
           fail row.mistake(
             "\"{name}\" looks like several speakers, who need a ; between them. "
               + "If it's one, write it on one line, with only spaces between its parts"

@@ -1,10 +1,11 @@
 // Finds the people who may be hidden in one speaker's name, such as "Ann Lee & Bo Chen".
 import unicode
+import ./spelling
 
-const joining_marks = ",&/+|•·，、；"
+const joining_marks = ",;&/+|•·、\u{60c}\u{61b}"  // The last two are the Arabic , and ;
 const joining_words = ["and", "with"]
 
-// Returns the name key of each person that the name may stand for. A line break may separate two
+// Returns the key of each person that the name may stand for. A line break may separate two
 // people or just wrap one name, so it's read both ways.
 pub fn possible_people(name: Str) -> Set<Text> {
   lines = unicode.split_where(name, c => c is '\t'..='\r' | '\u{2028}' | '\u{2029}')
@@ -13,9 +14,9 @@ pub fn possible_people(name: Str) -> Set<Text> {
 
 fn parts(name: Str) -> List<Text> {
   var found = List<Text>()
-  for piece in unicode.split_where(unicode.name_key(name), c => joining_marks.chars.has(c)) {
+  for piece in unicode.split_where(spelling.plain(name), c => joining_marks.chars.has(c)) {
     for words in unicode.words(piece).split_where(word => joining_words.has(word)) {
-      if not words.is_empty() { found.push(words.join(" ")) }
+      if not words.is_empty() { found.push(spelling.key(words.join(" "))) }
     }
   }
 

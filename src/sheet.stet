@@ -3,6 +3,7 @@ import csv
 import unicode
 import ./clock
 import ./conference { Span }
+import ./spelling
 
 // A file may have its columns in any order, and others beside them.
 pub table Sheet | columns: Str {
@@ -28,7 +29,7 @@ pub fn Sheet.each_row(self, text: Str, visit: fn(Row) fails Mistake) {
   (header, _) = text.trim_start().cut('\n')
   {
     var reader = csv.named_reader(text, csv.guess_separator(header))
-    reader.rename_columns(name => unicode.name_key(name))
+    reader.rename_columns(name => spelling.key(name))
     for column in @columns.words() {
       if not reader.names.has(column) {
         fail Mistake { sheet: self, line: 1, message: "there's no column called {column}" }
@@ -76,7 +77,7 @@ pub fn Row.list_as_typed(self, column: Str) -> List<Str> {
   @cell_as_typed(column)
     .split(';')
     .map(item => unicode.trim(item))
-    .filter(item => not item.is_empty())
+    .filter(item => not spelling.key(item).is_empty())
 }
 
 pub fn Row.number(self, column: Str) -> Int {

@@ -29,6 +29,12 @@ test "a list is split at semicolons, even where most rows have one" {
   expect lists == ["a|b|c", "", "a|b"]
 }
 
+test "an item that's only an invisible mark isn't an item" {
+  Sheet.interests.each_row("attendee,talks\nann,a; \u{200b}\n", row => {
+    expect row.list("talks") == ["a"]
+  })
+}
+
 test "a mistake says where it is" {
   expect complaint(:rooms, each("", "name,seats\n"))
     == "rooms.csv, line 1: there's no column called room"
