@@ -45,9 +45,20 @@ test "bad input exits with 2, and prints no program" with scenarios {
 
 test "a speaker who's hidden in a joined name gets no program with two rooms at once"
     with scenarios {
-  speakers = each(("Ann, Bo", "Ann, Cy"), ("Ann\nBo", "Ann"))
+  speakers = each(
+    ("Ann, Bo", "Ann, Cy"),
+    ("Ann\nBo", "Ann"),
+    ("Ann Lee (with Bo Chen)", "Bo Chen"),
+    ("Ann Lee and Bo Chen.", "Bo Chen"),
+    ("Ann Lee - Bo Chen", "Ann Lee"),
+    ("Ann Lee w/ Bo Chen", "Ann Lee"),
+    ("山田太郎・鈴木花子", "山田太郎"),
+    ("Ann Lee (Acme)", "Ann Lee"),
+    ("Lee, Ann", "Ann Lee"),
+  )
   with_folder(() => {
     write_file("in/rooms.csv", "room,seats\nHall,10\nNook,5\n")
+    write_file("in/availability.csv", "speaker,date,start,end\n")
     write_file(
       "in/talks.csv",
       "id,title,speakers,minutes,topics\nA,Ants,\"{speakers.0}\",60,\nB,Bees,\"{speakers.1}\",60,\n",
