@@ -153,8 +153,10 @@ fn looks_like_several(name: Str) -> Text {
 
 // Adds two talks with these cells for their speakers.
 fn complaint_about_speakers(first: Str, second: Str) -> Text {
-  complaint(:talks, "D4,Panel,\"{first}\",60,\nE5,Panel,\"{second}\",60,")
+  complaint(:talks, "D4,Panel,{quoted(first)},60,\nE5,Panel,{quoted(second)},60,")
 }
+
+fn quoted(cell: Str) -> Text { "\"{cell.replace("\"", "\"\"")}\"" }
 
 test "a name that hides another talk's speaker is refused" {
   name =
@@ -184,6 +186,54 @@ test "names that can't hide a double booking are accepted" {
   expect complaint_about_speakers("Ann Lee, Bo Chen", each("ann lee,  bo chen", "Cy, Di")) == "none"
   expect complaint_about_speakers("Ann Lee;\nBo Chen", "Ann Lee") == "none"
   expect complaint_about_speakers(each("Ann\nLee", "Mary Ann Lee"), "Ann Lee") == "none"
+}
+
+// Each person's given names and surname.
+const people: List<(Text, Text)> = [
+  ("Ann", "Lee"),
+  ("J. R.", "Roy"),
+  ("Mary-Jo", "O'Neil"),
+  ("Ольга", "Ким"),
+  ("山田", "太郎"),
+]
+
+// Returns the ways to show where a name begins or ends.
+fn edges() -> List<Text> {
+  marks = `!"#$%&()*+,/:<=>?[\]^{|}~` + "«»“”•·（）「」【】・、，،→"
+  marks.char_list().map(c => "{c}")
+    + [" - ", " — ", "\n", "\u{85}", "\u{2028}", " and ", " (with ", " w/ ", ".) ", "', '"]
+}
+
+// A cell that names one person, and may have other text before or after that.
+data Credit { is_surname_first: Bool, before: u8?, after: u8? }
+
+fn Credit.cell(self, given: Str, surname: Str) -> Text {
+  var cell = if @is_surname_first { "{surname}, {given}" } else { "{given} {surname}" }
+  if @before is some(at) { cell = "Cy Okafor{edges()[Int(at) % edges().size]}{cell}" }
+  if @after is some(at) { cell += "{edges()[Int(at) % edges().size]}Acme" }
+  cell
+}
+
+test "a speaker who's named in another talk's cell is never taken for somebody else" (
+  credit: Credit,
+  comes_first: Bool,
+) {
+  (given, surname) = people[each(0..people.size)]
+  (name, cell) = ("{given} {surname}", credit.cell(given, surname))
+  (first, second) = if comes_first { (cell, name) } else { (name, cell) }
+  refusal = complaint_about_speakers(first, second)
+  if cell == name { expect refusal == "none" } else { expect refusal.contains("several speakers") }
+}
+
+test "punctuation alone doesn't make two different speakers suspect" (credit: Credit) {
+  (given, surname) = people[each(0..people.size)]
+  other = each("Ed {surname}", "{given} Moss", "Di {given} {surname}", "Ed Moss-{surname}")
+  expect complaint_about_speakers(credit.cell(given, surname), other) == "none"
+}
+
+test "speakers may share an employer in brackets, or be told apart by one" {
+  other = each("Bo Chen (Acme)", "Ann Lee (Initech)")
+  expect complaint_about_speakers("Ann Lee (Acme)", other) == "none"
 }
 
 fn damaged(text: Str, position: u16, new_byte: u8?) -> Text {
