@@ -57,7 +57,7 @@ The folder has five UTF-8 CSV files, as in [example/](example). Each starts with
 
 **Where the proofs stop:**
 - They begin with the conference as it was read, and end before the report is written. That those match the files and the printed page is only tested.
-- A speaker is known only by name. "Ann Lee" and "A. Lee" are two speakers, who may be set against each other. So are "Ann Lee" and "Ann Lee Bo Chen", or "Ann Lee (Acme)". Names that are joined by a comma, a line break or the like are refused if that could hide a double booking ([NOTES.md](NOTES.md) lists the marks), which is only tested.
+- A speaker is known only by name. "Ann Lee" and "A. Lee" are two speakers, who may be set against each other. So are "Ann Lee" and "Dr. Ann Lee" or "Ann Lee Bo Chen". A name such as "Ann Lee, Bo Chen", "Ann Lee (Acme)" or "Lee, Ann" is refused beside "Ann Lee" ([NOTES.md](NOTES.md) has the rule), which is only tested.
 - They take the claims of Stet's libraries as given.
 - They cover the runs that finish. That the rest of the planner finishes and doesn't crash is only tested.
 

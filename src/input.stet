@@ -5,7 +5,7 @@ import ./conference {
   Changeover, Conference, Room, Seats, Span, Speaker, Talk, TalkId, TalkMinutes, are_distinct_ids,
   are_in_order, minutes_per_day,
 }
-import ./joined_names { possible_people }
+import ./joined_names { possible_mentions, possible_people }
 import ./sheet { Row, Sheet, tidied }
 import ./spelling
 
@@ -80,7 +80,7 @@ pub fn read(files: Files, changeover: Changeover) -> Conference {
 }
 
 // "Ann Lee, Bo Chen" reads as one speaker, who could then be set against a talk by "Ann Lee" or by
-// "Ann Lee, Cy Okafor". So no two speakers' names may have a person in common.
+// "Ann Lee, Cy Okafor". So no speaker's name may mention a person who's in another's.
 fn refuse_joined_speakers(talks: Str) {
   var names_by_person = Map<Text, Set<Text>>()
   Sheet.talks.each_row(talks, row => {
@@ -94,9 +94,10 @@ fn refuse_joined_speakers(talks: Str) {
   Sheet.talks.each_row(talks, row => {
     for typed in row.list_as_typed("speakers") {
       name = tidied(typed)
-      for person in possible_people(typed) {
-        names = names_by_person.get(person) else panic("the first pass saw every name")
-        if person != spelling.key(name) and names.size > 1 {
+      key = spelling.key(name)
+      for mention in possible_mentions(typed) {
+        names = names_by_person.get(mention) else continue
+        if mention != key and names.any(other => other != key) {
           fail row.mistake(
             "\"{name}\" looks like several speakers, who need a ; between them. "
               + "If it's one, write it on one line, with only spaces between its parts"

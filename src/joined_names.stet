@@ -2,29 +2,83 @@
 import unicode
 import ./spelling
 
-const joining_marks = ",;&/+|•·、\u{60c}\u{61b}"  // The last two are the Arabic , and ;
+const joining_marks = ",;&/+|•·・、\u{60c}\u{61b}"  // The last two are the Arabic , and ;
 const joining_words = ["and", "with"]
+const inner_marks = "'-._@"  // One name or address may have these inside it.
 
-// Returns the key of each person that the name may stand for. A line break may separate two
-// people or just wrap one name, so it's read both ways.
+// Returns the key of each person that the name may stand for, without any punctuation.
 pub fn possible_people(name: Str) -> Set<Text> {
-  lines = unicode.split_where(name, c => c is '\t'..='\r' | '\u{2028}' | '\u{2029}')
-  Set.of(parts(name) + lines.flat_map(line => parts(line)))
+  Set.of(readings(name).flat_map(reading => parts(reading)).map(pieces => key_of(pieces)))
 }
 
-fn parts(name: Str) -> List<Text> {
-  var found = List<Text>()
-  for piece in unicode.split_where(spelling.plain(name), c => joining_marks.chars.has(c)) {
-    for words in unicode.words(piece).split_where(word => joining_words.has(word)) {
-      if not words.is_empty() { found.push(spelling.key(words.join(" "))) }
+// Adds whatever else punctuation sets off. That needn't be a person: "Ann Lee (Acme)" may be the
+// speaker "Ann Lee", but has nobody in common with "Bo Chen (Acme)".
+pub fn possible_mentions(name: Str) -> Set<Text> {
+  var mentions = possible_people(name)
+  for reading in readings(name) {
+    pieces = parts(reading).flat_map(part => copy part)
+    mentions.extend(pieces)
+
+    // Two pieces may be one name, in either order, as in "Lee, Ann".
+    for at in 1..pieces.size {
+      pair = pieces[at - 1..at + 1]
+      mentions.extend([key_of(pair), key_of(pair.reversed())])
     }
+  }
+
+  mentions
+}
+
+// A line break may separate two people or just wrap one name, so it's read both ways.
+fn readings(name: Str) -> List<Str> {
+  [name] + unicode.split_where(name, c => c is '\t'..='\r' | '\u{85}' | '\u{2028}' | '\u{2029}')
+}
+
+// Splits a name at whatever joins two people, and each part into pieces at its other punctuation.
+fn parts(name: Str) -> List<List<Text>> {
+  var found = List<List<Text>>()
+  for words in unicode.words(marked(name)).split_where(word => is_joiner(word)) {
+    pieces = words
+      .split_where(word => word == "|")
+      .map(piece => spelling.key(piece.join(" ")))
+      .filter(piece => not piece.is_empty())
+    if not pieces.is_empty() { found.push(pieces) }
   }
 
   found
 }
 
+fn is_joiner(word: Str) -> Bool { word == ";" or joining_words.has(word) }
+
+// Leaves only words, with a ; for a mark that joins people and a | for one that sets text off.
+fn marked(name: Str) -> Text {
+  var text = ""
+  for c in spelling.plain(name.replace(" w/", "/")).replace(" - ", ":").chars {
+    if joining_marks.chars.has(c) {
+      text.add(" ; ")
+    } else if inner_marks.chars.has(c) {
+      text.push(' ')
+    } else if unicode.is_punctuation_or_symbol(c) {
+      text.add(" | ")
+    } else {
+      text.push_char(c)
+    }
+  }
+
+  text
+}
+
+fn key_of(pieces: [Text]) -> Text { spelling.key(pieces.join(" ")) }
+
 test "a name is split at whatever joins two people, and nowhere else" {
   expect possible_people("Ann  Lee, Bo, AND Cy").keys() == ["ann lee", "bo", "cy"]
   expect possible_people("Ann Lee\r\nBo").keys() == ["ann lee bo", "ann lee", "bo"]
   expect possible_people("Sandy O'Neil-Witham Jr. (Acme)").size == 1
+  expect possible_people(each("Ann (with Bo).", "Ann w/ Bo")).keys() == ["ann", "bo"]
+  expect possible_people("Ann W/Bo C").keys() == ["ann w", "bo c"]
+}
+
+test "a mention is set off by punctuation that a name can't have inside it" {
+  expect possible_mentions("J. O'Neil-Roy").keys() == ["j o neil roy"]
+  expect possible_mentions("Ann\u{a0}- Acme").keys() == ["ann acme", "ann", "acme", "acme ann"]
 }
