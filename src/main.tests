@@ -70,6 +70,17 @@ test "a speaker who's hidden in a joined name gets no program with two rooms at 
   })
 }
 
+test "a name that may be another speaker's is refused with that speaker's name" with scenarios {
+  with_folder(() => {
+    write_file(
+      "in/talks.csv",
+      "id,title,speakers,minutes,topics\nA,Ants,Ann,30,\nB,Bees,\"Ann, PhD\",30,\n",
+    )
+
+    expect run_command("in").stderr.contains(`"Ann" on line 2`)
+  })
+}
+
 test "a speaker whose name was typed in two ways isn't needed in two rooms at once" with scenarios {
   (first, second) = each(
     ("Pat O'Neil", "Pat O\u{2019}Neil"),
