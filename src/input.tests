@@ -222,7 +222,14 @@ test "a speaker who's named in another talk's cell is never taken for somebody e
   (name, cell) = ("{given} {surname}", credit.cell(given, surname))
   (first, second) = if comes_first { (cell, name) } else { (name, cell) }
   refusal = complaint_about_speakers(first, second)
-  if cell == name { expect refusal == "none" } else { expect refusal.contains("several speakers") }
+  if cell == name {
+    expect refusal == "none"
+    return
+  }
+
+  // The organizer can only make the names agree if they're shown both, and where they are.
+  expect refusal.contains("\"{tidied(first)}\"") and refusal.contains("line 5")
+  expect refusal.contains("\"{tidied(second)}\"") and refusal.contains("line 6")
 }
 
 test "punctuation alone doesn't make two different speakers suspect" (credit: Credit) {
