@@ -79,30 +79,34 @@ pub fn read(files: Files, changeover: Changeover) -> Conference {
   }
 }
 
+// A speaker's name, where it appears in talks.csv.
+type Listing { name: Text, key: Text, line: Int }
+
 // "Ann Lee, Bo Chen" reads as one speaker, who could then be set against a talk by "Ann Lee" or by
 // "Ann Lee, Cy Okafor". So no speaker's name may mention a person who's in another's.
 fn refuse_joined_speakers(talks: Str) {
-  var names_by_person = Map<Text, Set<Text>>()
+  var listings_by_person = Map<Text, List<Listing>>()
   Sheet.talks.each_row(talks, row => {
-    for name in row.list_as_typed("speakers") {
-      for person in possible_people(name) {
-        names_by_person.get_or_insert(person, Set()).add(spelling.key(name))
+    for typed in row.list_as_typed("speakers") {
+      listing = Listing { name: tidied(typed), key: spelling.key(typed), line: row.line }
+      for person in possible_people(typed) {
+        listings_by_person.get_or_insert(person, []).push(listing)
       }
     }
   })
 
   Sheet.talks.each_row(talks, row => {
     for typed in row.list_as_typed("speakers") {
-      name = tidied(typed)
-      key = spelling.key(name)
+      key = spelling.key(typed)
       for mention in possible_mentions(typed) {
-        names = names_by_person.get(mention) else continue
-        if mention != key and names.any(other => other != key) {
-          fail row.mistake(
-            "\"{name}\" looks like several speakers, who need a ; between them. "
-              + "If it's one, write it on one line, with only spaces between its parts"
-          )
-        }
+        if mention == key { continue }  // The longer of the two names is the one to report.
+        listings = listings_by_person.get(mention) else continue
+        other = listings.first_where(listing => listing.key != key) else continue
+        fail row.mistake(
+          "\"{tidied(typed)}\" may have a speaker in common with \"{other.name}\" on line {other.line}. "
+            + "Put a ; between people, and write anyone who's in both the same way. "
+            + "If nobody is, write each person on one line, with only spaces inside their name"
+        )
       }
     }
   })

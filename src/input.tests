@@ -94,7 +94,7 @@ test "a name means the same in every file, however it's typed" (first: Typing, s
   expect "{conference.wishlists}" == "[[0, 1]]"
   expect complaint(:rooms, "{a},5\n{b},5").ends_with("is already listed")
   joined = "{b}{each(", ", " and ", "\n", "\u{ff0f}")}Cy"
-  expect complaint_about_speakers(a, joined).contains("looks like several speakers")
+  expect complaint_about_speakers(a, joined).contains("may have a speaker in common")
 }
 
 test "names that a reader can tell apart stay apart" {
@@ -146,9 +146,10 @@ test "a mark or a window for something unknown is refused" {
     == `availability.csv, line 4: end must be a time such as 14:30, but is ""`
 }
 
-fn looks_like_several(name: Str) -> Text {
-  "talks.csv, line 5: \"{name}\" looks like several speakers, who need a ; between them. "
-    + "If it's one, write it on one line, with only spaces between its parts"
+fn may_share_speaker(name: Str, other: Str, other_line: Int) -> Text {
+  "talks.csv, line 5: \"{name}\" may have a speaker in common with \"{other}\" on line {other_line}. "
+    + "Put a ; between people, and write anyone who's in both the same way. "
+    + "If nobody is, write each person on one line, with only spaces inside their name"
 }
 
 // Adds two talks with these cells for their speakers.
@@ -161,25 +162,27 @@ fn quoted(cell: Str) -> Text { "\"{cell.replace("\"", "\"\"")}\"" }
 test "a name that hides another talk's speaker is refused" {
   name =
     each("Cy, Bo", "Bo & Cy", "Cy and bo", "CY AND BO", "Cy/Bo", "Cy + Bo", "Cy with Bo", "Bo,")
-  expect complaint(:talks, "D4,Panel,\"{name}\",5,") == looks_like_several(name)
+  expect complaint(:talks, "D4,Panel,\"{name}\",5,") == may_share_speaker(name, "Bo", 3)
   expect complaint(:talks, "D4,Solo,\"Okafor, Cy\",5,") == "none"
 }
 
 test "a name that hides a speaker is refused in other scripts too" {
   name = each("Cy\u{60c} Bo", "Cy\u{61b} Bo", "Cy \u{ff06} Bo", "Cy, \u{200e}Bo")
-  expect complaint(:talks, "D4,Panel,\"{name}\",5,") == looks_like_several(name)
+  expect complaint(:talks, "D4,Panel,\"{name}\",5,") == may_share_speaker(name, "Bo", 3)
 }
 
 test "two joined names that have a person in common are refused" {
   other = each("Ann Lee, Cy Okafor", "Bo Chen, Ann Lee", "Cy Okafor\nann lee", "Ann Lee & Bo Chen")
   expect complaint_about_speakers("Ann Lee, Bo Chen", other)
-    == looks_like_several("Ann Lee, Bo Chen")
+    == may_share_speaker("Ann Lee, Bo Chen", tidied(other), 6)
 }
 
 test "speakers on two lines of a cell can't hide one who has another talk" {
   cell = "Ann Lee{each("\n", "\r\n", "\r", "\t")}Bo Chen"
-  expect complaint_about_speakers(cell, "Ann Lee") == looks_like_several("Ann Lee Bo Chen")
-  expect complaint_about_speakers("Ann\nLee, Di", "Ann Lee") == looks_like_several("Ann Lee, Di")
+  expect complaint_about_speakers(cell, "Ann Lee")
+    == may_share_speaker("Ann Lee Bo Chen", "Ann Lee", 6 + cell.count("\n"))
+  expect complaint_about_speakers("Ann\nLee, Di", "Ann Lee")
+    == may_share_speaker("Ann Lee, Di", "Ann Lee", 7)
 }
 
 test "names that can't hide a double booking are accepted" {
@@ -229,7 +232,8 @@ test "a speaker who's named in another talk's cell is never taken for somebody e
 
   // The organizer can only make the names agree if they're shown both, and where they are.
   expect refusal.contains("\"{tidied(first)}\"") and refusal.contains("line 5")
-  expect refusal.contains("\"{tidied(second)}\"") and refusal.contains("line 6")
+  second_line = 6 + first.count("\n")
+  expect refusal.contains("\"{tidied(second)}\"") and refusal.contains("line {second_line}")
 }
 
 test "punctuation alone doesn't make two different speakers suspect" (credit: Credit) {

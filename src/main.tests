@@ -66,7 +66,7 @@ test "a speaker who's hidden in a joined name gets no program with two rooms at 
 
     result = run_command("in")
     expect result.exit_code == 2 and result.stdout == ""
-    expect result.stderr.contains("looks like several speakers")
+    expect result.stderr.contains("may have a speaker in common")
   })
 }
 
