@@ -20,6 +20,17 @@ test "a spreadsheet's export is read as it comes" {
   expect rooms_in(each("room;seats\nA,B;5\n", "room\tseats\nA,B\t5")) == ["A,B=5"]
 }
 
+test "other columns and blank rows are ignored" {
+  text = each(
+    "room,seats,Notes,notes\nHall,5,,\n",
+    "room,seats,kit (mic; screen; board; lamp)\nHall,5,mic\n",
+    "\"Floor\nnumber\";room;seats\n2;Hall;5\n",
+    ",\nroom,seats\nHall,5\n",
+    "room,seats\nHall,5\n \n",
+  )
+  expect rooms_in(text) == ["Hall=5"]
+}
+
 test "a list is split at semicolons, even where most rows have one" {
   var lists = List<Text>()
   Sheet.interests.each_row("attendee,talks\nann,a; b;;c;\nbo,\ncy,a;b\n", row => {
