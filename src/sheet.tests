@@ -31,6 +31,30 @@ test "other columns and blank rows are ignored" {
   expect rooms_in(text) == ["Hall=5"]
 }
 
+const scraps: List<Text> = ["notes", "Notes", ",", ";", "\t", "|", "\"", "\n", " "]
+
+// A column that the sheet doesn't need, with the same text in its heading and its cells.
+data Extra { position: u8, scraps: List<u8> }
+
+test "a table reads the same whatever columns and blank rows are around it" (
+  extras: List<Extra>,
+  blank_rows: [Bool; 4],
+) {
+  var rows: List<List<Text>> = [["room", "seats"], ["Hall, east", "80"], ["Nook; top", "5"]]
+  for extra in extras {
+    text = extra.scraps.map(at => scraps[Int(at) % scraps.size]).join("")
+    for edit row in rows { row.insert(Int(extra.position) % (row.size + 1), text) }
+  }
+
+  for at, is_blank in reverse blank_rows {
+    if is_blank { rows.insert(at, List.filled(at + 1, " ")) }
+  }
+
+  var writer = csv.Writer.for_programs(each(',', ';', '\t', '|'))
+  for row in rows { writer.write_row(row) }
+  expect rooms_in(writer.take_text()) == ["Hall, east=80", "Nook; top=5"]
+}
+
 test "a list is split at semicolons, even where most rows have one" {
   var lists = List<Text>()
   Sheet.interests.each_row("attendee,talks\nann,a; b;;c;\nbo,\ncy,a;b\n", row => {
