@@ -34,4 +34,5 @@ SPEC.md leaves these open. Each has the answer that the program uses today.
 - The first mistake in the input stops the run, with its file and line. That includes a mark for an unknown talk, availability for an unknown speaker, a repeated talk id or room, and a talk of over 1,440 minutes.
 - A speaker's name is refused if it may be several people, and one of them is another speaker or a part of another such name. The parts are what lies between commas, line breaks, tabs, "&", "/", "+", "|", bullets, "and", "with" or "w/".
 - A name is also refused if other punctuation sets off such a speaker or part inside it, as in "Ann Lee (Acme)" or "Ann Lee - Bo Chen" beside "Ann Lee", or if it has one back to front, as in "Lee, Ann". So are two names that differ only in punctuation. An apostrophe, full stop, "_", "@" or unspaced hyphen sets nothing off. "Ann Lee (Acme)" beside "Bo Chen (Acme)" or "Ann Lee (Initech)" is two speakers.
+- Cells may be separated by commas, semicolons, tabs or "|". Blank rows are skipped, even above the column names. A column that's needed can't be repeated.
 - All five files are required, though a file may have only its column names.

@@ -24,27 +24,59 @@ pub Mistake is Shown {
 
 pub type Row { sheet: Sheet, pub readonly line: Int, cells: Map<Text, Text> }
 
-// Skips the rows of empty cells that spreadsheets leave behind.
+const separators: List<csv.Separator> = [',', ';', '\t', '|']
+
+// This doesn't use csv.named_reader, which refuses a repeated heading even if nobody needs it.
 pub fn Sheet.each_row(self, text: Str, visit: fn(Row) fails Mistake) {
-  (header, _) = text.trim_start().cut('\n')
   {
-    var reader = csv.named_reader(text, csv.guess_separator(header))
-    reader.rename_columns(name => spelling.key(name))
+    var reader = csv.reader(text, @separator(text))
+    _ = next_filled_row(edit reader)
+    names = reader.row.map(name => spelling.key(name))
     for column in @columns.words() {
-      if not reader.names.has(column) {
-        fail Mistake { sheet: self, line: 1, message: "there's no column called {column}" }
+      count = names.count(name => name == column)
+      if count != 1 {
+        amount = if count == 0 { "no" } else { "more than one" }
+        fail Mistake {
+          sheet: self,
+          line: reader.line,
+          message: "there's {amount} column called {column}",
+        }
       }
     }
 
-    while reader.next() {
-      if reader.row.all(cell => unicode.trim(cell).is_empty()) { continue }
+    while next_filled_row(edit reader) {
+      if reader.row.size != names.size {
+        fail csv.ParseError { line: reader.line, kind: :wrong_cell_count }
+      }
+
       var cells = Map<Text, Text>()
-      for at, name in reader.names { cells[name] = reader.row[at] }
+      for at, name in names { cells[name] = reader.row[at] }
       visit(Row { sheet: self, line: reader.line, cells })
     }
   } catch csv.ParseError(e) {
     fail Mistake { sheet: self, line: e.line, message: "{e.kind.message()}" }
   }
+}
+
+// Returns the separator that finds the most of the sheet's columns. Counting marks wouldn't do,
+// since the other headings and the lists may have any of them.
+fn Sheet.separator(self, text: Str) -> csv.Separator {
+  separators.max_by(separator => {
+    var reader = csv.reader(text, separator)
+    _ = next_filled_row(edit reader) catch csv.ParseError(_) { return -1 }
+
+    // A key ignores spacing, so a tab that separates cells could pass for part of a heading.
+    reader.row.count(name => not name.has('\t') and @columns.words().has(spelling.key(name)))
+  }) else panic("there are separators")
+}
+
+// Skips the rows of empty cells that spreadsheets leave behind.
+fn next_filled_row(edit reader: csv.Reader) -> Bool {
+  while reader.next() {
+    if reader.row.any(cell => not unicode.trim(cell).is_empty()) { return true }
+  }
+
+  false
 }
 
 pub fn Row.mistake(self, message: Str) -> Mistake {

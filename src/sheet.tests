@@ -25,6 +25,7 @@ test "other columns and blank rows are ignored" {
     "room,seats,Notes,notes\nHall,5,,\n",
     "room,seats,kit (mic; screen; board; lamp)\nHall,5,mic\n",
     "\"Floor\nnumber\";room;seats\n2;Hall;5\n",
+    "room\t,\tseats\nHall\t\t5\n",
     ",\nroom,seats\nHall,5\n",
     "room,seats\nHall,5\n \n",
   )
@@ -71,8 +72,14 @@ test "an item that's only an invisible mark isn't an item" {
 }
 
 test "a mistake says where it is" {
-  expect complaint(:rooms, each("", "name,seats\n"))
+  expect complaint(:rooms, each("", ",\n", "name,seats\n"))
     == "rooms.csv, line 1: there's no column called room"
+  expect complaint(:rooms, each("\n;\nname;seats\n", "\n\n\"name\";\"size\"\n"))
+    == "rooms.csv, line 3: there's no column called room"
+  expect complaint(:rooms, "room,seats,Seats\n")
+    == "rooms.csv, line 1: there's more than one column called seats"
+  expect complaint(:rooms, "room,seats\nA\n")
+    == "rooms.csv, line 2: a row has a different number of cells than the header"
   expect complaint(:rooms, "room,seats\nA,1\n\n ,2\n") == "rooms.csv, line 4: room is empty"
   expect complaint(:rooms, "room,seats\nA,many\n")
     == `rooms.csv, line 2: seats must be a whole number, but is "many"`
