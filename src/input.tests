@@ -138,6 +138,10 @@ test "repeated names, numbers out of range and overlapping slots are refused" {
     == "slots.csv, line 4: this overlaps an earlier slot"
 }
 
+test "marks with no attendee are refused, even if the cell has an invisible mark" {
+  expect complaint(:interests, "\u{200b},A1") == "interests.csv, line 6: attendee is empty"
+}
+
 test "a mark or a window for something unknown is refused" {
   expect complaint(:interests, "cy,A1;Z9") == `interests.csv, line 6: no talk has the id "Z9"`
   expect complaint(:availability, "Zoe Lee,1970-01-01,,")
