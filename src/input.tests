@@ -142,6 +142,24 @@ test "marks with no attendee are refused, even if the cell has an invisible mark
   expect complaint(:interests, "\u{200b},A1") == "interests.csv, line 6: attendee is empty"
 }
 
+test "a cell that looks empty means what an empty cell does" (marks: List<u8>, emptied: [Bool; 5]) {
+  (sheet, cells) = each(
+    (Sheet.talks, "D4,Solo,Cy,5,Web"),
+    (Sheet.rooms, "Nook,5"),
+    (Sheet.slots, "1970-01-02,1:00,2:00"),
+    (Sheet.interests, "cy,A1"),
+    (Sheet.availability, "Bo,1970-01-03,1:00,2:00"),
+  )
+
+  blank = marks.map(at => invisible_marks[Int(at) % invisible_marks.size]).join(" ")
+  var empty_row = cells.split(',').map(cell => "{cell}"), blank_row = copy empty_row
+  for at in 0..empty_row.size {
+    if emptied[at] { (empty_row[at], blank_row[at]) = ("", blank) }
+  }
+
+  expect complaint(sheet, blank_row.join(",")) == complaint(sheet, empty_row.join(","))
+}
+
 test "a mark or a window for something unknown is refused" {
   expect complaint(:interests, "cy,A1;Z9") == `interests.csv, line 6: no talk has the id "Z9"`
   expect complaint(:availability, "Zoe Lee,1970-01-01,,")
