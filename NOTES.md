@@ -29,6 +29,7 @@ SPEC.md leaves these open. Each has the answer that the program uses today.
 - People who face the same choice between overlapping talks are divided evenly among them.
 - If a slot has rooms to spare, the smallest stay empty.
 - Ids, names and topics match whatever their case, invisible marks, width of letters and style of apostrophe, quote or hyphen. Turkish ı counts as i, but other accents differ. Spacing is ignored, except that a space between two letters or digits can't be left out, unless they're Chinese, Japanese or Korean.
+- A cell with only spaces and invisible marks is empty.
 - A repeated mark counts once.
 - Slots and availability lie within one day, and may end at 24:00. All times are on the venue's clock. A speaker's times that touch or overlap are joined.
 - The first mistake in the input stops the run, with its file and line. That includes a mark for an unknown talk, availability for an unknown speaker, a repeated talk id or room, and a talk of over 1,440 minutes.

@@ -73,7 +73,7 @@ fn Sheet.separator(self, text: Str) -> csv.Separator {
 // Skips the rows of empty cells that spreadsheets leave behind.
 fn next_filled_row(edit reader: csv.Reader) -> Bool {
   while reader.next() {
-    if reader.row.any(cell => not unicode.trim(cell).is_empty()) { return true }
+    if reader.row.any(cell => not spelling.looks_empty(cell)) { return true }
   }
 
   false
@@ -87,7 +87,8 @@ pub fn Row.mistake(self, message: Str) -> Mistake {
 pub fn tidied(text: Str) -> Text { unicode.words(text).join(" ") }
 
 fn Row.cell_as_typed(self, column: Str) -> Str {
-  @cells.get(column) else panic("the column is one of the sheet's")
+  cell = @cells.get(column) else panic("the column is one of the sheet's")
+  if spelling.looks_empty(cell) { "" } else { cell }
 }
 
 // Returns a cell that may be empty, with its spacing tidied.
@@ -109,7 +110,7 @@ pub fn Row.list_as_typed(self, column: Str) -> List<Str> {
   @cell_as_typed(column)
     .split(';')
     .map(item => unicode.trim(item))
-    .filter(item => not spelling.key(item).is_empty())
+    .filter(item => not spelling.looks_empty(item))
 }
 
 pub fn Row.number(self, column: Str) -> Int {

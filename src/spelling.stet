@@ -14,6 +14,10 @@ pub fn key(name: Str) -> Text {
   joined
 }
 
+pub fn looks_empty(text: Str) -> Bool {
+  text.chars.all(c => c.is_space() or unicode.is_default_ignorable(c))
+}
+
 // A space is all that tells "1 2" from "12", but "J. R. Roy" and "山田 太郎" read the same without.
 fn needs_spaces(c: Char) -> Bool {
   not unicode.is_punctuation_or_symbol(c) and unicode.char_width(c) < 2
