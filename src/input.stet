@@ -39,6 +39,8 @@ fn Names.find_or_add_all(edit self, names: [Text]) -> List<Size> {
 
 // Adds the name that identifies a row, which no earlier row may have.
 fn Names.add_new(edit self, row: Row, column: Str) -> Text {
+  claim if succeeds { @spellings.size == old @spellings.size + 1 }
+
   name = row.text(column)
   if @find(name) is not none { fail row.mistake("{column} \"{name}\" is already listed") }
   _ = @find_or_add(name)
