@@ -87,10 +87,10 @@ type Listing { name: Text, key: Text, line: Int }
 // "Ann Lee, Bo Chen" reads as one speaker, who could then be set against a talk by "Ann Lee" or by
 // "Ann Lee, Cy Okafor". So no speaker's name may mention a person who's in another's.
 fn refuse_joined_speakers(talks: Str) {
-  var listings_by_person = Map<Text, List<Listing>>()
+  var listings_by_person = Map<Text, List<Frozen<Listing>>>()
   Sheet.talks.each_row(talks, row => {
     for typed in row.list_as_typed("speakers") {
-      listing = Listing { name: tidied(typed), key: spelling.key(typed), line: row.line }
+      listing = Frozen.of(Listing { name: tidied(typed), key: spelling.key(typed), line: row.line })
       for person in possible_people(typed) {
         listings_by_person.get_or_insert(person, []).push(listing)
       }
