@@ -8,7 +8,12 @@ SPEC.md leaves these open. Each has the answer that the program uses today.
 - **What if a crowd is too big for its room?** The talk is still placed, and the report says by how many the room is short. Nobody is assumed to go elsewhere.
 - **What gives way when not everything can be had?** Placing as many talks as possible comes first, so even a popular long talk may be left out for two short ones. Next, the talks that are left out should have the fewest marks. Themes, clashes and seats are then weighed against each other.
 - **Which topics are related?** Talks are related if they list the same topic. A session mixes topics only where the search finds that worth its cost.
-- **Is "Lee, Ann" one speaker or two?** One, unless that could hide a double booking. "Lee, Ann" beside "Lee, Bo" can't be told from "Ann, Bo" beside "Ann, Cy", so both pairs are refused, as are two names that end in ", PhD". The organizer has to take out the commas, or put a `;` there.
+- **Is "Lee, Ann" one speaker or two?** One, unless that could hide a double booking. "Lee, Ann" beside "Lee, Bo" can't be told from "Ann, Bo" beside "Ann, Cy", so both pairs are refused, as are two names that end in ", PhD" or "(she/her)". The organizer has to take out those marks, or put a `;` there.
+- **Are "Ann Lee", "A. Lee" and "Dr. Ann Lee" one speaker?** No, and nor are "José" and "Jose", so they may be set against each other with no warning. They can't be told from different people, such as "Mary Ann Lee". The alternatives are a warning, or an id for each speaker. "TBA" is one speaker like any other.
+- **Is there a changeover between slots?** No. If one slot starts as another ends, a speaker may end in one room and start in another at the same minute. The organizer has to leave time between slots.
+- **May a talk start late to avoid a clash?** No. Two sessions in a slot start together, even if the slot is long enough for one to follow the other.
+- **Is "Web, Data" one topic or two?** One, since a topic may have a comma in it. It's unrelated to "Web", and there's no warning.
+- **Are the attendees "aB3" and "Ab3" one person?** Yes, as names would be. Ticket codes that differ only in case have their marks joined, and so do two people with the same name.
 
 ## Rules that must always hold
 1. No talk goes missing or appears twice: each is placed once, or listed as unplaced.
@@ -32,7 +37,7 @@ SPEC.md leaves these open. Each has the answer that the program uses today.
 - A cell with only spaces and invisible marks is empty.
 - A repeated mark counts once.
 - Slots and availability lie within one day, and may end at 24:00. All times are on the venue's clock. A speaker's times that touch or overlap are joined.
-- The first mistake in the input stops the run, with its file and line. That includes a mark for an unknown talk, availability for an unknown speaker, a repeated talk id or room, and a talk of over 1,440 minutes.
+- The first mistake in the input stops the run, with its file and line, or just the file if it isn't UTF-8. That includes a mark for an unknown talk, availability for an unknown speaker, a repeated talk id or room, and a talk of over 1,440 minutes.
 - A speaker's name is refused if it may be several people, and one of them is another speaker or a part of another such name. The parts are what lies between commas, line breaks, tabs, "&", "/", "+", "|", bullets, "and", "with" or "w/".
 - A name is also refused if other punctuation sets off such a speaker or part inside it, as in "Ann Lee (Acme)" or "Ann Lee - Bo Chen" beside "Ann Lee", or if it has one back to front, as in "Lee, Ann". So are two names that differ only in punctuation. An apostrophe, full stop, "_", "@" or unspaced hyphen sets nothing off. "Ann Lee (Acme)" beside "Bo Chen (Acme)" or "Ann Lee (Initech)" is two speakers.
 - Cells may be separated by commas, semicolons, tabs or "|". Blank rows are skipped, even above the column names. A column that's needed can't be repeated.
