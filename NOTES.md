@@ -3,17 +3,9 @@
 ## Open questions
 SPEC.md leaves these open. Each has the answer that the program uses today.
 
-- **Do people stay for a whole session?** No, they may change rooms between talks. So two talks clash only if their times overlap.
-- **Who decides when sessions are?** The organizer lists time slots, and every room holds at most one session in each. All rooms are open in all slots.
-- **What if a crowd is too big for its room?** The talk is still placed, and the report says by how many the room is short. Nobody is assumed to go elsewhere.
-- **What gives way when not everything can be had?** Placing as many talks as possible comes first, so even a popular long talk may be left out for two short ones. Next, the talks that are left out should have the fewest marks. Themes, clashes and seats are then weighed against each other.
-- **Which topics are related?** Talks are related if they list the same topic. A session mixes topics only where the search finds that worth its cost.
 - **Is "Lee, Ann" one speaker or two?** One, unless that could hide a double booking. "Lee, Ann" beside "Lee, Bo" can't be told from "Ann, Bo" beside "Ann, Cy", so both pairs are refused, as are two names that end in ", PhD" or "(she/her)". The organizer has to take out those marks, or put a `;` there.
-- **Are "Ann Lee", "A. Lee" and "Dr. Ann Lee" one speaker?** No, and nor are "José" and "Jose", so they may be set against each other with no warning. They can't be told from different people, such as "Mary Ann Lee". The alternatives are a warning, or an id for each speaker. "TBA" is one speaker like any other.
+- **Are "Ann Lee", "A. Lee" and "Dr. Ann Lee" one speaker?** No, and nor are "José" and "Jose", so they may be set against each other with no warning. They can't be told from different people, such as "Mary Ann Lee". The alternatives are a warning, or an id for each speaker.
 - **Is there a changeover between slots?** No. If one slot starts as another ends, a speaker may end in one room and start in another at the same minute. The organizer has to leave time between slots.
-- **May a talk start late to avoid a clash?** No. Two sessions in a slot start together, even if the slot is long enough for one to follow the other.
-- **Is "Web, Data" one topic or two?** One, since a topic may have a comma in it. It's unrelated to "Web", and there's no warning.
-- **Are the attendees "aB3" and "Ab3" one person?** Yes, as names would be. Ticket codes that differ only in case have their marks joined, and so do two people with the same name.
 
 ## Rules that must always hold
 1. No talk goes missing or appears twice: each is placed once, or listed as unplaced.
@@ -26,14 +18,20 @@ SPEC.md leaves these open. Each has the answer that the program uses today.
 8. The list of clashes has every overlapping pair that somebody marked both of, with the right count, and the worst first.
 
 ## Other rules
+- People may change rooms between talks, so two talks clash only if their times overlap.
+- Every room is open in every slot, and holds at most one session in it.
+- A talk whose crowd is too big for its room is still placed, and the report says by how many seats the room is short. Nobody is assumed to go elsewhere.
+- Placing as many talks as possible comes first, so even a popular long talk may be left out for two short ones. Next, the talks that are left out should have the fewest marks. Themes, clashes and seats are then weighed against each other.
+- Talks are related if they list the same topic. "Web, Data" is one topic, and is unrelated to "Web".
 - A talk outside its session's main topic weighs as much as disappointing an average talk's audience, and one more session weighs half of that. A person who has to change rooms within a slot weighs a quarter of one who misses a talk or finds no seat.
 - A session is named after the topic that most of its talks have, and then as many more as cover the rest. With no topics it's called General. A talk with no topics suits any session.
-- A talk starts as early in its session as it can. There's a gap only where it has to wait for a speaker.
+- A talk starts as early in its session as it can. There's a gap only where it has to wait for a speaker, and never to avoid a clash.
 - A speaker's talks in one slot are a changeover apart, even in different rooms. No changeover is added before a slot's first talk, after its last, or between slots.
 - A clash is counted as the people who marked both talks. One person can be in several clashes, while "Marks lost to clashes" counts each missed talk once.
 - People who face the same choice between overlapping talks are divided evenly among them.
 - If a slot has rooms to spare, the smallest stay empty.
 - Ids, names and topics match whatever their case, invisible marks, width of letters and style of apostrophe, quote or hyphen. Turkish ı counts as i, but other accents differ. Spacing is ignored, except that a space between two letters or digits can't be left out, unless they're Chinese, Japanese or Korean.
+- Attendees match as names do, so "aB3" and "Ab3" are one person, whose marks are joined. "TBA" is one speaker like any other.
 - A cell with only spaces and invisible marks is empty.
 - A repeated mark counts once.
 - Slots and availability lie within one day, and may end at 24:00. All times are on the venue's clock. A speaker's times that touch or overlap are joined.
