@@ -110,3 +110,64 @@ test "output that can't be written exits with 3" with scenarios {
     expect process.wait_for_exit(1m) == 3
   })
 }
+
+// The rows of each file, without its column names.
+data Rows {
+  talks: Str,
+  slots: Str = "2027-03-04,09:00,10:00",
+  rooms: Str = "Hall,10\nStudio,4",
+  interests: Str = "p0,T1\np1,T1\np2,T1;T2",
+  availability: Str = "",
+}
+
+fn Rows.run(self, options: Str = "") -> CommandResult {
+  write_file("in/talks.csv", "id,title,speakers,minutes,topics\n{@talks}\n")
+  write_file("in/slots.csv", "date,start,end\n{@slots}\n")
+  write_file("in/rooms.csv", "room,seats\n{@rooms}\n")
+  write_file("in/interests.csv", "attendee,talks\n{@interests}\n")
+  write_file("in/availability.csv", "speaker,date,start,end\n{@availability}\n")
+  run_command("in {options}".trim())
+}
+
+const reports = embed "../test/reports/"
+
+fn printed(name: Str, exit_code: u8 = 0) -> CommandResult {
+  (_, report) = reports.first_where(file => file.0 == name) else panic("there's such a report")
+  CommandResult { exit_code, stdout: report.utf8_lossy() }
+}
+
+test "a talk waits for its speaker to come from the slot before" with scenarios {
+  with_folder(() => {
+    rows = Rows {
+      talks: "T1,On T1,Ann Lee,60,Data\nT2,On T2,Ann Lee,40,Web\nT3,On T3,Bo Chen,50,Ops",
+      slots: "2027-03-04,09:00,10:00\n2027-03-04,10:00,10:50",
+      interests: "p0,T1\np1,T1\np2,T1;T2\np3,T3\np4,T3\np5,T3",
+      availability: "Bo Chen,2027-03-04,10:00,12:00",
+    }
+
+    expect rows.run() == printed("speaker_waits.txt")
+  })
+}
+
+test "a talk with no time to wait for its speaker is unplaced" with scenarios {
+  with_folder(() => {
+    rows = Rows {
+      talks: "T1,On T1,Ann Lee,60,Data\nT2,On T2,Ann Lee,40,Web",
+      slots: "2027-03-04,09:00,10:00\n2027-03-04,10:00,10:40",
+    }
+
+    expect rows.run() == printed("no_time_to_wait.txt", exit_code: 1)
+    expect rows.run("--changeover 0") == printed("no_changeover.txt")
+  })
+}
+
+test "a speaker's changeover runs through a short slot and past midnight" with scenarios {
+  with_folder(() => {
+    rows = Rows {
+      talks: "T1,On T1,Ann Lee,60,Data\nT2,On T2,Bo Chen; Ann Lee,40,Web",
+      slots: "2027-03-04,22:55,23:55\n2027-03-04,23:55,24:00\n2027-03-05,00:00,00:50",
+    }
+
+    expect rows.run("--changeover 15") == printed("past_midnight.txt")
+  })
+}
