@@ -1,6 +1,6 @@
 import ./conference { Span }
 import ./samples { Sketch, talk }
-import ./timetable { is_valid }
+import ./timetable { is_valid, session_talks }
 
 fn quick_plan(conference: Conference) -> Program {
   program = plan(conference, search.Settings { rounds: 10, seed: 1 })
@@ -25,6 +25,22 @@ test "no gap in the grid could hold a talk that's left out" (sketch: Sketch) {
           expect not is_valid(conference, timetable)
         }
       }
+    }
+  }
+}
+
+test "no talk could start earlier and keep its turn in its session" (sketch: Sketch) {
+  conference = sketch.conference()
+  program = quick_plan(conference)
+  for id, entry in program.timetable {
+    placed = entry else continue
+    var timetable = copy program.timetable
+    order = session_talks(timetable, placed.slot, placed.room)
+    for start in conference.slots[placed.slot].start..placed.time.start {
+      time = Span { start, end: start + conference.talks[id].minutes }
+      timetable[id] = Placement { ..placed, time }
+      expect not is_valid(conference, timetable)
+        or session_talks(timetable, placed.slot, placed.room) != order
     }
   }
 }

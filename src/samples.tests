@@ -18,10 +18,20 @@ pub fn conference(talks: [Talk], slots: Size, seats: [Int]) -> Conference {
   }
 }
 
+// Moves the slots up, so that there are this many minutes between them.
+pub fn with_breaks(conference: Conference, minutes: Size) -> Conference {
+  slots = List.filled_by(conference.slots.size, slot => {
+    Span { start: (65 + minutes) * slot, end: (65 + minutes) * slot + 65 }
+  })
+
+  Conference { ..conference, slots }
+}
+
 // A small conference for generated tests, in which talks often compete for speakers and space.
 pub data Sketch {
   talks: [(Few, Set<Few>, Set<Few>)?; 8],  // a length, speakers and topics
   slots: Few,
+  breaks: Few,
   seats: [Few?; 3],
   windows: [[Bool; 6]?; 4],  // for each speaker, the 40-minute periods in which they can come
   marks: List<Set<OneOfEight>>,
@@ -37,6 +47,7 @@ pub fn Sketch.conference(self) -> Conference {
   }))
 
   var built = conference(talks, @slots, @seats.filter_map(seats => seats.map(n => Int(n) + 1)))
+  built = with_breaks(built, [0, 3, 10, 35][@breaks])
   built.changeover = 5 * @changeover
   built.wishlists = @marks.map(marked => {
     marked.keys().map(id => Size(id)).filter(id => id < talks.size)

@@ -38,15 +38,14 @@ pub spec fn can_come(speaker: Speaker, time: Span) -> Bool {
     or any window in speaker.windows { window.start <= time.start and time.end <= window.end }
 }
 
-// Two talks that need the same room or the same speaker never overlap, and within a slot there's a
-// changeover between them.
+// There's a changeover between two talks of one session, and between any two of one speaker.
 pub spec fn nothing_is_double_booked(conference: Conference, timetable: [Placement?]) -> Bool {
   timetable.size == conference.talks.size and every a in 0..timetable.size {
     every b in 0..a {
       if timetable[a] is some(first) and timetable[b] is some(second) {
-        if first.room == second.room or share_a_speaker(conference.talks[a], conference.talks[b]) {
-          gap(first.time, second.time)
-            >= if first.slot == second.slot { conference.changeover } else { 0 }
+        if (first.slot == second.slot and first.room == second.room)
+            or share_a_speaker(conference.talks[a], conference.talks[b]) {
+          gap(first.time, second.time) >= conference.changeover
         }
       }
     }
@@ -181,6 +180,39 @@ pub proof fn no_speaker_is_in_two_places(
   claim a == b
 }
 
+// Nor is a speaker rushed: once a talk of theirs has begun, no other needs them until a changeover
+// after its end.
+pub proof fn no_speaker_is_rushed(
+  conference: Conference,
+  timetable: [Placement?],
+  speaker: SpeakerId,
+  minute: Int,
+  a: TalkId,
+  b: TalkId,
+) {
+  require obeys_rules(conference, timetable), a < timetable.size, b < timetable.size
+  require conference.talks[a].speakers.has(speaker), conference.talks[b].speakers.has(speaker)
+  require timetable[a] is some(first)
+    and first.time.start <= minute < first.time.end + conference.changeover
+  require timetable[b] is some(second) and is_during(second.time, minute)
+  claim a == b
+}
+
+// A room needs no changeover between slots, but it still never has two talks at once.
+pub proof fn no_room_has_two_talks(
+  conference: Conference,
+  timetable: [Placement?],
+  room: RoomId,
+  minute: Int,
+  a: TalkId,
+  b: TalkId,
+) {
+  require obeys_rules(conference, timetable), a < timetable.size, b < timetable.size
+  require timetable[a] is some(first) and first.room == room and is_during(first.time, minute)
+  require timetable[b] is some(second) and second.room == room and is_during(second.time, minute)
+  claim a == b
+}
+
 // The rules in a form that tests can run.
 pub fn is_valid(conference: Conference, timetable: [Placement?]) -> Bool {
   claim result == obeys_rules(conference, timetable)
@@ -194,8 +226,9 @@ pub fn is_valid(conference: Conference, timetable: [Placement?]) -> Bool {
       is_same_speaker = conference.talks[talk].speakers.any(
         speaker => conference.talks[earlier].speakers.has(speaker)
       )
-      if placed.room != other.room and not is_same_speaker { continue }
-      pause = if placed.slot == other.slot { conference.changeover } else { 0 }
+      is_same_session = placed.slot == other.slot and placed.room == other.room
+      if not is_same_session and not is_same_speaker { continue }
+      pause = conference.changeover
       if placed.time.start < other.time.end + pause and other.time.start < placed.time.end + pause {
         return false
       }

@@ -49,8 +49,14 @@ test "a speaker has a changeover to get to another room, even as a second speake
   expect not accepts([at(0, 0, 0), at(0, 1, each(0, 29, 34)), none])
 }
 
-test "slots that touch need no changeover between them" {
-  expect accepts([at(0, 0, 60), at(1, 0, 90), none])
+test "a speaker has a changeover between slots, even in the same room" {
+  room = each(0, 1)
+  expect accepts([at(0, 0, 60), at(1, room, 95), none])
+  expect not accepts([at(0, 0, 60), at(1, room, each(90, 94)), none])
+}
+
+test "talks with no speaker in common need no changeover between slots" {
+  expect accepts([at(1, 0, 90), none, at(0, 0, 60)])
 }
 
 test "a speaker is available for the whole talk" {
