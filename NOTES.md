@@ -5,12 +5,11 @@ SPEC.md leaves these open. Each has the answer that the program uses today.
 
 - **Is "Lee, Ann" one speaker or two?** One, unless that could hide a double booking. "Lee, Ann" beside "Lee, Bo" can't be told from "Ann, Bo" beside "Ann, Cy", so both pairs are refused, as are two names that end in ", PhD" or "(she/her)". The organizer has to take out those marks, or put a `;` there.
 - **Are "Ann Lee", "A. Lee" and "Dr. Ann Lee" one speaker?** No, and nor are "José" and "Jose", so they may be set against each other with no warning. They can't be told from different people, such as "Mary Ann Lee". The alternatives are a warning, or an id for each speaker.
-- **Is there a changeover between slots?** No. If one slot starts as another ends, a speaker may end in one room and start in another at the same minute. The organizer has to leave time between slots.
 
 ## Rules that must always hold
 1. No talk goes missing or appears twice: each is placed once, or listed as unplaced.
 2. A session never overruns: its talks, at their full lengths and with a changeover between them, fit its slot.
-3. No speaker is needed in two rooms at once.
+3. No speaker is needed in two rooms at once. Any two of their talks are at least a changeover apart, whatever their slots, rooms or days.
 4. No speaker is booked for a time when they said they can't come.
 5. Expected attendance counts each person in at most one room at a time, and only at talks that they marked.
 6. Of two sessions in one slot, the bigger crowd never has the smaller room.
@@ -26,7 +25,7 @@ SPEC.md leaves these open. Each has the answer that the program uses today.
 - A talk outside its session's main topic weighs as much as disappointing an average talk's audience, and one more session weighs half of that. A person who has to change rooms within a slot weighs a quarter of one who misses a talk or finds no seat.
 - A session is named after the topic that most of its talks have, and then as many more as cover the rest. With no topics it's called General. A talk with no topics suits any session.
 - A talk starts as early in its session as it can. There's a gap only where it has to wait for a speaker, and never to avoid a clash.
-- A speaker's talks in one slot are a changeover apart, even in different rooms. No changeover is added before a slot's first talk, after its last, or between slots.
+- A talk may wait inside its slot for a speaker who's coming from an earlier one. Talks with no speaker in common need no changeover between slots, even in one room.
 - A clash is counted as the people who marked both talks. One person can be in several clashes, while "Marks lost to clashes" counts each missed talk once.
 - People who face the same choice between overlapping talks are divided evenly among them.
 - If a slot has rooms to spare, the smallest stay empty.

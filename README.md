@@ -20,7 +20,7 @@ The first run's report begins:
 
 | Option | Default | Meaning |
 |-|-|-|
-| `--changeover N` | 5 | Minutes between talks |
+| `--changeover N` | 5 | Minutes between the talks of a session, and between any two talks of one speaker |
 | `--clashes N` | 10 | How many of the worst clashes to list |
 | `--effort N` | 10 | How long to search. Time grows in proportion |
 | `--seed N` | 1 | Another number may give another program. The same input and options give the same one |
@@ -44,7 +44,7 @@ The folder has five UTF-8 CSV files, as in [example/](example). Each starts with
 **Proved** of the program that's planned, for any conference, effort and seed:
 - Each talk has one place or none.
 - A talk has its full length inside its slot, and the talks of a session are at least a changeover apart.
-- No speaker is needed in two rooms at once, or outside the times that they gave. Joining a speaker's times adds no minute and loses none.
+- No speaker is needed in two rooms at once, or outside the times that they gave. Any two of their talks are at least a changeover apart, whatever their slots, rooms or days. Joining a speaker's times adds no minute and loses none.
 - Expected attendance counts each person in at most one room at a time, and only at talks that they marked. They miss a placed talk only because they're at one that overlaps it. At no minute do all the rooms together hold more people than there are.
 - Of two sessions in a slot, the one with the bigger crowd at its fullest talk never has the smaller room, and no bigger room stands empty. Those crowds are the program's expected attendance.
 - No talk is left out if it could be added, in any room and at any minute, with the other talks staying where they are.

@@ -272,7 +272,7 @@ spec fn can_come_last(
     and timetable[talk] is none
     and placed.room < conference.rooms.size
     and suits_talk(conference, talk, placed.slot, placed.time)
-    and speakers_are_free(conference, timetable, talk, placed.slot, placed.time)
+    and speakers_are_free(conference, timetable, talk, placed.time)
     and every entry in timetable {
       if entry is some(busy) and busy.slot == placed.slot and busy.room == placed.room {
         busy.time.end + conference.changeover <= placed.time.start
@@ -364,13 +364,13 @@ fn Draft.earliest_time(self, id: TalkId, slot: SlotId, not_before: Int) -> Span?
   claim if result is some(time) {
     time.start >= not_before
       and suits_talk(@conference, id, slot, time)
-      and speakers_are_free(@conference, @timetable, id, slot, time)
+      and speakers_are_free(@conference, @timetable, id, time)
   }
 
   claim every other: Span {
     if other.start >= not_before
         and suits_talk(@conference, id, slot, other)
-        and speakers_are_free(@conference, @timetable, id, slot, other) {
+        and speakers_are_free(@conference, @timetable, id, other) {
       result is some(time) and time.start <= other.start
     }
   }
@@ -381,24 +381,24 @@ fn Draft.earliest_time(self, id: TalkId, slot: SlotId, not_before: Int) -> Span?
     invariant every other: Span {
       if other.start >= not_before
           and suits_talk(@conference, id, slot, other)
-          and speakers_are_free(@conference, @timetable, id, slot, other) {
+          and speakers_are_free(@conference, @timetable, id, other) {
         start <= other.start
       }
     }
 
     time = try earliest_available(@conference, slot, id, start)
-    start = @after_conflicts(id, slot, time)
+    start = @after_conflicts(id, time)
     if start == time.start { return time }
   }
 }
 
 // Returns the time's own start if the talk's speakers are free for it, and otherwise the minute
 // when they're done with the talks that are in the way.
-fn Draft.after_conflicts(self, id: TalkId, slot: SlotId, time: Span) -> Int {
+fn Draft.after_conflicts(self, id: TalkId, time: Span) -> Int {
   claim result >= time.start
-  claim if result == time.start { speakers_are_free(@conference, @timetable, id, slot, time) }
+  claim if result == time.start { speakers_are_free(@conference, @timetable, id, time) }
   claim every later: Span {
-    if later.end >= time.end and speakers_are_free(@conference, @timetable, id, slot, later) {
+    if later.end >= time.end and speakers_are_free(@conference, @timetable, id, later) {
       result <= max(later.start, time.start)
     }
   }
@@ -412,7 +412,7 @@ fn Draft.after_conflicts(self, id: TalkId, slot: SlotId, time: Span) -> Int {
     invariant if start == time.start {
       every i in 0..at {
         every other in @talks_by_speaker[speakers[i]] {
-          not is_in_the_way(@timetable[other], slot, time, pause)
+          not is_in_the_way(@timetable[other], time, pause)
         }
       }
     }
@@ -423,13 +423,13 @@ fn Draft.after_conflicts(self, id: TalkId, slot: SlotId, time: Span) -> Int {
 
       invariant if start == time.start {
         every i in 0..done {
-          not is_in_the_way(@timetable[@talks_by_speaker[speaker][i]], slot, time, pause)
+          not is_in_the_way(@timetable[@talks_by_speaker[speaker][i]], time, pause)
         }
       }
 
       busy = @timetable[other] else continue
       is_too_close = time.start < busy.time.end + pause and busy.time.start < time.end + pause
-      if busy.slot == slot and is_too_close { start = max(start, busy.time.end + pause) }
+      if is_too_close { start = max(start, busy.time.end + pause) }
     }
   }
 

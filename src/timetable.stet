@@ -76,20 +76,17 @@ pub spec fn suits_talk(conference: Conference, talk: Int, slot: Int, time: Span)
     }
 }
 
-// The talk's speakers have no other talk in this slot within a changeover of this time.
+// The talk's speakers have no other talk within a changeover of this time.
 pub spec fn speakers_are_free(
   conference: Conference,
   timetable: [Placement?],
   talk: Int,
-  slot: Int,
   time: Span,
 ) -> Bool {
   timetable.size == conference.talks.size
     and 0 <= talk < timetable.size
     and every other, entry in timetable {
-      if entry is some(busy)
-          and busy.slot == slot
-          and share_a_speaker(conference.talks[talk], conference.talks[other]) {
+      if entry is some(busy) and share_a_speaker(conference.talks[talk], conference.talks[other]) {
         gap(time, busy.time) >= conference.changeover
       }
     }
@@ -104,7 +101,7 @@ pub spec fn is_gap_for(
 ) -> Bool {
   placed.room < conference.rooms.size
     and suits_talk(conference, talk, placed.slot, placed.time)
-    and speakers_are_free(conference, timetable, talk, placed.slot, placed.time)
+    and speakers_are_free(conference, timetable, talk, placed.time)
     and every entry in timetable {
       if entry is some(busy) and busy.slot == placed.slot and busy.room == placed.room {
         gap(placed.time, busy.time) >= conference.changeover

@@ -146,8 +146,8 @@ proof fn next_can_be_restored(
   claim can_come_last(conference, timetable, undo.placements[at].0, undo.placements[at].1)
 }
 
-spec fn is_in_the_way(entry: Placement?, slot: SlotId, time: Span, pause: Int) -> Bool {
-  entry is some(busy) and busy.slot == slot and gap(time, busy.time) < pause
+spec fn is_in_the_way(entry: Placement?, time: Span, pause: Int) -> Bool {
+  entry is some(busy) and gap(time, busy.time) < pause
 }
 
 spec fn is_empty_session(
