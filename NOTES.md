@@ -25,7 +25,7 @@ SPEC.md leaves these open. Each has the answer that the program uses today.
 - A talk outside its session's main topic weighs as much as disappointing an average talk's audience, and one more session weighs half of that. A person who has to change rooms within a slot weighs a quarter of one who misses a talk or finds no seat.
 - A session is named after the topic that most of its talks have, and then as many more as cover the rest. With no topics it's called General. A talk with no topics suits any session.
 - A talk starts as early in its session as it can. There's a gap only where it has to wait for a speaker, and never to avoid a clash.
-- A talk may wait inside its slot for a speaker who's coming from an earlier one. Talks with no speaker in common need no changeover between slots, even in one room.
+- A talk may wait inside its slot for a speaker who's coming from an earlier one, even if that's only to make space for the earlier talk. Talks with no speaker in common need no changeover between slots, even in one room.
 - A clash is counted as the people who marked both talks. One person can be in several clashes, while "Marks lost to clashes" counts each missed talk once.
 - People who face the same choice between overlapping talks are divided evenly among them.
 - If a slot has rooms to spare, the smallest stay empty.

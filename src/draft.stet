@@ -133,6 +133,45 @@ pub fn Draft.spare_minutes(self, session: SessionId, talks: [TalkId]) -> Int {
   slot.end - slot.start - changeovers - talks.sum(talk => @conference.talks[talk].minutes)
 }
 
+// Adds the sessions of later slots that may have to wait for the speakers of these lineups, with
+// the talks that they have now. Earlier slots come first, so `change` leaves the waiting to the
+// later talk.
+pub fn Draft.with_waiting_sessions(self, take lineups: List<Lineup>) -> List<Lineup> {
+  // A session that waits may hold up another in turn, so the list grows as it's read.
+  var all = lineups, at = 0
+  while at < all.size {
+    for session in @sessions_held_up_by(all[at]) {
+      if all.all(lineup => lineup.session != session) {
+        all.push(Lineup { session, talks: @sessions[session] })
+      }
+    }
+
+    at += 1
+  }
+
+  all.sort_by(lineup => @slot_of(lineup.session))
+  all
+}
+
+// Returns the sessions that need one of the lineup's speakers within a changeover of its slot's
+// end.
+fn Draft.sessions_held_up_by(self, lineup: Lineup) -> List<SessionId> {
+  end = @conference.slots[@slot_of(lineup.session)].end
+  var sessions = List<SessionId>()
+  for talk in lineup.talks {
+    for speaker in @conference.talks[talk].speakers {
+      for other in @talks_by_speaker[speaker] {
+        later = @timetable[other] else continue
+        if end <= later.time.start < end + @conference.changeover {
+          sessions.push(@session_at(later))
+        }
+      }
+    }
+  }
+
+  sessions
+}
+
 // The goal is a valid timetable in which the session has these talks, and no other has changed.
 pub spec fn is_goal(
   conference: Conference,

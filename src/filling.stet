@@ -149,6 +149,10 @@ fn insert_in(edit draft: Draft, session: SessionId, talk: TalkId) -> Bool {
 
     if draft.spare_minutes(session, talks) < 0 { continue }
     if draft.change([Lineup { session, talks }]) is not none { return true }
+
+    // There's no gap here, but there may be one if later talks wait for their speakers.
+    lineups = draft.with_waiting_sessions([Lineup { session, talks }])
+    if lineups.size > 1 and draft.change(lineups) is not none { return true }
   }
 
   false

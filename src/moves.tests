@@ -12,7 +12,13 @@ test "a move keeps the draft valid, and changes who's placed only as it says" (
   var is_placed = List.filled(conference.talks.size, false)
   for _ in 0..100 {
     move = mover.propose(draft, rng.below(conference.talks.size), edit rng)
-    if draft.change(move.lineups) is not none {
+    lineups = if rng.below(2) == 0 {
+      move.lineups
+    } else {
+      draft.with_waiting_sessions(move.lineups)
+    }
+
+    if draft.change(lineups) is not none {
       if move.admitted is some(talk) { is_placed[talk] = true }
       if move.evicted is some(talk) { is_placed[talk] = false }
     }

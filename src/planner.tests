@@ -1,5 +1,6 @@
-import ./conference { Span }
-import ./samples { Sketch, talk }
+import random
+import ./conference { Span, Speaker }
+import ./samples { Few, Sketch, talk }
 import ./timetable { is_valid, session_talks }
 
 fn quick_plan(conference: Conference) -> Program {
@@ -68,6 +69,41 @@ test "a speaker who can only come to one slot gets it" {
   var conference = samples.conference([talk(65), talk(60, [0])], 2, [10])
   conference.speakers[0].windows = [Span { start: 0, end: 70 }]
   expect quick_plan(conference).timetable.map(entry => entry?.slot) == [1, 0]
+}
+
+test "a talk that was placed first waits, so that its speaker's earlier talk can be given" {
+  // The later talks have only one slot each, so they're placed first. The second has to wait for
+  // speaker 0, and then the third for speaker 2.
+  var conference = samples.with_breaks(
+    samples.conference([talk(65, [0]), talk(60, [0, 1, 2]), talk(60, [2, 3])], 3, [10]),
+    0,
+  )
+  conference.speakers[1].windows = [Span { start: 65, end: 130 }]
+  conference.speakers[3].windows = [Span { start: 130, end: 195 }]
+  program = plan(conference, search.Settings { rounds: each(0, 10), seed: 1 })
+  expect program.timetable.map(entry => entry?.time.start) == [0, 70, 135]
+}
+
+test "a row of talks that fits with some waiting is placed, whichever talk comes first" (
+  drawn: [(Few, Set<Few>); 5],
+  seed: u8,
+) {
+  var conference = samples.with_breaks(samples.conference([], drawn.size, [10]), 0)
+  var free_at = [0; 4]
+  for slot, (spare, speakers) in drawn {
+    hours = conference.slots[slot]
+    start = max(hours.start, speakers.map(speaker => free_at[speaker]).max() else 0)
+    end = hours.end - 2 * spare
+    for speaker in speakers { free_at[speaker] = end + conference.changeover }
+
+    // One more speaker ties the talk to its slot.
+    conference.speakers.push(Speaker { name: "", windows: [hours] })
+    conference.talks.push(talk(end - start, speakers.map(speaker => Size(speaker)) + [4 + slot]))
+  }
+
+  var rng = random.new(seed)
+  rng.shuffle(edit conference.talks)
+  expect unplaced(plan(conference, search.Settings { rounds: each(0, 10), seed })) == []
 }
 
 test "a talk that's left out has a reason" {

@@ -97,9 +97,10 @@ fn Search.run_round(
     overruns = move.lineups.any(lineup => @draft.spare_minutes(lineup.session, lineup.talks) < 0)
     if gain < 0 or overruns { continue }
 
-    sessions = move.lineups.map(lineup => lineup.session)
+    lineups = @draft.with_waiting_sessions(move.lineups)
+    sessions = lineups.map(lineup => lineup.session)
     before = cost(@draft, sessions)
-    undo = @draft.change(move.lineups) else continue
+    undo = @draft.change(lineups) else continue
     tolerance = -temperature * (1.0 - @rng.float()).ln()
     if gain == 0 and F64(cost(@draft, sessions) - before) > tolerance { @draft.restore(undo) }
   }

@@ -1,4 +1,4 @@
-import ./conference { Talk }
+import ./conference { Span, Talk }
 import ./interest { Interest }
 import ./samples { talk }
 import ./themes
@@ -50,6 +50,15 @@ test "two crowds that need the one big room come in different slots" {
   conference.wishlists = List.filled_by(40, person => copy [Size(person % 2)][..])
   timetable = search(conference, each(1..4))
   expect slot_of(timetable, 0) != slot_of(timetable, 1)
+}
+
+test "a talk waits for its speaker, if that lets a more wanted talk take the slot before" {
+  talks = [talk(65, [2]), talk(60, [0, 1]), talk(65, [0, 2])]
+  var conference = samples.with_breaks(samples.conference(talks, 2, [10]), 0)
+  conference.speakers[1].windows = [Span { start: 65, end: 130 }]
+  conference.speakers[2].windows = [Span { start: 0, end: 65 }]
+  conference.wishlists = [[1, 2]]
+  expect search(conference, each(1..4)).map(entry => entry?.time.start) == [none, 70, 0]
 }
 
 test "the least wanted talk is left out, even if the others overfill the room" {
