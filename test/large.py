@@ -150,3 +150,21 @@ for day, slot in slots:
                 and start + minutes <= slot + SLOT_MINUTES
                 and all(max(start - t.end, t.start - start - minutes) >= CHANGEOVER for t in busy)
             ), f"{code} would fit in {room} on {day} at {clock(start)}"
+
+# With all the rooms but no breaks between the slots, some talks have to wait for their speakers.
+write("rooms.csv", "room,seats", seats.items())
+slots = [(day, 480 + SLOT_MINUTES * (n % 6)) for n, (day, _) in enumerate(slots)]
+write("slots.csv", "date,start,end", [(d, clock(s), clock(s + SLOT_MINUTES)) for d, s in slots])
+placed = placements(plan(1))
+assert sorted(talk.code for talk in placed) == sorted(codes), "each talk is placed once"
+
+for talk in placed:
+    in_the_way = [
+        other
+        for other in placed
+        if other != talk and other.day == talk.day and other.start <= talk.start
+        if (other.slot, other.room) == (talk.slot, talk.room)
+        or talks[other.code].speaker == talks[talk.code].speaker
+    ]
+    assert talk.start == max([talk.slot] + [other.end + CHANGEOVER for other in in_the_way]), talk
+    assert talk.end <= talk.slot + SLOT_MINUTES, talk
