@@ -171,3 +171,33 @@ test "a speaker's changeover runs through a short slot and past midnight" with s
     expect rows.run("--changeover 15") == printed("past_midnight.txt")
   })
 }
+
+test "speakers who may be one person are pointed out, and still planned as two" with scenarios {
+  with_folder(() => {
+    rows = Rows {
+      talks: """
+        T1,On T1,Ann Lee; José García,60,Data
+        T2,On T2,Jose GARCIA (Acme); A.Lee,60,Web
+        T3,On T3,Dr. Ann Lee,60,Ops
+        """,
+      rooms: "Hall,10\nStudio,4\nAnnex,2",
+      interests: "p0,T1\np1,T1\np2,T1\np3,T2\np4,T2\np5,T3",
+    }
+
+    expect rows.run(each("", "--clashes 0")) == printed("look_alikes.txt")
+  })
+}
+
+test "look-alike speakers are pointed out if they have no changeover, and not if they have one"
+    with scenarios {
+  with_folder(() => {
+    rows = Rows {
+      talks: "T1,On T1,A. Lee,40,Web\nT2,On T2,Ann Lee,60,Data\nT3,On T3,Bo Lee; Cy Lee,30,Ops",
+      slots: "2027-03-04,09:00,10:00\n2027-03-04,10:00,10:40\n2027-03-04,10:45,11:15",
+      rooms: "Hall,10",
+      interests: "p0,T1\np1,T2\np2,T3",
+    }
+
+    expect rows.run() == printed("look_alikes_in_turn.txt")
+  })
+}
