@@ -1,7 +1,7 @@
 import ./attendance
-import ./conference { Span }
+import ./conference { Span, Speaker, Talk }
 import ./input { Files }
-import ./samples { Sketch }
+import ./samples { Few, OneOfEight, Sketch }
 import ./search
 import ./timetable { Placement }
 
@@ -79,4 +79,61 @@ test "a long theme is wrapped to keep the grid narrow" {
   report = text(conference, by_hand(conference), 10)
   expect report.contains("09:00-10:00     | Data / Threads, locks and  | Food\n")
   expect report.contains("                | other hazards              | C\n")
+}
+
+// Each speaker's name, and a label that look-alikes share.
+const cast: List<(Text, Int?)> = [
+  ("Ann Lee", 1),
+  ("A.LEE (Acme)", 1),
+  ("Dr. Ann Lée", 1),
+  ("Lee Chen", 2),
+  ("Bo Chen (with Lee)", 2),
+  ("Ann Lee PhD", 3),
+  ("(TBA)", none),
+  ("(TBA) ?", none),
+]
+
+// A talk's speakers, and its start and length in steps of five minutes if it's placed.
+data Booking { speakers: Set<OneOfEight>, time: (Few, Few)? }
+
+test "look-alikes with no changeover between their talks are listed in order, and nobody else is" (
+  bookings: [Booking; 4],
+  changeover: Few,
+) {
+  var conference = samples.conference([], 1, [10])
+  conference.changeover = [0, 1, 5, 6][changeover]
+  conference.speakers = cast.map(((name, _)) => Speaker { name })
+  for id, booking in bookings {
+    speakers = booking.speakers.map(speaker => Size(speaker))
+    conference.talks.push(Talk { ..samples.talk(5, speakers), code: "T{9 - id}" })
+  }
+
+  timetable = bookings.map(booking => {
+    (start, extra) = try booking.time
+    at(0, 0, 5 * start, 5 * (start + extra + 1))
+  })
+
+  var lines = ""
+  for a, first in conference.talks {
+    for b, second in conference.talks {
+      (some(ours), some(theirs)) = (timetable[a]?.time, timetable[b]?.time) else continue
+      has_time = ours.end + conference.changeover <= theirs.start
+        or theirs.end + conference.changeover <= ours.start
+      if a >= b or has_time { continue }
+      for (name, label) in first.speakers.map(speaker => cast[speaker]) {
+        for (other, other_label) in second.speakers.map(speaker => cast[speaker]) {
+          if name != other and label is not none and label == other_label {
+            lines.add(
+              "\"{name}\" ({first.code}) and \"{other}\" ({second.code}) may be one person.\n"
+            )
+          }
+        }
+      }
+    }
+  }
+
+  report =
+    text(conference, Program { timetable, attendance: attendance.estimate([], timetable) }, 0)
+  expect report.contains("SPEAKERS TO CHECK") == not lines.is_empty()
+  expect lines.is_empty() or report.contains("\nSPEAKERS TO CHECK\n\n{lines}\nSUMMARY\n")
 }
