@@ -4,7 +4,9 @@
 SPEC.md leaves these open. Each has the answer that the program uses today.
 
 - **Is "Lee, Ann" one speaker or two?** One, unless that could hide a double booking. "Lee, Ann" beside "Lee, Bo" can't be told from "Ann, Bo" beside "Ann, Cy", so both pairs are refused, as are two names that end in ", PhD" or "(she/her)". The organizer has to take out those marks, or put a `;` there.
-- **Are "Ann Lee", "A. Lee" and "Dr. Ann Lee" one speaker?** No, and nor are "José" and "Jose", so they may be set against each other with no warning. They can't be told from different people, such as "Mary Ann Lee". The alternatives are a warning, or an id for each speaker.
+- **What's the last word of "Ann Lee (Acme", with no closing bracket?** "Lee". The bracket runs to the end of the name.
+- **What's the last word of "山田 太郎"?** "太郎", and of "山田太郎" it's the whole name. If one speaker is typed both ways, the spelling that SESSIONS shows decides.
+- **What counts as an accent in a last word?** Any mark or stroke on a Latin, Greek or Cyrillic letter other than й, so "Wałęsa" is like "Walesa", and the optional vowels of Arabic and Hebrew. The vowel signs of Hindi or Thai have to match.
 
 ## Rules that must always hold
 1. No talk goes missing or appears twice: each is placed once, or listed as unplaced.
@@ -15,6 +17,7 @@ SPEC.md leaves these open. Each has the answer that the program uses today.
 6. Of two sessions in one slot, the bigger crowd never has the smaller room.
 7. A talk isn't left out while the grid has a gap that could hold it.
 8. The list of clashes has every overlapping pair that somebody marked both of, with the right count, and the worst first.
+9. Look-alike speakers whose talks overlap or lack a changeover are always listed, and no others are.
 
 ## Other rules
 - People may change rooms between talks, so two talks clash only if their times overlap.

@@ -40,6 +40,18 @@ The folder has five UTF-8 CSV files, as in [example/](example). Each starts with
 | interests.csv | `attendee,talks` | An attendee and a list of talk ids. An attendee may have several rows |
 | availability.csv | `speaker,date,start,end` | A time when a speaker can come, or the whole day if it has no times. A speaker with no rows can always come |
 
+## Speakers to check
+A speaker is known only by name, so "Ann Lee" and "Dr. Ann Lee" are planned as two people. If two speakers look alike, and have talks that overlap or are less than a changeover apart, the report has a section SPEAKERS TO CHECK before its summary:
+
+    "Ann Lee" (T1) and "Dr. Ann Lee" (T3) may be one person.
+
+If they are, write the name one way and run it again. The lines follow the order of talks.csv, `--clashes` doesn't cut them, and they don't change the exit code.
+
+Two speakers look alike if their names have the same last word. That's the last run of letters or digits outside round brackets, compared as names are, and also without accents. A name with no such word looks like no other. The rule has limits:
+- It flags unrelated people who have one surname.
+- It misses "Ann Lee PhD" beside "Ann Lee".
+- It doesn't carry one spelling's availability over to another, so "Dr. Ann Lee" may be booked, with no warning, when "Ann Lee" can't come.
+
 ## What's proved, checked and tested
 **Proved** of the program that's planned, for any conference, effort and seed:
 - Each talk has one place or none.
@@ -51,13 +63,14 @@ The folder has five UTF-8 CSV files, as in [example/](example). Each starts with
 
 **Also proved:**
 - The list of clashes has every pair of overlapping talks that somebody marked both of, once each, and no other pair. Each has the number of people who marked both, and the worst come first. Cutting the list to `--clashes` is only tested.
+- The list of speakers to check has every pair of different speakers with the same last word whose talks overlap or lack a changeover, once each and in order, and no other pair. Finding a name's last word is only tested.
 - An unplaced talk's reason is "longer than any slot" exactly when that's so, and "no free time" exactly when some slot is long enough at a time when its speakers can come.
 - In any conference that's read, slots are in order and never overlap, every id refers to something, and no attendee's marks or talk's speakers have a repeat.
 - Giving out the rooms can't crash.
 
 **Where the proofs stop:**
 - They begin with the conference as it was read, and end before the report is written. That those match the files and the printed page is only tested.
-- A speaker is known only by name. "Ann Lee" and "A. Lee" are two speakers, who may be set against each other. So are "Ann Lee" and "Dr. Ann Lee" or "Ann Lee Bo Chen". A name such as "Ann Lee, Bo Chen", "Ann Lee (Acme)" or "Lee, Ann" is refused beside "Ann Lee" ([NOTES.md](NOTES.md) has the rule), which is only tested.
+- A speaker is known only by name. "Ann Lee" and "A. Lee" are two speakers, who may be set against each other with just a warning. "Ann Lee" and "Ann Lee Bo Chen" get none. A name such as "Ann Lee, Bo Chen", "Ann Lee (Acme)" or "Lee, Ann" is refused beside "Ann Lee" ([NOTES.md](NOTES.md) has the rule), which is only tested.
 - They take the claims of Stet's libraries as given.
 - They cover the runs that finish. That the rest of the planner finishes and doesn't crash is only tested.
 

@@ -5,6 +5,7 @@ import unicode/wrapping
 import ./clock { day_text, hours_text }
 import ./conference { Conference, RoomId, SlotId, TalkId, all_ids }
 import ./interest { Interest }
+import ./look_alikes
 import ./planner { Program }
 import ./rooms { peak_crowd }
 import ./themes
@@ -17,13 +18,17 @@ type Report { conference: read Conference, program: read Program, interest: Inte
 pub fn text(conference: Conference, program: Program, max_clashes: Size) -> Text {
   interest = Interest(conference.wishlists, conference.talks.size)
   report = Report { conference, program, interest }
-  [
+  var sections: List<Text> = [
     section("GRID", report.grid()),
     section("SESSIONS", report.sessions()),
     section("WORST CLASHES", report.clashes(max_clashes)),
     section("UNPLACED TALKS", report.unplaced()),
-    section("SUMMARY", report.summary()),
-  ].join("\n")
+  ]
+
+  to_check = report.speakers_to_check()
+  if not to_check.is_empty() { sections.push(section("SPEAKERS TO CHECK", to_check)) }
+  sections.push(section("SUMMARY", report.summary()))
+  sections.join("\n")
 }
 
 fn section(heading: Str, body: Str) -> Text {
@@ -143,6 +148,23 @@ fn Report.unplaced(self) -> Text {
   }
 
   unicode.format_table(rows, [])
+}
+
+// It's a table of one column, so that unsafe characters are shown just as they are in SESSIONS.
+fn Report.speakers_to_check(self) -> Text {
+  var rows = List<List<Text>>()
+  for pair in look_alikes.find(@conference, @program.timetable) {
+    first = @speaker_and_talk(pair.first, pair.first_speaker)
+    second = @speaker_and_talk(pair.second, pair.second_speaker)
+    rows.push(["{first} and {second} may be one person."])
+  }
+
+  unicode.format_table(rows, [])
+}
+
+fn Report.speaker_and_talk(self, id: TalkId, position: Size) -> Text {
+  talk = @conference.talks[id]
+  "\"{@conference.speakers[talk.speakers[position]].name}\" ({talk.code})"
 }
 
 fn Report.summary(self) -> Text {

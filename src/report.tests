@@ -55,6 +55,14 @@ test "an escape code in a name doesn't reach the terminal" {
   expect not text(conference, by_hand(conference), 10).has('\u{1b}')
 }
 
+test "a look-alike's name is shown as it is in the sessions" {
+  var conference = two_days()
+  conference.speakers[0].name = "\u{1b}[2J\u{200e} Di"
+  report = text(conference, by_hand(conference), 10)
+  expect report.contains("  \u{fffd}[2J Di; Bo  ")
+  expect report.contains("\n\"\u{fffd}[2J Di\" (A) and \"Di\" (C) may be one person.\n")
+}
+
 fn body_of(report: Str, heading: Str, next_heading: Str) -> Str {
   (before, _) = report.cut_text(next_heading)
   before.cut_text(heading).1 else panic("the report has that section")
