@@ -201,3 +201,22 @@ test "look-alike speakers are pointed out if they have no changeover, and not if
     expect rows.run() == printed("look_alikes_in_turn.txt")
   })
 }
+
+test "speakers may share a note such as (she/her), but it doesn't make a new speaker"
+    with scenarios {
+  with_folder(() => {
+    rows = Rows {
+      talks: """
+        T1,On T1,Ann Lee (she/her); Cy Roe (R&D),60,Data
+        T2,On T2,Bo Chen (she/her); Di Fox (R&D),60,Web
+        """,
+      interests: "p0,T1\np1,T1\np2,T2",
+    }
+
+    expect rows.run() == printed("shared_notes.txt")
+
+    talks = "T1,On T1,Ann Lee (she/her),60,Data\nT2,On T2,Ann Lee,60,Web"
+    result = Rows { talks, interests: "p0,T1" }.run()
+    expect result.exit_code == 2 and result.stdout == "" and result.stderr.contains("talks.csv")
+  })
+}
