@@ -269,6 +269,90 @@ test "speakers may share an employer in brackets, or be told apart by one" {
   expect complaint_about_speakers("Ann Lee (Acme)", other) == "none"
 }
 
+// What a note may be made of. None of these has a space, or is a name in the cells below.
+const note_parts: List<Text> = [
+  "she",
+  "her",
+  "and",
+  "with",
+  "w/",
+  "/",
+  "&",
+  "+",
+  ",",
+  "|",
+  "-",
+  ".",
+  "?",
+  "・",
+  "\u{ff0f}",
+  "\u{200b}x",
+]
+
+// A # stands for the note.
+const noted_names: List<Text> = [
+  "Ann Lee",
+  "Ann Lee #",
+  "Bo Chen",
+  "Bo Chen#",
+  "# Bo Chen",
+  "Ann # Lee",
+  "Lee, Ann #",
+  "Ann Lee # Bo Chen",
+  "Ann Lee (Initech)",
+  "Ann Lee # (Initech)",
+  "Cy (Bo Chen #)",
+  "Cy (Bo#)",
+  "Bo",
+  "Cy#/Bo/Di#",
+  "#",
+]
+
+// A cell with one or two of those names.
+data NotedCell { first: u8, second: (u8, u8)? }
+
+fn NotedCell.text(self, note: Str) -> Text {
+  var cell = copy noted_names[Int(@first) % noted_names.size]
+  if @second is some((edge, name)) {
+    cell += edges()[Int(edge) % edges().size].replace("#", "*")
+      + noted_names[Int(name) % noted_names.size]
+  }
+
+  cell.replace("#", note)
+}
+
+test "a note with no space is accepted and refused just where (Acme) would be" (
+  first: NotedCell,
+  second: NotedCell,
+  start: u8,
+  rest: List<u8>,
+) {
+  inside = ([start] + rest).map(at => note_parts[Int(at) % note_parts.size]).join("")
+  note = each("({inside})", "\u{ff08}{inside}\u{ff09}")
+  expect complaint_about_speakers(first.text(note), second.text(note)).replace(note, "(Acme)")
+    == complaint_about_speakers(first.text("(Acme)"), second.text("(Acme)"))
+}
+
+test "brackets with a space inside, or no end, may still hide a speaker" {
+  cell = "Ann Lee {each("(Cy / Bo)", "(Cy w/Bo)", "(Cy - Bo)", "(Cy,\u{a0}Bo)", "(Cy/\nBo)", "(Cy/Bo", "Cy/Bo)")}"
+  expect complaint(:talks, "D4,Panel,{quoted(cell)},5,") == may_share_speaker(tidied(cell), "Bo", 3)
+}
+
+test "a note doesn't hide a speaker whom it names, or a name that differs only in punctuation" {
+  (first, second) = each(
+    ("Ann Lee (J.Roy)", "J. Roy"),
+    ("Ann Lee (Cy&Di)", "Cy & Di"),
+    ("Ann Lee (she/her)", "Ann Lee (she, her)"),
+    ("Ann Lee (she/her)", "Ann Lee [she/her]"),
+    ("Ann Lee (she/her)", "Ann Lee she/her"),
+    ("Ann Lee (R&D)", "Ann Lee (R+D)"),
+    ("Ann Lee (R&D)", "Ann Lee (R and D)"),
+    ("Ann Lee (?)", "Ann Lee (!)"),
+    ("Ann Lee, PhD", "Cy Roe, PhD"),
+  )
+  expect complaint_about_speakers(first, second).contains("may have a speaker in common")
+}
+
 fn damaged(text: Str, position: u16, new_byte: u8?) -> Text {
   var bytes = copy text.bytes
   index = Int(position) % bytes.size
