@@ -3,7 +3,8 @@
 ## Open questions
 SPEC.md leaves these open. Each has the answer that the program uses today.
 
-- **Is "Lee, Ann" one speaker or two?** One, unless that could hide a double booking. "Lee, Ann" beside "Lee, Bo" can't be told from "Ann, Bo" beside "Ann, Cy", so both pairs are refused, as are two names that end in ", PhD" or "(she/her)". The organizer has to take out those marks, or put a `;` there.
+- **May a note name two people?** Not as far as the program can tell. "Ann Lee (Bo/Cy)" has a one-word note, so it may be set against "Bo" with no warning. So may "山田（鈴木・佐藤）" against "鈴木", though such names are seldom typed with spaces.
+- **Is "(R&D(EU))" or "(a;b)" one note?** No. Only the innermost brackets are, so that "Ann (Bo(she/her))" is still refused beside "Bo". A `;` ends a speaker's name even in brackets.
 - **What's the last word of "Ann Lee (Acme", with no closing bracket?** "Lee". The bracket runs to the end of the name.
 - **What's the last word of "山田 太郎"?** "太郎", and of "山田太郎" it's the whole name. If one speaker is typed both ways, the spelling that SESSIONS shows decides.
 - **What counts as an accent in a last word?** Any mark or stroke on a Latin, Greek or Cyrillic letter other than й, so "Wałęsa" is like "Walesa", and the optional vowels of Arabic and Hebrew. The vowel signs of Hindi or Thai have to match.
@@ -18,6 +19,7 @@ SPEC.md leaves these open. Each has the answer that the program uses today.
 7. A talk isn't left out while the grid has a gap that could hold it.
 8. The list of clashes has every overlapping pair that somebody marked both of, with the right count, and the worst first.
 9. Look-alike speakers whose talks overlap or lack a changeover are always listed, and no others are.
+10. A note in brackets never hides a double booking that "(Acme)" in its place would have had refused.
 
 ## Other rules
 - People may change rooms between talks, so two talks clash only if their times overlap.
@@ -38,7 +40,8 @@ SPEC.md leaves these open. Each has the answer that the program uses today.
 - A repeated mark counts once.
 - Slots and availability lie within one day, and may end at 24:00. All times are on the venue's clock. A speaker's times that touch or overlap are joined.
 - The first mistake in the input stops the run, with its file and line, or just the file if it isn't UTF-8. That includes a mark for an unknown talk, availability for an unknown speaker, a repeated talk id or room, and a talk of over 1,440 minutes.
-- A speaker's name is refused if it may be several people, and one of them is another speaker or a part of another such name. The parts are what lies between commas, line breaks, tabs, "&", "/", "+", "|", bullets, "and", "with" or "w/".
+- A speaker's name is refused if it may be several people, and one of them is another speaker or a part of another such name. The parts are what lies between commas, line breaks, tabs, "&", "/", "+", "|", bullets, "and", "with" or "w/". So "Lee, Ann" is refused beside "Lee, Bo", as are two names that end in ", PhD".
 - A name is also refused if other punctuation sets off such a speaker or part inside it, as in "Ann Lee (Acme)" or "Ann Lee - Bo Chen" beside "Ann Lee", or if it has one back to front, as in "Lee, Ann". So are two names that differ only in punctuation. An apostrophe, full stop, "_", "@" or unspaced hyphen sets nothing off. "Ann Lee (Acme)" beside "Bo Chen (Acme)" or "Ann Lee (Initech)" is two speakers.
+- A note in round brackets with no space in it, such as "(she/her)" or "(R&D)", is one word, and is treated just as "(Acme)" is.
 - Cells may be separated by commas, semicolons, tabs or "|". Blank rows are skipped, even above the column names. A column that's needed can't be repeated.
 - All five files are required, though a file may have only its column names.

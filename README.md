@@ -70,7 +70,7 @@ Two speakers look alike if their names have the same last word. That's the last 
 
 **Where the proofs stop:**
 - They begin with the conference as it was read, and end before the report is written. That those match the files and the printed page is only tested.
-- A speaker is known only by name. "Ann Lee" and "A. Lee" are two speakers, who may be set against each other with just a warning. "Ann Lee" and "Ann Lee Bo Chen" get none. A name such as "Ann Lee, Bo Chen", "Ann Lee (Acme)" or "Lee, Ann" is refused beside "Ann Lee" ([NOTES.md](NOTES.md) has the rule), which is only tested.
+- A speaker is known only by name. "Ann Lee" and "A. Lee" are two speakers, who may be set against each other with just a warning. "Ann Lee" and "Ann Lee Bo Chen" get none. A name such as "Ann Lee, Bo Chen", "Ann Lee (Acme)" or "Lee, Ann" is refused beside "Ann Lee", while two people may share a note such as "(she/her)". [NOTES.md](NOTES.md) has those rules, which are only tested.
 - They take the claims of Stet's libraries as given.
 - They cover the runs that finish. That the rest of the planner finishes and doesn't crash is only tested.
 

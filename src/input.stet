@@ -91,9 +91,9 @@ fn refuse_joined_speakers(talks: Str) {
   Sheet.talks.each_row(talks, row => {
     for typed in row.list_as_typed("speakers") {
       listing = Frozen.of(Listing { name: tidied(typed), key: spelling.key(typed), line: row.line })
-      for person in possible_people(typed) {
-        listings_by_person.get_or_insert(person, []).push(listing)
-      }
+      var people = possible_people(typed)
+      people.add(listing.key)
+      for person in people { listings_by_person.get_or_insert(person, []).push(listing) }
     }
   })
 

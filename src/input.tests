@@ -348,6 +348,7 @@ test "a note doesn't hide a speaker whom it names, or a name that differs only i
     ("Ann Lee (R&D)", "Ann Lee (R+D)"),
     ("Ann Lee (R&D)", "Ann Lee (R and D)"),
     ("Ann Lee (?)", "Ann Lee (!)"),
+    ("Lee, Ann, PhD", "Lee Ann PhD"),
     ("Ann Lee, PhD", "Cy Roe, PhD"),
   )
   expect complaint_about_speakers(first, second).contains("may have a speaker in common")

@@ -15,9 +15,18 @@ pub fn possible_people(name: Str) -> Set<Text> {
 // speaker "Ann Lee", but has nobody in common with "Bo Chen (Acme)".
 pub fn possible_mentions(name: Str) -> Set<Text> {
   var mentions = possible_people(name)
+
+  // A note may be a speaker's whole name, punctuation and all, as in "Ann Lee (AT&T)".
+  for (note, _) in split_at_notes(spelling.plain(name)) {
+    if note is some(inside) { mentions.add(spelling.key(inside)) }
+  }
+
   for reading in readings(name) {
     pieces = parts(reading).flat_map(part => copy part)
     mentions.extend(pieces)
+
+    // "Ann (R and D)" is "Ann (R&D)" with other punctuation.
+    mentions.add(key_of(pieces))
 
     // Two pieces may be one name, in either order, as in "Lee, Ann".
     for at in 1..pieces.size {
@@ -37,7 +46,7 @@ fn readings(name: Str) -> List<Str> {
 // Splits a name at whatever joins two people, and each part into pieces at its other punctuation.
 fn parts(name: Str) -> List<List<Text>> {
   var found = List<List<Text>>()
-  for words in unicode.words(marked(name)).split_where(word => is_joiner(word)) {
+  for words in marked_words(name).split_where(word => is_joiner(word)) {
     pieces = words
       .split_where(word => word == "|")
       .map(piece => spelling.key(piece.join(" ")))
@@ -50,10 +59,50 @@ fn parts(name: Str) -> List<List<Text>> {
 
 fn is_joiner(word: Str) -> Bool { word == ";" or joining_words.has(word) }
 
-// Leaves only words, with a ; for a mark that joins people and a | for one that sets text off.
-fn marked(name: Str) -> Text {
+// Returns the name's words, with a ; for a mark that joins people and a | for one that sets text
+// off.
+fn marked_words(name: Str) -> List<Text> {
+  // The spaces stay, since brackets with one inside aren't a note.
+  text = spelling.plain(name.replace(" w/", " /")).replace(" - ", " : ")
+  var words = List<Text>()
+  for (note, rest) in split_at_notes(text) {
+    if note is some(inside) { words.extend([one_word(inside), "|"]) }
+    words.extend(unicode.words(marked(rest)).map(word => "{word}"))
+    words.push("|")
+  }
+
+  words
+}
+
+// Splits text at each opening bracket, into the note that it opens, if any, and the rest. A note
+// has no space or other round bracket inside it.
+fn split_at_notes(text: Str) -> List<(Str?, Str)> {
+  var found = List<(Str?, Str)>()
+  for stretch in text.split('(') {
+    (inside, after) = stretch.cut(')')
+    is_word = not inside.is_empty() and not inside.chars.any(c => c.is_space())
+    found.push(
+      if not found.is_empty() and is_word and after is some(rest) {
+        (inside, rest)
+      } else {
+        (none, stretch)
+      }
+    )
+  }
+
+  found
+}
+
+// Leaves out a note's punctuation. The result is never empty and never a joiner, even for "(?)" or
+// "(and)".
+fn one_word(note: Str) -> Text {
+  letters = unicode.split_where(note, c => unicode.is_punctuation_or_symbol(c)).join(" ")
+  if letters.is_blank() { "()" } else { " {letters} " }
+}
+
+fn marked(stretch: Str) -> Text {
   var text = ""
-  for c in spelling.plain(name.replace(" w/", "/")).replace(" - ", ":").chars {
+  for c in stretch.chars {
     if joining_marks.chars.has(c) {
       text.add(" ; ")
     } else if inner_marks.chars.has(c) {
