@@ -324,6 +324,7 @@ fn Draft.put(edit self, talk: TalkId, placed: Placement) {
   proved require can_come_last(@conference, @timetable, talk, placed)
   claim @timetable == (old @timetable).with_item_at(talk, some(placed))
 
+  // The place is a gap, and filling a gap breaks no rule.
   proof gaps_match_rules(@conference, @timetable, talk, placed)
   session = @session_at(placed)
   @timetable[talk] = placed

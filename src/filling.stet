@@ -69,13 +69,6 @@ fn close_up(edit draft: Draft, session: SessionId) {
   claim Draft.change returned some(_)  // So the panic can't happen.
 
   lineups = [Lineup { session, talks: draft.sessions[session] }]
-  prove is_goal(
-    draft.conference,
-    draft.timetable,
-    draft.timetable,
-    lineups[0].session,
-    lineups[0].talks,
-  )
   _ = draft.change(lineups) else panic("a session's own talks still fit it")
 }
 

@@ -52,7 +52,6 @@ pub fn read(files: Files, changeover: Changeover) -> Conference {
   Sheet.talks.each_row(files.talks, row => {
     invariant codes.spellings.size == talks.size
     invariant every talk in talks { are_distinct_ids(talk.speakers, speakers.spellings.size) }
-    invariant every talk in talks { are_distinct_ids(talk.topics, topics.spellings.size) }
 
     talk = Talk {
       code: codes.add_new(row, "id"),

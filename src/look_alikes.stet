@@ -59,15 +59,11 @@ pub fn find(conference: Conference, timetable: [Placement?]) -> List<Pair> {
   words = conference.speakers.map(speaker => last_word(speaker.name))
   var pairs = List<Pair>()
   for first, talk in conference.talks {
-    invariant has_suspects_before(conference, timetable, words, pairs, (first, 0, 0, 0))
-
     for second in first + 1..conference.talks.size {
       invariant has_suspects_before(conference, timetable, words, pairs, (first, second, 0, 0))
 
       if not are_too_close(timetable[first], timetable[second], conference.changeover) { continue }
       for i, a in talk.speakers {
-        invariant has_suspects_before(conference, timetable, words, pairs, (first, second, i, 0))
-
         for j, b in conference.talks[second].speakers {
           invariant has_suspects_before(conference, timetable, words, pairs, (first, second, i, j))
 

@@ -42,6 +42,8 @@ proof fn gap_makes_goal(
 
   gaps_match_rules(conference, timetable, talk, placed)
   spec goal = timetable.with_item_at(talk, some(placed))
+
+  // The talk comes after those before its position, and before the rest.
   prove every i in 0..position { comes_before(conference, goal, order[i], talk) }
   prove every i in position..order.size { comes_before(conference, goal, talk, order[i]) }
 }
