@@ -27,7 +27,7 @@ The first run's report begins:
 
 It exits with 0 if every talk is placed, 1 if it printed a program with some unplaced, 2 for bad input and 3 if the output was lost.
 
-On four cores, 200 talks in 6 rooms take about 2 seconds, and 1,000 in 20 rooms about 30. Time also grows with the number of talks in a session: in slots that last all day, those 200 take about 13 seconds, or 100 if they're all five minutes long. 4,500 talks with 50,000 attendees take about 75 seconds with `--effort 1`, and 120 MB, which grows with the square of the number of talks.
+On four cores, 200 talks in 6 rooms take about 2 seconds, and 1,000 in 20 rooms about 30. Time also grows with the number of talks in a session: in slots that last all day, those 200 take about 13 seconds, or 100 if they're all five minutes long. Back-to-back slots can take three times as long if a few speakers give most of the talks. 4,500 talks with 50,000 attendees take about 75 seconds with `--effort 1`, and 120 MB, which grows with the square of the number of talks.
 
 ## The input
 The folder has five UTF-8 CSV files, as in [example/](example). Each starts with its column names, in any order, and other columns are ignored. A `;` separates the items of a list. Dates are written as `2027-03-04` and times as `14:30`.
@@ -76,4 +76,4 @@ Two speakers look alike if their names have the same last word. That's the last 
 
 **Checked at run time:** that the search never tries to place a talk that already has a place, and that no number overflows or index is out of range. If one failed, the command would crash and print no program.
 
-**Only tested:** reading the files, printing the report (including that it shows each talk once, and its summary), the exit codes, that people who face a choice are divided evenly, that talks start as early as they can, and how good the themes and the choice of clashes are. The search is a heuristic, so a better program may exist. In a very tight grid, more `--effort` may place another talk by moving others, and the talks that are left out may not be those with the fewest marks.
+**Only tested:** reading the files, printing the report (including that it shows each talk once, and its summary), the exit codes, that people who face a choice are divided evenly, that talks start as early as they can, that a placed talk waits to make space for its speaker's earlier one, and how good the themes and the choice of clashes are. The search is a heuristic, so a better program may exist. In a very tight grid, more `--effort` may place another talk by moving others, and the talks that are left out may not be those with the fewest marks.

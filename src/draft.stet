@@ -156,7 +156,11 @@ pub fn Draft.with_waiting_sessions(self, take lineups: List<Lineup>) -> List<Lin
 // Returns the sessions that need one of the lineup's speakers within a changeover of its slot's
 // end.
 fn Draft.sessions_held_up_by(self, lineup: Lineup) -> List<SessionId> {
-  end = @conference.slots[@slot_of(lineup.session)].end
+  slot = @slot_of(lineup.session)
+  end = @conference.slots[slot].end
+  next = @conference.slots.get(slot + 1) else return []
+  if next.start >= end + @conference.changeover { return [] }
+
   var sessions = List<SessionId>()
   for talk in lineup.talks {
     for speaker in @conference.talks[talk].speakers {

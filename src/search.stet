@@ -3,7 +3,7 @@
 import parallel
 import random { Rng }
 import ./conference { Conference, TalkId, all_ids }
-import ./draft { Draft, SessionId }
+import ./draft { Draft, Lineup, SessionId }
 import ./filling
 import ./moves { Move, Mover }
 import ./scoring { Scorer }
@@ -97,13 +97,28 @@ fn Search.run_round(
     overruns = move.lineups.any(lineup => @draft.spare_minutes(lineup.session, lineup.talks) < 0)
     if gain < 0 or overruns { continue }
 
+    if @try_change(move.lineups, gain, temperature, cost) { continue }
+
+    // It doesn't fit as things stand, but it may if later talks wait for their speakers.
     lineups = @draft.with_waiting_sessions(move.lineups)
-    sessions = lineups.map(lineup => lineup.session)
-    before = cost(@draft, sessions)
-    undo = @draft.change(lineups) else continue
-    tolerance = -temperature * (1.0 - @rng.float()).ln()
-    if gain == 0 and F64(cost(@draft, sessions) - before) > tolerance { @draft.restore(undo) }
+    if lineups.size > move.lineups.size { _ = @try_change(lineups, gain, temperature, cost) }
   }
+}
+
+// Makes the change, and takes it back if it costs too much. Returns false if it doesn't fit.
+fn Search.try_change(
+  edit self,
+  lineups: [Lineup],
+  gain: Int,
+  temperature: F64,
+  cost: fn(Draft, [SessionId]) -> Int,
+) -> Bool {
+  sessions = lineups.map(lineup => lineup.session)
+  before = cost(@draft, sessions)
+  undo = @draft.change(lineups) else return false
+  tolerance = -temperature * (1.0 - @rng.float()).ln()
+  if gain == 0 and F64(cost(@draft, sessions) - before) > tolerance { @draft.restore(undo) }
+  true
 }
 
 fn worth_gained(move: Move, worths: [Int]) -> Int {
