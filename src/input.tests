@@ -333,6 +333,11 @@ test "a note with no space is accepted and refused just where (Acme) would be" (
     == complaint_about_speakers(first.text("(Acme)"), second.text("(Acme)"))
 }
 
+test "a refusal names the first speaker that a name mentions, whatever its note is" {
+  note = each("(Acme)", "(shew/)")
+  expect complaint_about_speakers(note, "Cy (Bo{note})").contains(`with "Bo" on line 3`)
+}
+
 test "brackets with a space inside, or no end, may still hide a speaker" {
   cell = "Ann Lee {each("(Cy / Bo)", "(Cy w/Bo)", "(Cy - Bo)", "(Cy,\u{a0}Bo)", "(Cy/\nBo)", "(Cy/Bo", "Cy/Bo)")}"
   expect complaint(:talks, "D4,Panel,{quoted(cell)},5,") == may_share_speaker(tidied(cell), "Bo", 3)

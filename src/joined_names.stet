@@ -15,24 +15,23 @@ pub fn possible_people(name: Str) -> Set<Text> {
 // speaker "Ann Lee", but has nobody in common with "Bo Chen (Acme)".
 pub fn possible_mentions(name: Str) -> Set<Text> {
   var mentions = possible_people(name)
-
-  // A note may be a speaker's whole name, punctuation and all, as in "Ann Lee (AT&T)".
-  for (note, _) in split_at_notes(spelling.plain(name)) {
-    if note is some(inside) { mentions.add(spelling.key(inside)) }
-  }
-
   for reading in readings(name) {
     pieces = parts(reading).flat_map(part => copy part)
     mentions.extend(pieces)
-
-    // "Ann (R and D)" is "Ann (R&D)" with other punctuation.
-    mentions.add(key_of(pieces))
 
     // Two pieces may be one name, in either order, as in "Lee, Ann".
     for at in 1..pieces.size {
       pair = pieces[at - 1..at + 1]
       mentions.extend([key_of(pair), key_of(pair.reversed())])
     }
+
+    // "Ann (R and D)" is "Ann (R&D)" with other punctuation.
+    mentions.add(key_of(pieces))
+  }
+
+  // A note may be a speaker's whole name, punctuation and all, as in "Ann Lee (AT&T)".
+  for (note, _) in split_at_notes(spelling.plain(name)) {
+    if note is some(inside) { mentions.add(spelling.key(inside)) }
   }
 
   mentions
