@@ -50,6 +50,7 @@ If they are, write the name one way and run it again. The lines follow the order
 Two speakers look alike if their names have the same last word. That's the last run of letters or digits outside round brackets, compared as names are, and also without accents. A name with no such word looks like no other. The rule has limits:
 - It flags unrelated people who have one surname.
 - It misses "Ann Lee PhD" beside "Ann Lee".
+- "Ann Lee (Bo/Cy)" goes unnoticed beside "Bo", since a note with no space in it is one word. The two may be set against each other, with no warning.
 - It doesn't carry one spelling's availability over to another, so "Dr. Ann Lee" may be booked, with no warning, when "Ann Lee" can't come.
 
 ## What's proved, checked and tested
