@@ -22,17 +22,26 @@ pub fn parse_time(text: Str) -> Int? {
   hours * 60 + minutes
 }
 
-// Returns the day on which the span starts, as in "Thu 2027-03-04".
-pub fn day_text(span: Span) -> Text {
-  date = time.Date.from_day_number(span.start.floor_div(minutes_per_day))
-  "{weekdays[date.weekday() - 1]} {date}"
+fn date_of(minute: Int) -> time.Date {
+  time.Date.from_day_number(minute.floor_div(minutes_per_day))
+}
+
+pub fn date_text(minute: Int) -> Text { "{date_of(minute)}" }
+
+// Returns a day as in "Thu 2027-03-04".
+pub fn day_text(minute: Int) -> Text {
+  "{weekdays[date_of(minute).weekday() - 1]} {date_text(minute)}"
+}
+
+pub fn start_text(minute: Int) -> Text { time_text(minute.floor_mod(minutes_per_day)) }
+
+// The span lies within one day, and may end at 24:00.
+pub fn end_text(span: Span) -> Text {
+  time_text(span.start.floor_mod(minutes_per_day) + span.end - span.start)
 }
 
 // Returns the hours of a span that lies within one day, as in "09:00-10:30".
-pub fn hours_text(span: Span) -> Text {
-  midnight = span.start.floor_div(minutes_per_day) * minutes_per_day
-  "{time_text(span.start - midnight)}-{time_text(span.end - midnight)}"
-}
+pub fn hours_text(span: Span) -> Text { "{start_text(span.start)}-{end_text(span)}" }
 
 fn time_text(minutes: Int) -> Text { "{(minutes / 60).zero_pad(2)}:{(minutes % 60).zero_pad(2)}" }
 
@@ -50,7 +59,7 @@ test "a span is shown as it was written" {
   date = each("Thu 2027-03-04", "Wed 1969-12-31", "Fri 9999-12-31")
   midnight = parse_date(date[4..]) else panic("that's a date")
   span = Span { start: midnight + 545, end: midnight + 1440 }
-  expect day_text(span) == date and hours_text(span) == "09:05-24:00"
+  expect day_text(span.start) == date and hours_text(span) == "09:05-24:00"
 }
 
 expect parse_date("2027-02-29") is none

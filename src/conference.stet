@@ -47,6 +47,10 @@ pub data Conference {
     every talk in talks { are_distinct_ids(talk.topics, topics.size) },
     every wishlist in wishlists { are_distinct_ids(wishlist, talks.size) }
 
+pub fn Conference.speaker_names(self, talk: TalkId) -> Text {
+  @talks[talk].speakers.map(speaker => @speakers[speaker].name).join("; ")
+}
+
 // Each span ends by the time that any later one starts.
 pub fn are_in_order(spans: [Span]) -> Bool {
   every i in 0..spans.size {

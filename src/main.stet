@@ -1,11 +1,13 @@
 // The command: reads the organizer's folder, plans a program and prints it.
 import cli
+import error
 import io
 import system
 import ./conference { Changeover, Conference }
 import ./input
 import ./planner
 import ./report
+import ./saving
 import ./search
 import ./sheet { Sheet }
 
@@ -13,6 +15,7 @@ import ./sheet { Sheet }
 // slots.csv, interests.csv and availability.csv.
 data Options {
   folder: cli.File,
+  save: cli.File?,             // also write the program to this CSV file
   changeover: Changeover = 5,  // minutes between talks
   clashes: Size = 10,          // how many of the worst clashes to list
   effort: u32 = 10,            // how long to search, in thousands of moves for each talk
@@ -26,19 +29,25 @@ const bad_input: u8 = 2
 const output_lost: u8 = 3
 
 fn read_conference(options: Options) -> Conference {
-  folder = options.folder.path()
   files = input.Files {
-    talks: read_sheet(folder, :talks),
-    rooms: read_sheet(folder, :rooms),
-    slots: read_sheet(folder, :slots),
-    interests: read_sheet(folder, :interests),
-    availability: read_sheet(folder, :availability),
+    talks: read_sheet(options, :talks),
+    rooms: read_sheet(options, :rooms),
+    slots: read_sheet(options, :slots),
+    interests: read_sheet(options, :interests),
+    availability: read_sheet(options, :availability),
   }
 
   input.read(files, options.changeover)
 }
 
-fn read_sheet(folder: Path, sheet: Sheet) -> Text { io.read_text("{folder}/{sheet.file_name()}") }
+fn read_sheet(options: Options, sheet: Sheet) -> Text {
+  path: Path = "{options.folder.path()}/{sheet.file_name()}"
+  if options.save is some(file) and io.is_same_file(file.path(), path) {
+    fail error.other("--save would overwrite {sheet.file_name()}")
+  }
+
+  io.read_text(path)
+}
 
 fn report_error(exit_code: u8, message: Str) -> u8 {
   io.report(exit_code, "program-grid: {system.unquoted_line(message)}")
@@ -51,6 +60,13 @@ fn main() -> u8 {
   program = planner.plan(conference, settings)
   io.write_stdout(report.text(conference, program, options.clashes)) catch e {
     return report_error(output_lost, "the output is incomplete: {e}")
+  }
+
+  // This comes last, so that a run whose output is lost can be repeated from the same file.
+  if options.save is some(file) {
+    io.save_or_print(file.path(), add => add(saving.text(conference, program))) catch e {
+      return report_error(output_lost, "the program wasn't saved: {e}")
+    }
   }
 
   if program.timetable.any(entry => entry is none) { some_talks_unplaced } else { 0 }

@@ -1,5 +1,7 @@
 // These tests run the real main on a simulated machine.
-import server/scenarios { CommandResult, run_command, start_command, write_file }
+import server/scenarios {
+  CommandResult, check_all_or_nothing, read_file, run_command, start_command, write_file,
+}
 
 // Two talks of half an hour, and one slot that has just enough time for both.
 fn with_folder(scene: fn()) {
@@ -218,5 +220,80 @@ test "speakers may share a note such as (she/her), but it doesn't make a new spe
     talks = "T1,On T1,Ann Lee (she/her),60,Data\nT2,On T2,Ann Lee,60,Web"
     result = Rows { talks, interests: "p0,T1" }.run()
     expect result.exit_code == 2 and result.stdout == "" and result.stderr.contains("talks.csv")
+  })
+}
+
+const saved_header = "id,date,start,end,room,fixed,session,title,speakers,expected"
+
+fn first_program() -> Rows {
+  Rows {
+    talks: "T1,On T1,Ann Lee,30,Data\nT2,On T2,Bo Chen,30,Data\nT3,On T3,Cy Roe,65,Web",
+    slots: "2027-03-04,09:00,10:05",
+    rooms: "Hall,10\nStudio,3",
+    interests: "p0,T1;T2\np1,T1;T2\np2,T1;T2\np3,T1;T2\np4,T3\np5,T3",
+    availability: "Ann Lee,2027-03-04,09:00,09:30",
+  }
+}
+
+test "a program is saved as well as printed" with scenarios {
+  with_folder(() => {
+    expect first_program().run("--save in/program.csv") == printed("saved.txt")
+    expect read_file("in/program.csv") == """
+      {saved_header}
+      T1,2027-03-04,09:00,09:30,Hall,,Data,On T1,Ann Lee,4
+      T2,2027-03-04,09:35,10:05,Hall,,Data,On T2,Bo Chen,4
+      T3,2027-03-04,09:00,10:05,Studio,,Web,On T3,Cy Roe,2
+
+      """
+  })
+}
+
+test "unplaced talks are saved last, and cells are quoted where they need it" with scenarios {
+  with_folder(() => {
+    rows = Rows {
+      talks: "T1,Too long,Di;Ed,61,Data\nT2,\"Crêpes, \"\"hot\"\"\",Ann;Bo,60,",
+      slots: "2027-03-04,23:00,24:00",
+      rooms: "\"Hall, east\",10",
+    }
+
+    expect rows.run("--save program.csv").exit_code == 1
+    expect read_file("program.csv") == """
+      {saved_header}
+      T2,2027-03-04,23:00,24:00,"Hall, east",,General,"Crêpes, ""hot""\",Ann; Bo,1
+      T1,,,,,,,Too long,Di; Ed,
+
+      """
+  })
+}
+
+test "bad input or a lost report saves nothing" with scenarios {
+  with_folder(() => {
+    write_file("program.csv", "old")
+    process = start_command("in --save program.csv")
+    process.close_output()
+    expect process.wait_for_exit(1m) == 3
+    expect Rows { talks: "T1,On T1,Ann,0," }.run("--save program.csv").exit_code == 2
+    expect read_file("program.csv") == "old"
+  })
+}
+
+test "an input file isn't saved over" with scenarios {
+  with_folder(() => {
+    expect run_command("in --save in/rooms.csv") == refusal("--save would overwrite rooms.csv")
+    expect read_file("in/rooms.csv") == "room,seats\nHall,10\n"
+  })
+}
+
+test "a save that fails exits with 3" with scenarios {
+  with_folder(() => {
+    result = run_command("in --save {each("in", "missing/program.csv")}")
+    expect result.exit_code == 3 and result.stderr.contains("the program wasn't saved")
+  })
+}
+
+test "a save leaves the old file or the new one, whatever fails" with scenarios {
+  with_folder(() => {
+    write_file("program.csv", "old")
+    check_all_or_nothing("in --effort 0 --save program.csv")
   })
 }

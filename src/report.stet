@@ -39,8 +39,8 @@ fn section(heading: Str, body: Str) -> Text {
 fn Report.grid(self) -> Text {
   var days = Map<Text, List<List<Text>>>()
   for slot, hours in @conference.slots {
-    edit rows = days.get_or_insert(day_text(hours), [
-      [day_text(hours)]
+    edit rows = days.get_or_insert(day_text(hours.start), [
+      [day_text(hours.start)]
         + @conference.rooms.map(room => { "| {room.name} ({room.seats.with_noun("seat")})" }),
     ])
 
@@ -80,7 +80,7 @@ fn Report.sessions(self) -> Text {
     for room in 0..@conference.rooms.size {
       talks = session_talks(@program.timetable, slot, room)
       if talks.is_empty() { continue }
-      place = "{day_text(hours)} {hours_text(hours)}, {@conference.rooms[room].name}"
+      place = "{day_text(hours.start)} {hours_text(hours)}, {@conference.rooms[room].name}"
       headings[rows.size] = "{place}: {themes.title(@conference, talks)}"
       for talk in talks { rows.push(@talk_row(talk, room)) }
     }
@@ -103,7 +103,7 @@ fn Report.talk_row(self, id: TalkId, room: RoomId) -> List<Text> {
     hours_text(time_of(@program.timetable, id)),
     talk.code,
     talk.title,
-    talk.speakers.map(speaker => @conference.speakers[speaker].name).join("; "),
+    @conference.speaker_names(id),
     @interest.marks[id].with_commas(),
     crowd.with_commas(),
   ]
@@ -132,7 +132,7 @@ fn Report.clashes(self, max_clashes: Size) -> Text {
 fn Report.clash_side(self, id: TalkId) -> List<Text> {
   placed = @program.timetable[id] else panic("only placed talks clash")
   [
-    "{day_text(placed.time)} {hours_text(placed.time)}",
+    "{day_text(placed.time.start)} {hours_text(placed.time)}",
     @conference.rooms[placed.room].name,
     @conference.talks[id].code,
     @conference.talks[id].title,
