@@ -23,7 +23,22 @@ pub data Talk {
   minutes: TalkMinutes,
   speakers: List<SpeakerId>,
   topics: List<TopicId>,
+  past: Past = :new,
 }
+
+// What the program that's being revised says of a talk. With no such program, every talk is new.
+pub type Past = new | unplaced | placed(OldPlace)
+
+// A place that may no longer be allowed, unless it's fixed.
+pub data OldPlace {
+  start: Int,
+  room: RoomId?,  // none if there's no such room now
+  room_name: Text,
+  is_fixed: Bool,
+}
+
+// A talk that's only in the program that's being revised.
+pub data Withdrawn { code: Text, place: OldPlace? }
 
 // A speaker with no windows is always available. Windows are in order, with gaps between them.
 pub data Speaker { name: Text, windows: List<Span> = [] }
@@ -41,11 +56,15 @@ pub data Conference {
   slots: List<Span>,
   wishlists: List<List<TalkId>>,  // the talks that each attendee marked
   changeover: Changeover,
+  is_revision: Bool = false,
+  withdrawn: List<Withdrawn> = [],
 }
   where are_in_order(slots),
     every talk in talks { are_distinct_ids(talk.speakers, speakers.size) },
     every talk in talks { are_distinct_ids(talk.topics, topics.size) },
     every wishlist in wishlists { are_distinct_ids(wishlist, talks.size) }
+
+pub fn Talk.is_fixed(self) -> Bool { @past is :placed(place) and place.is_fixed }
 
 pub fn Conference.speaker_names(self, talk: TalkId) -> Text {
   @talks[talk].speakers.map(speaker => @speakers[speaker].name).join("; ")

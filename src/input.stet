@@ -6,11 +6,19 @@ import ./conference {
   are_in_order, minutes_per_day,
 }
 import ./joined_names { possible_mentions, possible_people }
+import ./keeping
 import ./sheet { Row, Sheet, tidied }
 import ./spelling
 
-// The text of each file.
-pub data Files { talks: Text, rooms: Text, slots: Text, interests: Text, availability: Text }
+// The text of each file. `program` is the one to revise, if there is one.
+pub data Files {
+  talks: Text,
+  rooms: Text,
+  slots: Text,
+  interests: Text,
+  availability: Text,
+  program: Text? = none,
+}
 
 // Numbers names in the order that they first appear, however they're typed.
 type Names { ids: Map<Text, Size> = Map(), spellings: List<Text> = [] }
@@ -69,15 +77,20 @@ pub fn read(files: Files, changeover: Changeover) -> Conference {
   refuse_joined_speakers(files.talks)
 
   // allow(slow-guard): It runs once, and takes less time than reading the files.
-  Conference {
+  var conference = Conference {
     talks,
     speakers: read_availability(files.availability, speakers),
     topics: topics.spellings,
     rooms: read_rooms(files.rooms),
     slots: read_slots(files.slots),
-    wishlists: read_interests(files.interests, codes),
+    wishlists: [],
     changeover,
   }
+
+  if files.program is some(program) { keeping.read(edit conference, program) }
+  withdrawn = Set.of(conference.withdrawn.map(talk => spelling.key(talk.code)))
+  conference.wishlists = read_interests(files.interests, codes, withdrawn)
+  conference
 }
 
 // A speaker's name, where it appears in talks.csv.
@@ -145,7 +158,7 @@ fn read_slots(text: Str) -> List<Span> {
 }
 
 // An attendee may have any number of rows, and a repeated mark counts once.
-fn read_interests(text: Str, codes: Names) -> List<List<TalkId>> {
+fn read_interests(text: Str, codes: Names, withdrawn: Set<Text>) -> List<List<TalkId>> {
   claim if succeeds {
     every wishlist in result { are_distinct_ids(wishlist, codes.spellings.size) }
   }
@@ -159,8 +172,11 @@ fn read_interests(text: Str, codes: Names) -> List<List<TalkId>> {
     attendee = attendees.find_or_add(row.text("attendee"))
     marks.grow_to(attendee + 1, Set())
     for code in row.list("talks") {
-      talk = codes.find(code) else fail row.mistake("no talk has the id \"{code}\"")
-      marks[attendee].add(talk)
+      if codes.find(code) is some(talk) {
+        marks[attendee].add(talk)
+      } else if not withdrawn.has(spelling.key(code)) {
+        fail row.mistake("no talk has the id \"{code}\"")
+      }
     }
   })
 

@@ -25,6 +25,7 @@ fn complaint(sheet: Sheet, row: Str) -> Text {
     :slots => files.slots += row
     :interests => files.interests += row
     :availability => files.availability += row
+    :program => files.program = "id,date,start,room\n{row}"
   }
 
   _ = read(files, 5) catch e { return "{e}" }
@@ -149,6 +150,7 @@ test "a cell that looks empty means what an empty cell does" (marks: List<u8>, e
     (Sheet.slots, "1970-01-02,1:00,2:00"),
     (Sheet.interests, "cy,A1"),
     (Sheet.availability, "Bo,1970-01-03,1:00,2:00"),
+    (Sheet.program, "A1,1970-01-01,2:00,Hall"),
   )
 
   blank = marks.map(at => invisible_marks[Int(at) % invisible_marks.size]).join(" ")
@@ -359,6 +361,13 @@ test "a note doesn't hide a speaker whom it names, or a name that differs only i
   expect complaint_about_speakers(first, second).contains("may have a speaker in common")
 }
 
+const small_program = """
+  id,date,start,room,fixed
+  A1,1970-01-01,2:00,Hall,yes
+  C3,1970-01-01,2:35,Hall,yes
+  Z9,,,,
+  """
+
 fn damaged(text: Str, position: u16, new_byte: u8?) -> Text {
   var bytes = copy text.bytes
   index = Int(position) % bytes.size
@@ -378,6 +387,7 @@ test "a damaged file is read or refused, with no panic or hang" (
     :slots => files.slots = damaged(files.slots, position, new_byte)
     :interests => files.interests = damaged(files.interests, position, new_byte)
     :availability => files.availability = damaged(files.availability, position, new_byte)
+    :program => files.program = damaged(small_program, position, new_byte)
   }
 
   tasks.isolated(limits: tasks.Limits { cpu: :total(1s), memory: 1 << 28 }, () => {

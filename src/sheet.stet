@@ -6,12 +6,13 @@ import ./conference { Span }
 import ./spelling
 
 // A file may have its columns in any order, and others beside them.
-pub table Sheet | columns: Str {
-  talks         | "id title speakers minutes topics"
-  rooms         | "room seats"
-  slots         | "date start end"
-  interests     | "attendee talks"
-  availability  | "speaker date start end"
+pub table Sheet | columns: Str                       | optional_columns: Str {
+  talks         | "id title speakers minutes topics" | ""
+  rooms         | "room seats"                       | ""
+  slots         | "date start end"                   | ""
+  interests     | "attendee talks"                   | ""
+  availability  | "speaker date start end"           | ""
+  program       | "id date start room"               | "fixed"
 }
 
 pub fn Sheet.file_name(self) -> Text { "{@name}.csv" }
@@ -19,8 +20,10 @@ pub fn Sheet.file_name(self) -> Text { "{@name}.csv" }
 pub data Mistake { sheet: Sheet, line: Int, message: Text }
 
 pub Mistake is Shown {
-  fn text(self) -> Text { "{@sheet.file_name()}, line {@line}: {@message}" }
+  fn text(self) -> Text { @in_file(@sheet.file_name()) }
 }
+
+pub fn Mistake.in_file(self, name: Str) -> Text { "{name}, line {@line}: {@message}" }
 
 pub type Row { sheet: Sheet, pub readonly line: Int, cells: Map<Text, Text> }
 
@@ -32,9 +35,9 @@ pub fn Sheet.each_row(self, text: Str, visit: fn(Row) fails Mistake) {
     var reader = csv.reader(text, @separator(text))
     _ = next_filled_row(edit reader)
     names = reader.row.map(name => spelling.key(name))
-    for column in @columns.words() {
+    for column in "{@columns} {@optional_columns}".words() {
       count = names.count(name => name == column)
-      if count != 1 {
+      if count > 1 or (count == 0 and @columns.words().has(column)) {
         amount = if count == 0 { "no" } else { "more than one" }
         fail Mistake {
           sheet: self,
@@ -50,6 +53,7 @@ pub fn Sheet.each_row(self, text: Str, visit: fn(Row) fails Mistake) {
       }
 
       var cells = Map<Text, Text>()
+      for column in @optional_columns.words() { cells[column] = "" }
       for at, name in names { cells[name] = reader.row[at] }
       visit(Row { sheet: self, line: reader.line, cells })
     }
@@ -125,6 +129,9 @@ pub fn Row.span(self) -> Span {
   if end <= start { fail @wrong("end", "later than start") }
   Span { start: midnight + start, end: midnight + end }
 }
+
+// Reads the columns date and start.
+pub fn Row.start(self) -> Int { @midnight() + @time("start") }
 
 // Returns the first minute of the day in the column date.
 pub fn Row.midnight(self) -> Int {

@@ -220,23 +220,31 @@ pub fn is_valid(conference: Conference, timetable: [Placement?]) -> Bool {
     if not is_allowed(conference, conference.talks[talk], placed) { return false }
     for earlier in 0..talk {
       other = timetable[earlier] else continue
-      is_same_speaker = conference.talks[talk].speakers.any(
-        speaker => conference.talks[earlier].speakers.has(speaker)
-      )
-      is_same_session = placed.slot == other.slot and placed.room == other.room
-      if not is_same_session and not is_same_speaker { continue }
-      pause = conference.changeover
-      if placed.time.start < other.time.end + pause and other.time.start < placed.time.end + pause {
-        return false
-      }
+      if are_too_close(conference, talk, placed, earlier, other) { return false }
     }
   }
 
   true
 }
 
+// The two talks need a changeover between them, and these places don't leave one.
+pub fn are_too_close(
+  conference: Conference,
+  a: TalkId,
+  first: Placement,
+  b: TalkId,
+  second: Placement,
+) -> Bool {
+  pause = conference.changeover
+  is_same_session = first.slot == second.slot and first.room == second.room
+  first.time.start < second.time.end + pause
+    and second.time.start < first.time.end + pause
+    and (is_same_session
+      or conference.talks[a].speakers.any(speaker => conference.talks[b].speakers.has(speaker)))
+}
+
 // Checks the rules that don't depend on where the other talks are.
-fn is_allowed(conference: Conference, talk: Talk, placed: Placement) -> Bool {
+pub fn is_allowed(conference: Conference, talk: Talk, placed: Placement) -> Bool {
   slot = conference.slots.get(placed.slot) else return false
   placed.room < conference.rooms.size
     and slot.covers(placed.time)
