@@ -66,6 +66,10 @@ pub data Conference {
 
 pub fn Talk.is_fixed(self) -> Bool { @past is :placed(place) and place.is_fixed }
 
+pub fn Talk.old_start(self) -> Int? {
+  if @past is :placed(place) { place.start } else { none }
+}
+
 pub fn Conference.speaker_names(self, talk: TalkId) -> Text {
   @talks[talk].speakers.map(speaker => @speakers[speaker].name).join("; ")
 }

@@ -2,11 +2,20 @@
 import ./conference { Conference, Span, TalkId }
 import ./timetable { Placement }
 
-pub spec fn was_placed_at(conference: Conference, talk: Int, placed: Placement) -> Bool {
+// A place is a date, a start and a room, so the talk's length doesn't matter.
+pub spec fn has_old_place(conference: Conference, timetable: [Placement?], talk: Int) -> Bool {
   0 <= talk < conference.talks.size
     and conference.talks[talk].past is :placed(place)
+    and timetable.get(talk) is some(some(placed))
     and placed.time.start == place.start
     and place.room == some(placed.room)
+}
+
+pub fn is_in_old_place(conference: Conference, timetable: [Placement?], talk: TalkId) -> Bool {
+  claim result == has_old_place(conference, timetable, talk)
+
+  :placed(place) = conference.talks[talk].past else return false
+  timetable[talk] is some(placed) and placed.time.start == place.start and place.room == placed.room
 }
 
 // Returns the talk's old place, at its present length, if that's still in a room and a slot.

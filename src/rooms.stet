@@ -1,13 +1,15 @@
 // Gives the bigger crowds the bigger rooms.
 part proofs/rooms
 
-import ./conference { Conference, Room, RoomId, SlotId, TalkId, all_ids }
+import ./conference { Conference, Room, RoomId, SlotId, TalkId, all_ids, are_distinct_ids }
+import ./old_places { has_old_place, is_in_old_place }
 import ./timetable {
   Placement, have_same_times, is_gap_for, is_in_session, leaves_no_gap, obeys_rules, session_talks,
 }
 
 // If a talk draws more people than every talk of another session in its slot, that session doesn't
-// have a bigger room. Nor is a bigger room left empty.
+// have a bigger room. Nor is a bigger room left empty. This leaves out sessions that keep their
+// room.
 pub spec fn rooms_suit_crowds(
   conference: Conference,
   timetable: [Placement?],
@@ -16,11 +18,20 @@ pub spec fn rooms_suit_crowds(
   crowds.size == timetable.size and every talk, entry in timetable {
     if entry is some(placed) {
       placed.room < conference.rooms.size and every room in 0..conference.rooms.size {
-        if draws_fewer(timetable, crowds, placed.slot, room, crowds[talk]) {
+        if draws_fewer(timetable, crowds, placed.slot, room, crowds[talk])
+            and not keeps_room(conference, timetable, placed.slot, room)
+            and not keeps_room(conference, timetable, placed.slot, placed.room) {
           conference.rooms[room].seats <= conference.rooms[placed.room].seats
         }
       }
     }
+  }
+}
+
+// The session has a talk that's in its old place.
+spec fn keeps_room(conference: Conference, timetable: [Placement?], slot: Int, room: Int) -> Bool {
+  any talk, entry in timetable {
+    is_in_session(entry, slot, room) and has_old_place(conference, timetable, talk)
   }
 }
 
@@ -51,6 +62,10 @@ pub fn peak_crowd(talks: [TalkId], crowds: [Size]) -> Size? {
 pub fn assign(conference: Conference, timetable: [Placement?], crowds: [Size]) -> List<Placement?> {
   proved require crowds.size == timetable.size
   proved require obeys_rules(conference, timetable)
+  claim every talk in 0..timetable.size {
+    if has_old_place(conference, timetable, talk) { has_old_place(conference, result, talk) }
+  }
+
   claim never panics
   claim obeys_rules(conference, result) and have_same_times(result, timetable)
   claim rooms_suit_crowds(conference, result, crowds)
@@ -76,11 +91,29 @@ fn slot_moves(
   crowds: [Size],
   slot: SlotId,
 ) -> List<RoomId> {
-  proved require crowds.size == timetable.size
+  proved require crowds.size == timetable.size and timetable.size == conference.talks.size
   claim suits_crowds(result, conference, timetable, crowds, slot)
 
-  peaks = List.filled_by(conference.rooms.size, room => rank(timetable, crowds, slot, room))
-  match_by_size(peaks, conference.rooms)
+  shared = shared_rooms(conference, timetable, slot)
+  peaks = shared.map(room => rank(timetable, crowds, slot, room))
+  matched = match_by_size(peaks, shared.map(room => conference.rooms[room]))
+  List.filled_by(conference.rooms.size, room => {
+    if shared.find(room) is some(at) { shared[matched[at]] } else { room }
+  })
+}
+
+// Returns the rooms that no session of the slot keeps.
+fn shared_rooms(conference: Conference, timetable: [Placement?], slot: SlotId) -> List<RoomId> {
+  proved require timetable.size == conference.talks.size
+  claim are_distinct_ids(result, conference.rooms.size)
+  claim every room in 0..conference.rooms.size {
+    result.has(room) == not keeps_room(conference, timetable, slot, room)
+  }
+
+  all_ids(conference.rooms.size).filter(room => {
+    not session_talks(timetable, slot, room)
+      .any(talk => is_in_old_place(conference, timetable, talk))
+  })
 }
 
 // An empty session ranks below one that nobody marked, so the smallest rooms are left unused.

@@ -1,12 +1,13 @@
-import ./conference { Span }
+import ./conference { Past, Span }
+import ./samples { talk, was_at }
 
 fn rooms_with(seats: [Int]) -> List<Room> { seats.map(count => Room { name: "", seats: count }) }
 
 // Returns the room that each talk ends up in, given its slot, its room so far and its crowd.
-fn rooms_after(seats: [Int], talks: [(Int, Int, Int)]) -> List<Int> {
+fn rooms_after(seats: [Int], talks: [(Int, Int, Int)], pasts: [Past] = []) -> List<Int> {
   slots: List<Span> = [Span { start: 0, end: 60 }, Span { start: 60, end: 120 }]
   conference = Conference {
-    talks: [],
+    talks: List.filled_by(talks.size, id => talk(60, past: pasts.get(id) else :new)),
     speakers: [],
     topics: [],
     rooms: rooms_with(seats),
@@ -35,4 +36,10 @@ test "each slot is matched by itself" {
 
 test "the smallest room is the one that stays empty" {
   expect rooms_after([20, 100], [(0, each(0, 1), 0)]) == [1]
+}
+
+test "a session with a talk in its old place keeps its room, and the others share the rest" {
+  talks = [(0, 1, 90), (0, 1, 1), (0, 0, 2), (0, 2, 3)]
+  expect rooms_after([100, 20, 50], talks, [:new, was_at(0, 1)]) == [1, 1, 2, 0]
+  expect rooms_after([100, 20, 50], talks, [:new, each(was_at(5, 1), was_at(0, 0))]) == [0, 0, 1, 2]
 }

@@ -1,8 +1,17 @@
 // Conferences for the tests of other modules.
-import ./conference { Conference, Room, Span, Speaker, Talk }
+import ./conference { Conference, OldPlace, Past, Room, Span, Speaker, Talk }
 
-pub fn talk(minutes: Int, speakers: [Size] = [], topics: [Size] = []) -> Talk {
-  Talk { code: "", title: "", minutes, speakers, topics }
+pub fn talk(
+  minutes: Int,
+  speakers: [Size] = [],
+  topics: [Size] = [],
+  take past: Past = :new,
+) -> Talk {
+  Talk { code: "", title: "", minutes, speakers, topics, past }
+}
+
+pub fn was_at(start: Int, room: Size?, is_fixed: Bool = false) -> Past {
+  :placed(OldPlace { start, room, room_name: "", is_fixed })
 }
 
 // Has slots of 65 minutes, which start at 0, 100 and so on. Each fits two talks of half an hour.

@@ -1,7 +1,8 @@
 // Puts a number on how badly a draft arranges the talks that it has placed.
-import ./conference { Conference, SlotId, TalkId }
+import ./conference { Conference, Room, RoomId, SlotId, TalkId, all_ids }
 import ./draft { Draft, SessionId }
 import ./interest { Interest }
+import ./old_places { is_in_old_place }
 import ./themes
 import ./timetable { time_of }
 
@@ -13,7 +14,7 @@ const room_change = 1
 
 pub type Scorer {
   pub readonly interest: Interest,
-  seats: List<Int>,  // largest first
+  rooms: List<RoomId>,  // largest first
   // A talk that's outside its session's theme costs as much as disappointing an average audience.
   pub readonly off_theme: Int,
 }
@@ -23,7 +24,7 @@ pub fn Scorer.new(conference: Conference) -> Scorer {
   average_audience = interest.marks.sum(marks => Int(marks)) / max(conference.talks.size, 1)
   Scorer {
     interest,
-    seats: conference.rooms.map(room => Int(room.seats)).sorted_by(seats => -seats),
+    rooms: all_ids(conference.rooms.size).sorted_by(room => -conference.rooms[room].seats),
     off_theme: disappointment * max(average_audience, 1),
   }
 }
@@ -70,20 +71,36 @@ fn Scorer.rivalry(self, draft: Draft, first: SessionId, second: SessionId) -> In
 // for the crowds, which are too slow to estimate at every step.
 fn Scorer.crowding(self, draft: Draft, slot: SlotId) -> Int {
   marks = @interest.marks
-  var peaks = List<(Int, SessionId)>()
-  for session in draft.first_session(slot)..draft.first_session(slot + 1) {
+  rooms = draft.conference.rooms
+  var peaks = List<(Int, SessionId)>(), kept = List<RoomId>(), lacking = 0
+  for room in 0..rooms.size {
+    session = draft.first_session(slot) + room
+    talks = draft.sessions[session]
+    if draft.conference.is_revision
+        and talks.any(talk => is_in_old_place(draft.conference, draft.timetable, talk)) {
+      kept.push(room)
+      lacking += @seats_lacking(talks, rooms[room])
+      continue
+    }
+
     var peak = 0
-    for talk in draft.sessions[session] { peak = max(peak, marks[talk]) }
+    for talk in talks { peak = max(peak, marks[talk]) }
 
     // A session that fits the smallest room lacks no seats, and ranks below all that might.
-    if peak > @seats[@seats.size - 1] { peaks.push((peak, session)) }
+    if peak > rooms[@rooms[rooms.size - 1]].seats { peaks.push((peak, session)) }
   }
 
   peaks.sort_by(((peak, _)) => -peak)
-  var lacking = 0
-  for rank, (_, session) in peaks {
-    lacking += draft.sessions[session].sum(talk => max(marks[talk] - @seats[rank], 0))
+  var rank = 0
+  for (_, session) in peaks {
+    while kept.has(@rooms[rank]) { rank += 1 }
+    lacking += @seats_lacking(draft.sessions[session], rooms[@rooms[rank]])
+    rank += 1
   }
 
   disappointment * lacking
+}
+
+fn Scorer.seats_lacking(self, talks: [TalkId], room: Room) -> Int {
+  talks.sum(talk => max(@interest.marks[talk] - room.seats, 0))
 }

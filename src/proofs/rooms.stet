@@ -39,11 +39,16 @@ spec fn suits_crowds(
 ) -> Bool {
   is_shuffle(moves, conference.rooms.size)
     and crowds.size == timetable.size
+    and (every room in 0..moves.size {
+      if keeps_room(conference, timetable, slot, room) { moves[room] == room }
+    })
     and every talk, entry in timetable {
       every home in 0..moves.size {
         every room in 0..moves.size {
           if is_in_session(entry, slot, home)
-              and draws_fewer(timetable, crowds, slot, room, crowds[talk]) {
+              and draws_fewer(timetable, crowds, slot, room, crowds[talk])
+              and not keeps_room(conference, timetable, slot, home)
+              and not keeps_room(conference, timetable, slot, room) {
             conference.rooms[moves[room]].seats <= conference.rooms[moves[home]].seats
           }
         }
