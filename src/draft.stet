@@ -1,10 +1,13 @@
 // A timetable that's being worked on. Its user chooses the talks of each session and their order,
-// and the draft works out their times and refuses whatever would break a rule.
+// and the draft works out their times and refuses whatever would break a rule. A talk that has
+// its old start or its old place keeps it, unless it's removed by name.
 part proofs/draft
 
 import ./conference { Conference, SlotId, Span, Speaker, TalkId }
+import ./old_places { is_old_place, is_old_start, unsettles_nothing }
 import ./timetable {
-  Placement, can_come, gap, gaps_match_rules, obeys_rules, speakers_are_free, suits_talk, time_of,
+  Placement, are_too_close, can_come, gap, gaps_match_rules, is_allowed, is_gap_for, obeys_rules,
+  speakers_are_free, suits_talk, time_of,
 }
 
 // Sessions are numbered slot by slot, with one for each room.
@@ -198,10 +201,14 @@ pub fn Draft.change(edit self, lineups: [Lineup]) -> Undo? {
     @timetable == old @timetable
   }
 
-  // A change to one session is refused only if no times at all would make it work.
+  claim unsettles_nothing(@conference, old @timetable, @timetable)
+
+  // A change to one session is refused only if no times at all would make it work, short of taking
+  // a talk from its old start or place.
   claim every goal: List<Placement?> {
     if lineups.size == 1
-        and is_goal(@conference, goal, old @timetable, lineups[0].session, lineups[0].talks) {
+        and is_goal(@conference, goal, old @timetable, lineups[0].session, lineups[0].talks)
+        and unsettles_nothing(@conference, old @timetable, goal) {
       result is not none
     }
   }
@@ -220,13 +227,77 @@ pub fn Draft.change(edit self, lineups: [Lineup]) -> Undo? {
     invariant at > 0 or @timetable == emptied
     invariant differ_only_in(@conference, @timetable, undo.before, undo.sessions)
 
-    if not @fill(lineup.session, lineup.talks) {
+    if not @fill(lineup.session, lineup.talks, undo) {
       @restore(undo)
       return none
     }
   }
 
+  if @has_unsettled_a_talk(undo) {
+    @restore(undo)
+    return none
+  }
+
   undo
+}
+
+fn Draft.has_unsettled_a_talk(self, undo: Undo) -> Bool {
+  proved require undo.applies_to(@conference, @timetable)
+  claim result == not unsettles_nothing(@conference, undo.before, @timetable)
+
+  undo.placements.any(((id, was)) => {
+    talk = @conference.talks[id]
+    (is_old_start(talk, was) and not is_old_start(talk, @timetable[id]))
+      or (is_old_place(talk, was) and not is_old_place(talk, @timetable[id]))
+  })
+}
+
+// Returns the talk's old start, if it had that before the change.
+fn Undo.held_start(self, conference: Conference, talk: TalkId) -> Int? {
+  start = try conference.talks[talk].old_start()
+  if @placements.any(((id, was)) => id == talk and was.time.start == start) { start } else { none }
+}
+
+// Gives an unplaced talk exactly this place, if it's a gap.
+pub fn Draft.insert(edit self, talk: TalkId, placed: Placement) -> Bool {
+  require @timetable[talk] is none
+  claim result == is_gap_for(@conference, old @timetable, talk, placed)
+  claim @timetable
+    == if result { (old @timetable).with_item_at(talk, some(placed)) } else { old @timetable }
+
+  if not @is_gap(talk, placed) { return false }
+  proof gaps_match_rules(@conference, @timetable, talk, placed)
+  session = @session_at(placed)
+  position = @sessions[session].find_where(other => {
+    time_of(@timetable, other).start >= placed.time.start
+  }) else @sessions[session].size
+
+  @timetable[talk] = placed
+  @sessions[session].insert(position, talk)
+  true
+}
+
+fn Draft.is_gap(self, talk: TalkId, placed: Placement) -> Bool {
+  claim result == is_gap_for(@conference, @timetable, talk, placed)
+
+  is_allowed(@conference, @conference.talks[talk], placed)
+    and not @sessions[@session_at(placed)].any(other => @is_too_close(talk, placed, other))
+    and @after_conflicts(talk, placed.time) == placed.time.start
+}
+
+fn Draft.is_too_close(self, talk: TalkId, placed: Placement, other: TalkId) -> Bool {
+  @timetable[other] is some(busy) and are_too_close(@conference, talk, placed, other, busy)
+}
+
+// Leaves a talk unplaced, and the others where they are.
+pub fn Draft.remove(edit self, talk: TalkId) {
+  claim @timetable == (old @timetable).with_item_at(talk, none)
+
+  placed = @timetable[talk] else return
+  session = @session_at(placed)
+  position = @sessions[session].find(talk) else panic("a placed talk is in its session")
+  @timetable[talk] = none
+  _ = @sessions[session].remove(position)
 }
 
 // Leaves the talks of these sessions unplaced.
@@ -323,7 +394,6 @@ spec fn can_come_last(
     }
 }
 
-// Every talk gets its place from here.
 fn Draft.put(edit self, talk: TalkId, placed: Placement) {
   proved require can_come_last(@conference, @timetable, talk, placed)
   claim @timetable == (old @timetable).with_item_at(talk, some(placed))
@@ -336,7 +406,7 @@ fn Draft.put(edit self, talk: TalkId, placed: Placement) {
 }
 
 // Adds the talks to the end of a session, and stops at the first that doesn't fit.
-fn Draft.fill(edit self, session: SessionId, talks: [TalkId]) -> Bool {
+fn Draft.fill(edit self, session: SessionId, talks: [TalkId], undo: Undo) -> Bool {
   claim differ_only_in(@conference, @timetable, old @timetable, [session])
   claim every goal: List<Placement?> {
     if is_empty_session(@conference, old @timetable, session)
@@ -354,7 +424,7 @@ fn Draft.fill(edit self, session: SessionId, talks: [TalkId]) -> Bool {
       }
     }
 
-    next = @next_place(session, talk)
+    next = @next_place(session, talk, undo.held_start(@conference, talk))
     prove every goal: List<Placement?> {
       if is_empty_session(@conference, old @timetable, session)
           and is_goal(@conference, goal, old @timetable, session, talks) {
@@ -377,17 +447,20 @@ fn Draft.fill(edit self, session: SessionId, talks: [TalkId]) -> Bool {
   true
 }
 
-// Returns the first place for the talk after the rest of the session.
-fn Draft.next_place(self, session: SessionId, talk: TalkId) -> Placement? {
+// Returns the first place for the talk after the rest of the session, and at `start` if that's
+// given.
+fn Draft.next_place(self, session: SessionId, talk: TalkId, start: Int?) -> Placement? {
   require @timetable[talk] is none
   claim if result is some(placed) {
     session_of(@conference, placed) == session
       and can_come_last(@conference, @timetable, talk, placed)
+      and (start is none or start == placed.time.start)
   }
 
   claim every other: Placement {
     if session_of(@conference, other) == session
-        and can_come_last(@conference, @timetable, talk, other) {
+        and can_come_last(@conference, @timetable, talk, other)
+        and (start is none or start == other.time.start) {
       result is some(placed) and placed.time.end <= other.time.end
     }
   }
@@ -398,7 +471,8 @@ fn Draft.next_place(self, session: SessionId, talk: TalkId) -> Placement? {
     none => @conference.slots[slot].start
   }
 
-  time = try @earliest_time(talk, slot, room_is_free)
+  time = try @earliest_time(talk, slot, max(room_is_free, start else room_is_free))
+  if start is some(minute) and time.start != minute { return none }
   Placement { slot, room: session % @conference.rooms.size, time }
 }
 

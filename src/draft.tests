@@ -1,4 +1,4 @@
-import ./samples { talk }
+import ./samples { talk, was_at }
 
 fn Draft.starts(self) -> List<Int?> {
   @timetable.map(entry => entry.map(placed => placed.time.start))
@@ -43,4 +43,37 @@ test "a change to two sessions can be taken back exactly" {
   expect draft.starts() == [35, 0, 0]
   draft.restore(undo)
   expect (draft.timetable, draft.sessions) == before
+}
+
+fn at(room: Size, start: Int, minutes: Int = 30) -> Placement {
+  Placement { slot: 0, room, time: Span { start, end: start + minutes } }
+}
+
+test "a talk can be put in any gap, and taken out again" {
+  conference = samples.conference([talk(30, [0]), talk(30), talk(30, [0])], 1, [10, 10])
+  var draft = Draft(conference)
+  expect draft.insert(0, at(0, 35))
+  expect not draft.insert(1, each(at(0, 1), at(1, 36), at(2, 0), at(1, 0, minutes: 29)))
+  expect not draft.insert(2, at(1, 1))
+  expect draft.insert(1, at(0, 0)) and draft.sessions == [[1, 0], []]
+  draft.remove(1)
+  expect draft.starts() == [35, none, none] and draft.sessions == [[0], []]
+}
+
+test "a talk keeps its old start, and others may use the gap before it" {
+  conference = samples.conference([talk(30, past: was_at(30, 0)), talk(25), talk(26)], 1, [10])
+  var draft = Draft(conference)
+  expect draft.insert(0, at(0, 30))
+  expect not draft.set(0, [2, 0]) and not draft.set(0, [0, 1]) and not draft.set(0, [1])
+  expect draft.set(0, [1, 0]) and draft.starts() == [30, 0, none]
+}
+
+test "a talk that has only its old start may change rooms, until it's back in its old place" {
+  conference = samples.conference([talk(30, past: was_at(30, 0))], 1, [10, 10])
+  var draft = Draft(conference)
+  expect draft.insert(0, at(1, 30))
+  expect draft.change([Lineup { session: 1, talks: [] }, Lineup { session: 0, talks: [0] }])
+    is not none
+  expect draft.change([Lineup { session: 0, talks: [] }, Lineup { session: 1, talks: [0] }]) is none
+  expect draft.timetable == [at(0, 30)]
 }

@@ -1,8 +1,15 @@
 // How a timetable compares with the program that's being revised.
-import ./conference { Conference, Span, TalkId }
+import ./conference { Conference, Span, Talk, TalkId }
 import ./timetable { Placement }
 
-// A place is a date, a start and a room, so the talk's length doesn't matter.
+// The talk has the date and start that it had, in any room and whatever its length is now.
+pub spec fn has_old_start(conference: Conference, timetable: [Placement?], talk: Int) -> Bool {
+  0 <= talk < conference.talks.size
+    and conference.talks[talk].past is :placed(place)
+    and timetable.get(talk) is some(some(placed))
+    and placed.time.start == place.start
+}
+
 pub spec fn has_old_place(conference: Conference, timetable: [Placement?], talk: Int) -> Bool {
   0 <= talk < conference.talks.size
     and conference.talks[talk].past is :placed(place)
@@ -11,11 +18,30 @@ pub spec fn has_old_place(conference: Conference, timetable: [Placement?], talk:
     and place.room == some(placed.room)
 }
 
+// No talk has lost its old start or its old place.
+pub spec fn unsettles_nothing(
+  conference: Conference,
+  before: [Placement?],
+  after: [Placement?],
+) -> Bool {
+  every talk in 0..conference.talks.size {
+    (if has_old_start(conference, before, talk) { has_old_start(conference, after, talk) })
+      and if has_old_place(conference, before, talk) { has_old_place(conference, after, talk) }
+  }
+}
+
+pub fn is_old_start(talk: Talk, entry: Placement?) -> Bool {
+  talk.past is :placed(place) and entry is some(placed) and placed.time.start == place.start
+}
+
+pub fn is_old_place(talk: Talk, entry: Placement?) -> Bool {
+  is_old_start(talk, entry) and talk.past is :placed(place) and place.room == entry?.room
+}
+
 pub fn is_in_old_place(conference: Conference, timetable: [Placement?], talk: TalkId) -> Bool {
   claim result == has_old_place(conference, timetable, talk)
 
-  :placed(place) = conference.talks[talk].past else return false
-  timetable[talk] is some(placed) and placed.time.start == place.start and place.room == placed.room
+  is_old_place(conference.talks[talk], timetable[talk])
 }
 
 // Returns the talk's old place, at its present length, if that's still in a room and a slot.
