@@ -1,6 +1,6 @@
 // How a timetable compares with the program that's being revised.
 import ./conference { Conference, Span, Talk, TalkId }
-import ./timetable { Placement }
+import ./timetable { Placement, obeys_rules }
 
 // The talk has the date and start that it had, in any room and whatever its length is now.
 pub spec fn has_old_start(conference: Conference, timetable: [Placement?], talk: Int) -> Bool {
@@ -27,6 +27,27 @@ pub spec fn unsettles_nothing(
   every talk in 0..conference.talks.size {
     (if has_old_start(conference, before, talk) { has_old_start(conference, after, talk) })
       and if has_old_place(conference, before, talk) { has_old_place(conference, after, talk) }
+  }
+}
+
+// Each fixed talk is exactly where it was promised.
+pub spec fn keeps_promises(conference: Conference, timetable: [Placement?]) -> Bool {
+  every id, talk in conference.talks {
+    if talk.past is :placed(place) and place.is_fixed { has_old_place(conference, timetable, id) }
+  }
+}
+
+// No talk has been moved or dropped.
+pub spec fn moves_nothing(conference: Conference, timetable: [Placement?]) -> Bool {
+  every id, talk in conference.talks {
+    if talk.past is :placed(_) { has_old_place(conference, timetable, id) }
+  }
+}
+
+// No talk is new, and the old places are all still allowed together.
+pub spec fn needs_no_revision(conference: Conference) -> Bool {
+  (every talk in conference.talks { talk.past is not :new }) and any same: List<Placement?> {
+    obeys_rules(conference, same) and moves_nothing(conference, same)
   }
 }
 

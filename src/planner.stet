@@ -2,6 +2,7 @@
 import ./attendance { Attendance, is_fair_count }
 import ./conference { Conference, TalkId }
 import ./filling
+import ./old_places { keeps_promises, moves_nothing, needs_no_revision }
 import ./rooms { rooms_suit_crowds }
 import ./search
 import ./timetable { Placement, leaves_no_gap, obeys_rules }
@@ -19,6 +20,8 @@ pub fn plan(conference: Conference, settings: search.Settings) -> Program {
   claim leaves_no_gap(conference, result.timetable)
   claim is_fair_count(result.attendance, conference.wishlists, result.timetable)
   claim rooms_suit_crowds(conference, result.timetable, result.attendance.crowds)
+  claim keeps_promises(conference, result.timetable)
+  claim if needs_no_revision(conference) { moves_nothing(conference, result.timetable) }
 
   proposal = search.best_timetable(conference, settings)
   expected = attendance.estimate(conference.wishlists, proposal)

@@ -1,6 +1,6 @@
 import random
-import ./conference { Span, Speaker }
-import ./samples { Few, Sketch, talk }
+import ./conference { Span, Speaker, Talk }
+import ./samples { Few, Revision, Sketch, talk, was_at }
 import ./timetable { is_valid, session_talks }
 
 fn quick_plan(conference: Conference) -> Program {
@@ -13,8 +13,8 @@ fn unplaced(program: Program) -> List<Int> {
   List.filled_by(program.timetable.size, id => id).filter(id => program.timetable[id] is none)
 }
 
-test "no gap in the grid could hold a talk that's left out" (sketch: Sketch) {
-  conference = sketch.conference()
+test "no gap in the grid could hold a talk that's left out" (revision: Revision) {
+  conference = each(revision.sketch.conference(), revision.conference())
   program = quick_plan(conference)
   for id in unplaced(program) {
     var timetable = copy program.timetable
@@ -30,11 +30,14 @@ test "no gap in the grid could hold a talk that's left out" (sketch: Sketch) {
   }
 }
 
-test "no talk could start earlier and keep its turn in its session" (sketch: Sketch) {
-  conference = sketch.conference()
+test "no talk could start earlier and keep its turn in its session, unless it has its old start" (
+  revision: Revision,
+) {
+  conference = each(revision.sketch.conference(), revision.conference())
   program = quick_plan(conference)
   for id, entry in program.timetable {
     placed = entry else continue
+    if conference.talks[id].old_start() == placed.time.start { continue }
     var timetable = copy program.timetable
     order = session_talks(timetable, placed.slot, placed.room)
     for start in conference.slots[placed.slot].start..placed.time.start {
@@ -117,4 +120,46 @@ test "a conference may have no talks, slots or rooms" {
   expect quick_plan(samples.conference([], 2, [10])).timetable == []
   expect unplaced(quick_plan(samples.conference([talk(5)], 0, [10]))) == [0]
   expect unplaced(quick_plan(samples.conference([talk(5)], 1, []))) == [0]
+}
+
+test "a fixed talk is where it was promised" (revision: Revision) {
+  conference = revision.conference()
+  for id, entry in quick_plan(conference).timetable {
+    if conference.talks[id].past is :placed(place) and place.is_fixed {
+      expect entry?.time.start == place.start and entry?.room == place.room
+    }
+  }
+}
+
+test "withdrawals and new marks move no other talk" (
+  sketch: Sketch,
+  withdrawn: [Bool; 8],
+  marks: List<Set<Few>>,
+) {
+  before = sketch.conference()
+  timetable = quick_plan(before).timetable
+  staying = List.filled_by(timetable.size, id => id).filter(id => not withdrawn[id])
+  talks = staying.map(id => {
+    past = if timetable[id] is some(placed) {
+      was_at(placed.time.start, placed.room)
+    } else {
+      :unplaced
+    }
+
+    Talk { ..before.talks[id], past }
+  })
+
+  wishlists = marks.map(marked => marked.keys().map(id => Size(id)).filter(id => id < talks.size))
+  revised = quick_plan(Conference { ..before, talks, wishlists, is_revision: true }).timetable
+  for now, id in staying {
+    expect timetable[id] is none or revised[now] == timetable[id]
+  }
+}
+
+test "space goes first to talks that had a place, then to new ones, whatever their marks" {
+  talks = [talk(65, past: :unplaced), talk(65), talk(65, past: was_at(999, 0))]
+  slots = each(1, 2)
+  var conference = samples.conference(talks, slots, [10])
+  conference.wishlists = [[0, 1], [0]]
+  expect unplaced(quick_plan(conference)) == [0, 1][..3 - slots]
 }

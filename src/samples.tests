@@ -1,5 +1,7 @@
 // Conferences for the tests of other modules.
 import ./conference { Conference, OldPlace, Past, Room, Span, Speaker, Talk }
+import ./old_places { old_placement }
+import ./timetable { Placement, is_valid }
 
 pub fn talk(
   minutes: Int,
@@ -73,3 +75,32 @@ pub fn Sketch.conference(self) -> Conference {
 }
 
 fn ids(set: Set<Few>) -> List<Size> { set.keys().map(id => Size(id)) }
+
+// A sketch in which talks have a past. Their old places may be taken, or no longer allowed.
+pub data Revision { sketch: Sketch, pasts: [(Few, Few, OneOfEight, Few); 8] }
+
+pub fn Revision.conference(self) -> Conference {
+  var built = @sketch.conference()
+  built.is_revision = true
+  var promised = List<Placement?>.filled(built.talks.size, none)
+  for id in 0..built.talks.size {
+    (kind, slot, offset, room) = @pasts[id]
+    start = (built.slots.get(slot)?.start else 0) + [0, 0, 0, 5, 15, 20, 35, 50][offset]
+    old_room: Size? = if room < built.rooms.size { Size(room) } else { none }
+    built.talks[id].past = match kind {
+      2 => if offset % 2 == 0 { :new } else { :unplaced }
+      else => was_at(start, old_room)
+    }
+
+    // A promise that can't be kept is refused as it's read, so that talk isn't fixed.
+    if kind < 3 { continue }
+    promised[id] = old_placement(built, id) else continue
+    if is_valid(built, promised) {
+      built.talks[id].past = was_at(start, old_room, is_fixed: true)
+    } else {
+      promised[id] = none
+    }
+  }
+
+  built
+}

@@ -3,6 +3,7 @@ import ./conference { Conference, Room, RoomId, SlotId, TalkId, all_ids }
 import ./draft { Draft, SessionId }
 import ./interest { Interest }
 import ./old_places { is_in_old_place }
+import ./revising { Upheaval, upheaval }
 import ./themes
 import ./timetable { time_of }
 
@@ -19,6 +20,11 @@ pub type Scorer {
   pub readonly off_theme: Int,
 }
 
+// All that's sought of a program, most important first. Less is better.
+pub data Standing { upheaval: Upheaval, unplaced_talks: Int, unplaced_marks: Int, cost: Int }
+
+pub Standing is Ordered
+
 pub fn Scorer.new(conference: Conference) -> Scorer {
   interest = Interest(conference.wishlists, conference.talks.size)
   average_audience = interest.marks.sum(marks => Int(marks)) / max(conference.talks.size, 1)
@@ -26,6 +32,16 @@ pub fn Scorer.new(conference: Conference) -> Scorer {
     interest,
     rooms: all_ids(conference.rooms.size).sorted_by(room => -conference.rooms[room].seats),
     off_theme: disappointment * max(average_audience, 1),
+  }
+}
+
+pub fn Scorer.standing(self, draft: Draft) -> Standing {
+  unplaced = all_ids(draft.timetable.size).filter(talk => draft.timetable[talk] is none)
+  Standing {
+    upheaval: upheaval(draft.conference, draft.timetable),
+    unplaced_talks: unplaced.size,
+    unplaced_marks: unplaced.sum(talk => Int(@interest.marks[talk])),
+    cost: @cost(draft, all_ids(draft.sessions.size)),
   }
 }
 

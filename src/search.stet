@@ -2,11 +2,13 @@
 // willing to keep one that makes things worse.
 import parallel
 import random { Rng }
-import ./conference { Conference, TalkId, all_ids }
+import ./conference { Conference, TalkId }
 import ./draft { Draft, Lineup, SessionId }
 import ./filling
 import ./moves { Move, Mover }
-import ./scoring { Scorer }
+import ./old_places { is_in_old_place, keeps_promises, moves_nothing, needs_no_revision }
+import ./revising { priority }
+import ./scoring { Scorer, Standing }
 import ./timetable { Placement, leaves_no_gap, obeys_rules }
 
 // In each round, the search tries as many moves as there are talks.
@@ -19,47 +21,54 @@ const attempts = 4
 const packing_temperature = 200.0
 const final_temperature_fraction = 0.004
 
-type Search { draft: Draft, mover: Mover, talks: List<TalkId>, rng: Rng }
+// `talks` are those that the search may move or place.
+type Search { draft: Draft, mover: Mover, talks: List<TalkId> = [], rng: Rng }
 
-type Outcome { timetable: List<Placement?>, unplaced_talks: Int, unplaced_marks: Int, cost: Int }
+type Outcome { timetable: List<Placement?>, standing: Standing }
 
 pub fn best_timetable(conference: Conference, settings: Settings) -> List<Placement?> {
   claim obeys_rules(conference, result) and leaves_no_gap(conference, result)
+  claim keeps_promises(conference, result)
+  claim if needs_no_revision(conference) { moves_nothing(conference, result) }
 
   scorer = Scorer(conference)
   outcomes = parallel.filled_by(attempts, index => {
     attempt(conference, scorer, settings.rounds, random.stream(settings.seed, index))
   })
 
-  best = outcomes.min_by(outcome => (outcome.unplaced_talks, outcome.unplaced_marks, outcome.cost))
-    else panic("there's at least one attempt")
+  best = outcomes.min_by(outcome => outcome.standing) else panic("there's at least one attempt")
   best.timetable
 }
 
 fn attempt(conference: Conference, scorer: Scorer, rounds: Size, take rng: Rng) -> Outcome {
   claim obeys_rules(conference, result.timetable) and leaves_no_gap(conference, result.timetable)
+  claim keeps_promises(conference, result.timetable)
+  claim if needs_no_revision(conference) { moves_nothing(conference, result.timetable) }
 
   talks = filling.placeable_talks(conference)
-  var search = Search { draft: Draft(conference), mover: Mover(conference), talks, rng }
-  filling.fill_gaps(edit search.draft, search.talks)
-  search.pack(rounds)
-  search.arrange(scorer, rounds)
-  filling.fill_gaps(edit search.draft, search.talks)
+  var search = Search { draft: revising.first_draft(conference), mover: Mover(conference), rng }
 
-  unplaced = search.unplaced()
-  Outcome {
-    timetable: search.draft.timetable,
-    unplaced_talks: unplaced.size,
-    unplaced_marks: unplaced.sum(talk => Int(scorer.interest.marks[talk])),
-    cost: scorer.cost(search.draft, all_ids(search.draft.sessions.size)),
+  for admitted in revising.intakes(conference, talks) {
+    filling.fill_gaps(edit search.draft, admitted)
+    search.work_on(admitted)
+    search.pack(rounds)
   }
+
+  search.arrange(scorer, rounds)
+  filling.fill_gaps(edit search.draft, talks)
+  Outcome { timetable: search.draft.timetable, standing: scorer.standing(search.draft) }
+}
+
+// The draft would refuse to move a talk from its old place, so those are left out.
+fn Search.work_on(edit self, talks: [TalkId]) {
+  @talks = talks.filter(talk => not is_in_old_place(@draft.conference, @draft.timetable, talk))
 }
 
 fn Search.unplaced(self) -> List<TalkId> { @talks.filter(talk => @draft.timetable[talk] is none) }
 
 // Makes space for unplaced talks, by gathering the odd minutes of many sessions into a few.
 fn Search.pack(edit self, rounds: Size) {
-  worths = List.filled(@draft.timetable.size, 1)
+  worths = @draft.conference.talks.map(talk => priority(talk.past))
   for round in 0..rounds {
     if @unplaced().is_empty() { return }
     temperature = packing_temperature * cooled(round, rounds)
@@ -71,7 +80,12 @@ fn Search.pack(edit self, rounds: Size) {
 
 // Improves the themes, clashes and seats, and lets an unplaced talk replace a less wanted one.
 fn Search.arrange(edit self, scorer: Scorer, rounds: Size) {
-  worths = scorer.interest.marks.map(marks => 1 + marks)
+  conference = @draft.conference
+  more_than_any_marks = conference.wishlists.size + 1
+  worths = List.filled_by(conference.talks.size, talk => {
+    priority(conference.talks[talk].past) * more_than_any_marks + scorer.interest.marks[talk]
+  })
+
   for round in 0..rounds {
     temperature = F64(scorer.off_theme) / 2.0 * cooled(round, rounds)
     @run_round(worths, temperature, (draft, sessions) => scorer.cost(draft, sessions))
