@@ -52,5 +52,5 @@ SPEC.md and the tickets leave these open. Each has the answer that the program u
 - An accent in a last word is any mark or stroke on a Latin, Greek or Cyrillic letter other than й, so "Wałęsa" is like "Walesa", and the optional vowels of Arabic and Hebrew. The vowel signs of Hindi or Thai have to match.
 - Cells may be separated by commas, semicolons, tabs or "|". Blank rows are skipped, even above the column names. A column that's read can't be repeated.
 - All five files are required, though a file may have only its column names.
-- In the file for `--keep`, a date or a start that can't be read is refused, even for a withdrawn talk. Someone who marked only withdrawn talks is still an attendee.
+- In the file for `--keep`, a date or a start that can't be read is refused, as is a start at 24:00, even for a withdrawn talk. Someone who marked only withdrawn talks is still an attendee.
 - A saved file has commas, LF line endings and no byte-order mark. Its cells are written as they are, even one that a spreadsheet would take for a formula.

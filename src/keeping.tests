@@ -53,6 +53,8 @@ test "a row that can't be read is refused" {
     == `line 2: fixed must be yes or empty, but is "no"`
   expect complaint("A,1970-01-01,noon,Hall,")
     == `line 2: start must be a time such as 14:30, but is "noon"`
+  expect complaint("A,9999-12-31,24:00,Hall,")
+    == `line 2: start must be earlier than 24:00, but is "24:00"`
   expect complaint("", header: "id,date,start") == "line 1: there's no column called room"
   expect complaint("", header: "id,date,start,room,fixed,Fixed")
     == "line 1: there's more than one column called fixed"

@@ -9,17 +9,18 @@ import ./planner
 import ./report
 import ./saving
 import ./search
-import ./sheet { Sheet }
+import ./sheet { Mistake, Sheet }
 
 // Groups talks into themed sessions and places them in rooms. FOLDER has talks.csv, rooms.csv,
 // slots.csv, interests.csv and availability.csv.
 data Options {
   folder: cli.File,
-  save: cli.File?,             // also write the program to this CSV file
+  keep: cli.File?,  // revise this saved program, and move as few of its talks as possible
+  save: cli.File?,  // also write the program to this CSV file
   changeover: Changeover = 5,  // minutes between talks
-  clashes: Size = 10,          // how many of the worst clashes to list
-  effort: u32 = 10,            // how long to search, in thousands of moves for each talk
-  seed: Int = 1,               // another number may give another program
+  clashes: Size = 10,  // how many of the worst clashes to list
+  effort: u32 = 10,  // how long to search, in thousands of moves for each talk
+  seed: Int = 1,  // another number may give another program
 }
 
 Options is cli.Cli { folder as "FOLDER" }
@@ -35,6 +36,7 @@ fn read_conference(options: Options) -> Conference {
     slots: read_sheet(options, :slots),
     interests: read_sheet(options, :interests),
     availability: read_sheet(options, :availability),
+    program: if options.keep is some(file) { io.read_text(file.path()) } else { none },
   }
 
   input.read(files, options.changeover)
@@ -55,7 +57,14 @@ fn report_error(exit_code: u8, message: Str) -> u8 {
 
 fn main() -> u8 {
   options = cli.read<Options>("program-grid") catch e { return cli.report(e) }
-  conference = read_conference(options) catch e { return report_error(bad_input, "{e}") }
+  conference = read_conference(options) catch e {
+    if e is Mistake(mistake) and mistake.sheet is :program and options.keep is some(file) {
+      return report_error(bad_input, mistake.in_file("{file}"))
+    }
+
+    return report_error(bad_input, "{e}")
+  }
+
   settings = search.Settings { rounds: 1000 * Int(options.effort), seed: options.seed }
   program = planner.plan(conference, settings)
   io.write_stdout(report.text(conference, program, options.clashes)) catch e {

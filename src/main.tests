@@ -297,3 +297,129 @@ test "a save leaves the old file or the new one, whatever fails" with scenarios 
     check_all_or_nothing("in --effort 0 --save program.csv")
   })
 }
+
+fn Rows.revise(self, program: Str, options: Str = "") -> CommandResult {
+  write_file("old.csv", program)
+  @run("--keep old.csv {options}")
+}
+
+test "a withdrawal moves no other talk, and its marks are ignored from then on" with scenarios {
+  with_folder(() => {
+    _ = first_program().run("--save in/program.csv")
+    rows = Rows {
+      ..first_program(),
+      talks: "T2,On T2,Bo Chen,30,Data\nT3,On T3,Cy Roe,65,Web",
+      interests: "p0,T1;T2\np1,T1;T2\np2,T1;T2\np3,T1;T2\np4,T3\np5,T3\np6,T3\np7,T3\np8,T3",
+      availability: "",
+    }
+
+    options = "--keep in/program.csv --save in/program.csv"
+    expect rows.run(options) == printed("withdrawn.txt")
+    expect rows.run("{options} --seed 7") == printed("revised_again.txt")
+    expect read_file("in/program.csv") == """
+      {saved_header}
+      T2,2027-03-04,09:35,10:05,Hall,,Data,On T2,Bo Chen,4
+      T3,2027-03-04,09:00,10:05,Studio,,Web,On T3,Cy Roe,5
+      T1,,,,,,,,,
+
+      """
+  })
+}
+
+test "talks are added around a promise, which is saved again" with scenarios {
+  with_folder(() => {
+    rows = Rows {
+      talks: """
+        T1,On T1,Ann Lee,40,Data
+        T2,On T2,Bo Chen,60,Web
+        T3,On T3,Cy Roe,60,Ops
+        T4,On T4,Di Fox,10,Data
+        """,
+      slots: "2027-03-04,09:00,10:00",
+      rooms: "Hall,10\nAnnex,6\nStudio,3",
+      interests: "p0,T1;T4\np1,T1;T4\np2,T1\np3,T1\np4,T2\np5,T3\np6,T3",
+    }
+
+    program = """
+      room,id,date,start,fixed
+      studio,t1,2027-03-04,09:20,Yes
+      ,T4,,,
+      """
+    expect rows.revise(program, "--save new.csv") == printed("around_a_promise.txt")
+    expect (read_file("new.csv") else "").contains("\nT1,2027-03-04,09:20,10:00,Studio,yes,Data,")
+  })
+}
+
+test "a talk in its old place isn't dropped for two new ones" with scenarios {
+  with_folder(() => {
+    rows = Rows {
+      talks: """
+        T1,On T1,Ann Lee,60,Data
+        T2,On T2,Bo Chen,25,Web
+        T3,On T3,Cy Roe,25,Web
+        T4,On T4,Di Fox,60,Ops
+        """,
+      slots: "2027-03-04,09:00,10:00",
+      rooms: "Hall,10",
+      interests: "p0,T2;T3;T4\np1,T2;T3;T4\np2,T2;T3;T4\np3,T1",
+    }
+
+    program = """
+      id,date,start,room,fixed
+      T1,2027-03-04,09:00,Hall,
+      T4,2027-03-04,11:00,Hall,
+      """
+    expect rows.revise(program) == printed("dropped.txt", exit_code: 1)
+  })
+}
+
+test "a promise that can't be kept is refused with the file's own name" with scenarios {
+  with_folder(() => {
+    rows = Rows {
+      talks: "T1,On T1,Ann Lee,60,Data\nT2,On T2,Ann Lee,30,Web",
+      slots: "2027-03-04,09:00,10:00\n2027-03-04,10:00,11:00",
+      rooms: "Hall,10\nStudio,3",
+      interests: "p0,T1;T2",
+    }
+
+    program = """
+      id,date,start,room,fixed
+      T1,2027-03-04,09:00,Hall,yes
+      T2,2027-03-04,10:00,Studio,yes
+      """
+    expect rows.revise(program, "--save old.csv")
+      == refusal(`old.csv, line 3: "T2" is fixed, but it's too close to "T1" on line 2`)
+    expect read_file("old.csv") == program
+    expect rows.run("--keep gone.csv") == refusal(`"gone.csv": no such file or folder`)
+  })
+}
+
+test "changes follow talks.csv and then the old file, whose spellings they keep" with scenarios {
+  with_folder(() => {
+    rows = Rows {
+      talks: "T1,On T1,Ann Lee,60,\nT2,On T2,A. Lee,60,\nT3,On T3,Cy,61,\nT4,On T4,Di,61,",
+    }
+
+    program = """
+      id,date,start,room
+      z,2027-03-04,9:00,hall
+      t3,9999-12-31,23:59,\u{1b}[2J
+      Y,,,
+      t2,2027-03-03,9:00,STUDIO
+      X,1969-12-31,23:59,Attic
+      """
+    expect rows.revise(program).stdout.contains("""
+      may be one person.
+
+      CHANGES
+
+      T1 added at Thu 2027-03-04 09:00, Hall.
+      T2 moved from Wed 2027-03-03 09:00, STUDIO to Thu 2027-03-04 09:00, Studio.
+      T3 dropped from Fri 9999-12-31 23:59, \u{fffd}[2J.
+      z withdrawn from Thu 2027-03-04 09:00, hall.
+      X withdrawn from Wed 1969-12-31 23:59, Attic.
+
+      SUMMARY
+      """)
+  })
+}

@@ -2,14 +2,15 @@
 import printf
 import unicode
 import unicode/wrapping
-import ./clock { day_text, hours_text }
-import ./conference { Conference, RoomId, SlotId, TalkId, all_ids }
+import ./changes
+import ./clock { day_text, hours_text, start_text }
+import ./conference { Conference, OldPlace, RoomId, SlotId, TalkId, all_ids }
 import ./interest { Interest }
 import ./look_alikes
 import ./planner { Program }
 import ./rooms { peak_crowd }
 import ./themes
-import ./timetable { session_talks, time_of }
+import ./timetable { Placement, session_talks, time_of }
 
 const cell_width = 28.0
 
@@ -27,6 +28,7 @@ pub fn text(conference: Conference, program: Program, max_clashes: Size) -> Text
 
   to_check = report.speakers_to_check()
   if not to_check.is_empty() { sections.push(section("SPEAKERS TO CHECK", to_check)) }
+  if conference.is_revision { sections.push(section("CHANGES", report.changes())) }
   sections.push(section("SUMMARY", report.summary()))
   sections.join("\n")
 }
@@ -166,6 +168,34 @@ fn Report.speaker_and_talk(self, id: TalkId, position: Size) -> Text {
   talk = @conference.talks[id]
   "\"{@conference.speakers[talk.speakers[position]].name}\" ({talk.code})"
 }
+
+fn Report.changes(self) -> Text {
+  var lines = changes.find(@conference, @program.timetable).map(change => {
+    code = @conference.talks[change.talk].code
+    match (change.from, change.to) {
+      (some(from), some(to)) => "{code} moved from {old_place_text(from)} to {@place_text(to)}."
+      (none, some(to)) => "{code} added at {@place_text(to)}."
+      (some(from), none) => "{code} dropped from {old_place_text(from)}."
+      (none, none) => panic("a talk that had no place and has none hasn't changed")
+    }
+  })
+
+  for talk in @conference.withdrawn {
+    if talk.place is some(from) {
+      lines.push("{talk.code} withdrawn from {old_place_text(from)}.")
+    }
+  }
+
+  unicode.format_table(lines.map(line => [line]), [])
+}
+
+fn Report.place_text(self, placed: Placement) -> Text {
+  when_and_where(placed.time.start, @conference.rooms[placed.room].name)
+}
+
+fn old_place_text(place: OldPlace) -> Text { when_and_where(place.start, place.room_name) }
+
+fn when_and_where(start: Int, room: Str) -> Text { "{day_text(start)} {start_text(start)}, {room}" }
 
 fn Report.summary(self) -> Text {
   var placed_talks = 0, lost_to_clashes = 0, crowded_talks = 0

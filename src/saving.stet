@@ -1,7 +1,7 @@
 // Writes a program as CSV, for a later run to revise.
 import csv
 import ./clock
-import ./conference { Conference, TalkId }
+import ./conference { Conference }
 import ./planner { Program }
 import ./themes
 import ./timetable { session_talks, time_of }
@@ -24,7 +24,7 @@ pub fn text(conference: Conference, program: Program) -> Text {
           clock.start_text(time.start),
           clock.end_text(time),
           details.name,
-          "",
+          if talk.is_fixed() { "yes" } else { "" },
           session,
           talk.title,
           conference.speaker_names(id),
@@ -37,6 +37,11 @@ pub fn text(conference: Conference, program: Program) -> Text {
   for id, talk in conference.talks {
     if program.timetable[id] is not none { continue }
     out.write_row([talk.code, "", "", "", "", "", "", talk.title, conference.speaker_names(id), ""])
+  }
+
+  // These rows let the next revision ignore the same marks.
+  for talk in conference.withdrawn {
+    out.write_row([talk.code, "", "", "", "", "", "", "", "", ""])
   }
 
   "{header}\n{out.take_text()}"

@@ -2,7 +2,7 @@
 import csv
 import unicode
 import ./clock
-import ./conference { Span }
+import ./conference { Span, minutes_per_day }
 import ./spelling
 
 // A file may have its columns in any order, and others beside them.
@@ -131,7 +131,12 @@ pub fn Row.span(self) -> Span {
 }
 
 // Reads the columns date and start.
-pub fn Row.start(self) -> Int { @midnight() + @time("start") }
+pub fn Row.start(self) -> Int {
+  midnight = @midnight()
+  start = @time("start")
+  if start == minutes_per_day { fail @wrong("start", "earlier than 24:00") }
+  midnight + start
+}
 
 // Returns the first minute of the day in the column date.
 pub fn Row.midnight(self) -> Int {
