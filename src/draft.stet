@@ -285,8 +285,22 @@ fn Draft.is_gap(self, talk: TalkId, placed: Placement) -> Bool {
     and @after_conflicts(talk, placed.time) == placed.time.start
 }
 
-fn Draft.is_too_close(self, talk: TalkId, placed: Placement, other: TalkId) -> Bool {
+pub fn Draft.is_too_close(self, talk: TalkId, placed: Placement, other: TalkId) -> Bool {
   @timetable[other] is some(busy) and are_too_close(@conference, talk, placed, other, busy)
+}
+
+// Takes on a timetable that another draft has, or that this one had.
+pub fn Draft.become(edit self, goal: [Placement?]) {
+  proved require obeys_rules(@conference, goal)
+  claim @timetable == goal
+
+  for talk, entry in goal {
+    if @timetable[talk] != entry { @remove(talk) }
+  }
+
+  for talk, entry in goal {
+    if @timetable[talk] is none and entry is some(placed) { _ = @insert(talk, placed) }
+  }
 }
 
 // Leaves a talk unplaced, and the others where they are.
@@ -562,7 +576,12 @@ pub fn could_hold(conference: Conference, slot: SlotId, talk: TalkId) -> Bool {
 }
 
 // Returns the first time in the slot that lies in a window of each of the talk's speakers.
-fn earliest_available(conference: Conference, slot: SlotId, id: TalkId, not_before: Int) -> Span? {
+pub fn earliest_available(
+  conference: Conference,
+  slot: SlotId,
+  id: TalkId,
+  not_before: Int,
+) -> Span? {
   proved require slot < conference.slots.size and conference.slots[slot].start <= not_before
   claim if result is some(time) {
     time.start >= not_before and suits_talk(conference, id, slot, time)

@@ -99,7 +99,7 @@ fn insert_anywhere(edit draft: Draft, talk: TalkId) -> Bool {
   false
 }
 
-fn insert_in(edit draft: Draft, session: SessionId, talk: TalkId) -> Bool {
+pub fn insert_in(edit draft: Draft, session: SessionId, talk: TalkId) -> Bool {
   proved require talk < draft.timetable.size and draft.timetable[talk] is none
   claim result or draft.timetable == old draft.timetable
   claim every placed: Placement {

@@ -423,3 +423,53 @@ test "changes follow talks.csv and then the old file, whose spellings they keep"
       """)
   })
 }
+
+test "a talk makes way for one whose speaker can no longer come, but a fixed one doesn't"
+    with scenarios {
+  with_folder(() => {
+    rows = Rows {
+      talks: """
+        T1,On T1,Ann Lee,45,Data
+        T2,On T2,Bo Chen,45,Web
+        T3,On T3,Cy Roe,45,Ops
+        T4,On T4,Di Fox,45,Data
+        """,
+      slots: "2027-03-04,09:00,09:45\n2027-03-05,09:00,09:45",
+      rooms: "Hall,10\nStudio,3",
+      interests: "p0,T1;T3\np1,T1;T3\np2,T2\np3,T2\np4,T4",
+      availability: "Ann Lee,2027-03-05,08:00,18:00",
+    }
+
+    program = """
+      id,date,start,room,fixed
+      T1,2027-03-04,09:00,Hall,
+      T2,2027-03-04,09:00,Studio,
+      T3,2027-03-05,09:00,Hall,yes
+      T4,2027-03-05,09:00,Studio,
+      """
+    expect rows.revise(program) == printed("swapped.txt")
+  })
+}
+
+test "talks whose room has gone keep their starts in another" with scenarios {
+  with_folder(() => {
+    rows = Rows {
+      talks: """
+        T1,On T1,Ann Lee,20,Data
+        T2,On T2,Bo Chen,30,Data
+        T3,On T3,Cy Roe,65,Web
+        """,
+      slots: "2027-03-04,09:00,10:05\n2027-03-04,11:00,12:05",
+      rooms: "Hall,10\nAnnex,6",
+      interests: "p0,T1;T2\np1,T1;T2\np2,T2\np3,T2\np4,T3",
+    }
+
+    program = """
+      id,date,start,room
+      T2,2027-03-04,09:00,Studio
+      T1,2027-03-04,09:45,Studio
+      T3,2027-03-04,09:00,Hall
+      """
+    expect rows.revise(program) == printed("room_gone.txt")
+  })
+}

@@ -1,5 +1,5 @@
 // How a timetable compares with the program that's being revised.
-import ./conference { Conference, Span, Talk, TalkId }
+import ./conference { Conference, RoomId, Span, Talk, TalkId }
 import ./timetable { Placement, obeys_rules }
 
 // The talk has the date and start that it had, in any room and whatever its length is now.
@@ -68,7 +68,13 @@ pub fn is_in_old_place(conference: Conference, timetable: [Placement?], talk: Ta
 // Returns the talk's old place, at its present length, if that's still in a room and a slot.
 pub fn old_placement(conference: Conference, talk: TalkId) -> Placement? {
   :placed(place) = conference.talks[talk].past else return none
-  time = Span { start: place.start, end: place.start + conference.talks[talk].minutes }
+  at_old_start(conference, talk, try place.room)
+}
+
+// Returns the place in this room that has the talk's old start, if that's still in a slot.
+pub fn at_old_start(conference: Conference, talk: TalkId, room: RoomId) -> Placement? {
+  start = try conference.talks[talk].old_start()
+  time = Span { start, end: start + conference.talks[talk].minutes }
   slot = try conference.slots.find_where(slot => slot.covers(time))
-  Placement { slot, room: try place.room, time }
+  Placement { slot, room, time }
 }

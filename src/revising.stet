@@ -75,3 +75,15 @@ pub fn put_back(edit draft: Draft, talk: TalkId) -> Bool {
   placed = old_placement(draft.conference, talk) else return false
   draft.insert(talk, placed)
 }
+
+// Only promises are remembered. Talks that had a place still come before the others.
+pub fn without_old_places(conference: Conference) -> Conference {
+  var loose = copy conference
+  for edit talk in loose.talks {
+    if not talk.is_fixed() {
+      talk.past = if talk.past is :placed(_) { :new } else { :unplaced }
+    }
+  }
+
+  loose
+}

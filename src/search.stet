@@ -5,9 +5,10 @@ import random { Rng }
 import ./conference { Conference, TalkId }
 import ./draft { Draft, Lineup, SessionId }
 import ./filling
+import ./mending
 import ./moves { Move, Mover }
 import ./old_places { is_in_old_place, keeps_promises, moves_nothing, needs_no_revision }
-import ./revising { priority }
+import ./revising { priority, upheaval }
 import ./scoring { Scorer, Standing }
 import ./timetable { Placement, leaves_no_gap, obeys_rules }
 
@@ -52,11 +53,41 @@ fn attempt(conference: Conference, scorer: Scorer, rounds: Size, take rng: Rng) 
     filling.fill_gaps(edit search.draft, admitted)
     search.work_on(admitted)
     search.pack(rounds)
+    search.mend(admitted, rounds)
   }
 
   search.arrange(scorer, rounds)
   filling.fill_gaps(edit search.draft, talks)
   Outcome { timetable: search.draft.timetable, standing: scorer.standing(search.draft) }
+}
+
+// Takes talks from their old places, where that lessens the upheaval.
+fn Search.mend(edit self, talks: [TalkId], rounds: Size) {
+  // A talk that was unplaced takes only space that's left over.
+  if talks.any(talk => @draft.conference.talks[talk].past is :unplaced) { return }
+  if not mending.could_help(@draft) { return }
+  mending.make_space(edit @draft, talks, rounds, edit @rng)
+  if talks.any(talk => @draft.timetable[talk] is none) { @repack(talks, rounds) }
+  mending.move_less(edit @draft, talks, rounds, edit @rng)
+  @work_on(talks)
+}
+
+// A last resort for a tight grid, which may move many talks to place one more.
+fn Search.repack(edit self, talks: [TalkId], rounds: Size) {
+  loose = revising.without_old_places(@draft.conference)
+  var search = Search {
+    draft: Draft(loose),
+    mover: Mover(loose),
+    rng: random.new(@rng.below(1 << 40)),
+  }
+
+  search.draft.become(@draft.timetable)
+  search.work_on(talks)
+  search.pack(rounds)
+  if upheaval(@draft.conference, search.draft.timetable)
+      < upheaval(@draft.conference, @draft.timetable) {
+    @draft.become(search.draft.timetable)
+  }
 }
 
 // The draft would refuse to move a talk from its old place, so those are left out.

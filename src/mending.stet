@@ -1,0 +1,81 @@
+// Looks for the revision with the least upheaval, by simulated annealing over shakes.
+import random { Rng }
+import ./conference { Conference, TalkId }
+import ./draft { Draft }
+import ./old_places { is_old_place, is_old_start, keeps_promises }
+import ./revising { Upheaval, upheaval }
+import ./shaking { shake }
+
+// What the search minds, in units of one moved talk. The numbers were found by experiment. Space is
+// made by gathering the odd minutes of many sessions into a few, which raises their squares' sum.
+table Aim      | left_out: F64 | squared_spare_minute: F64 | first_temperature: F64 {
+  making_space | 10000.0       | 0.1                       | 10.0
+  moving_less  | 20.0          | 0.0                       | 1.0
+}
+
+const retimed = 0.3
+const final_temperature_fraction = 0.05
+
+// Says whether taking talks from their old places could make the draft any better.
+pub fn could_help(draft: Draft) -> Bool {
+  draft.conference.talks.any(talk => talk.past is :placed(place) and not place.is_fixed)
+    and upheaval(draft.conference, draft.timetable) != Upheaval {}
+}
+
+// A shake takes as long as many moves do.
+pub fn shake_count(talks: [TalkId], rounds: Size) -> Int { rounds * (2 + talks.size / 20) }
+
+// Moves other talks, if that makes space for those of these that are left out.
+pub fn make_space(edit draft: Draft, talks: [TalkId], rounds: Size, edit rng: Rng) {
+  anneal(edit draft, talks, :making_space, rounds, edit rng)
+}
+
+// Brings as many talks as it can back to their old places, or else to their old starts.
+pub fn move_less(edit draft: Draft, talks: [TalkId], rounds: Size, edit rng: Rng) {
+  anneal(edit draft, talks, :moving_less, rounds, edit rng)
+}
+
+// The draft only ever takes a trial that has less upheaval.
+fn anneal(edit draft: Draft, talks: [TalkId], aim: Aim, rounds: Size, edit rng: Rng) {
+  var least = upheaval(draft.conference, draft.timetable), trial = copy draft
+  var accepted = draft.timetable, accepted_strain = strain(draft, talks, aim)
+  steps = shake_count(talks, rounds)
+  for step in 0..steps {
+    if aim is :making_space and talks.all(talk => draft.timetable[talk] is not none) { return }
+    shake(edit trial, talks, edit rng)
+    trial_upheaval = upheaval(trial.conference, trial.timetable)
+    if trial_upheaval < least {
+      draft.become(trial.timetable)
+      least = trial_upheaval
+    }
+
+    temperature = aim.first_temperature * final_temperature_fraction.pow(F64(step) / F64(steps))
+    trial_strain = strain(trial, talks, aim)
+    if trial_strain - accepted_strain <= -temperature * (1.0 - rng.float()).ln() {
+      (accepted, accepted_strain) = (trial.timetable, trial_strain)
+    } else {
+      trial.become(accepted)
+    }
+  }
+}
+
+// A smooth stand-in for the upheaval, which lets the search pass through worse drafts.
+fn strain(draft: Draft, talks: [TalkId], aim: Aim) -> F64 {
+  var total = 0.0
+  for id in talks {
+    talk = draft.conference.talks[id]
+    entry = draft.timetable[id]
+    if entry is none {
+      total += if talk.past is :new { aim.left_out } else { 3.0 * aim.left_out }
+    } else if talk.past is :placed(_) and not is_old_place(talk, entry) {
+      total += if is_old_start(talk, entry) { 1.0 } else { 1.0 + retimed }
+    }
+  }
+
+  if aim is :moving_less { return total }
+  for session, lineup in draft.sessions {
+    total -= aim.squared_spare_minute * F64(draft.spare_minutes(session, lineup).pow(2))
+  }
+
+  total
+}

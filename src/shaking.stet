@@ -1,0 +1,142 @@
+// Makes one random change to a revision: it forces a talk into a place, and then finds places for
+// the talks that were in its way. Unlike a move, this may take a talk from its old place.
+import random { Rng }
+import ./conference { Span, TalkId, all_ids }
+import ./draft { Draft, SessionId, could_hold, earliest_available }
+import ./filling
+import ./old_places { at_old_start, is_in_old_place, keeps_promises, old_placement }
+import ./revising { put_back }
+import ./timetable { Placement, are_too_close, is_allowed, time_of }
+
+// `talks` are those that may be placed.
+pub fn shake(edit draft: Draft, talks: [TalkId], edit rng: Rng) {
+  conference = draft.conference
+  unsettled = talks.filter(talk => not is_in_old_place(conference, draft.timetable, talk))
+  left_out = unsettled.filter(talk => draft.timetable[talk] is none)
+  displaced = unsettled.filter(talk => conference.talks[talk].past is :placed(_))
+  pool = match rng.below(4) {
+    2 => talks
+    0 if not left_out.is_empty() => left_out[..]
+    1 if not displaced.is_empty() => displaced[..]
+    else => unsettled[..]
+  }
+
+  focus = rng.choice(pool) else return
+  if conference.talks[focus].is_fixed() { return }
+  var waiting = List<TalkId>()
+  lift(edit draft, [focus], edit waiting)
+  if rng.below(4) == 0 and rng.choice(unsettled) is some(other) {
+    lift(edit draft, [other], edit waiting)
+  }
+
+  if rng.below(4) == 0 {
+    lift(edit draft, copy draft.sessions[rng.below(draft.sessions.size)], edit waiting)
+  }
+
+  force(edit draft, focus, edit waiting, edit rng)
+  for _ in 0..2 {
+    if rng.choice(left_out) is some(talk) { waiting.push_unique(talk) }
+  }
+
+  // A talk that finds no gap may be forced in as well, which makes a chain.
+  var links = rng.below(3)
+  loop {
+    rng.shuffle(edit waiting)
+    waiting = settle(edit draft, waiting, edit rng)
+    if links == 0 or waiting.is_empty() { return }
+    links -= 1
+    force(edit draft, waiting[0], edit waiting, edit rng)
+  }
+}
+
+// Takes out those of the talks that aren't fixed.
+fn lift(edit draft: Draft, talks: [TalkId], edit waiting: List<TalkId>) {
+  for talk in talks {
+    if draft.conference.talks[talk].is_fixed() { continue }
+    draft.remove(talk)
+    waiting.push_unique(talk)
+  }
+}
+
+// Gives an unplaced talk a random place, unless a fixed talk is in the way.
+fn force(edit draft: Draft, talk: TalkId, edit waiting: List<TalkId>, edit rng: Rng) {
+  placed = choose_place(draft, talk, edit rng) else return
+  in_the_way =
+    all_ids(draft.timetable.size).filter(other => draft.is_too_close(talk, placed, other))
+  lift(edit draft, in_the_way, edit waiting)
+  if rng.below(4) == 0 {
+    lift(edit draft, copy draft.sessions[draft.session_at(placed)], edit waiting)
+  }
+
+  _ = draft.insert(talk, placed)
+}
+
+// Returns the talk's old place, its old start in any room, or a start that's next to another talk
+// or to one end of a slot.
+fn choose_place(draft: Draft, talk: TalkId, edit rng: Rng) -> Placement? {
+  conference = draft.conference
+  room = rng.below(conference.rooms.size)
+  if rng.below(2) == 0 {
+    old_place = if rng.below(2) == 0 { old_placement(conference, talk) } else { none }
+    if (old_place else at_old_start(conference, talk, room)) is some(placed)
+        and is_allowed(conference, conference.talks[talk], placed) {
+      return placed
+    }
+  }
+
+  first = rng.below(conference.slots.size)
+  slot = try all_ids(conference.slots.size)
+    .map(step => (first + step) % conference.slots.size)
+    .first_where(slot => could_hold(conference, slot, talk))
+  hours = conference.slots[slot]
+  var starts: List<Int> = [hours.start]
+  for other in draft.sessions[draft.first_session(slot) + room] {
+    starts.push(time_of(draft.timetable, other).end + conference.changeover)
+  }
+
+  start = min(starts[rng.below(starts.size)], hours.end - conference.talks[talk].minutes)
+  time = try (earliest_available(conference, slot, talk, start)
+    else earliest_available(conference, slot, talk, hours.start))
+  Placement { slot, room, time }
+}
+
+// Puts talks back in their old places, or else at their old starts, or else anywhere. Returns those
+// that are still unplaced.
+fn settle(edit draft: Draft, talks: [TalkId], edit rng: Rng) -> List<TalkId> {
+  // Now and then a talk passes up its old place, which may be just what another needs.
+  for talk in talks {
+    if draft.timetable[talk] is none and rng.below(10) > 0 { _ = put_back(edit draft, talk) }
+  }
+
+  for talk in talks {
+    if draft.timetable[talk] is none and rng.below(10) > 0 {
+      put_at_old_start(edit draft, talk, edit rng)
+    }
+  }
+
+  for talk in talks {
+    if draft.timetable[talk] is none { put_anywhere(edit draft, talk, edit rng) }
+  }
+
+  talks.filter(talk => draft.timetable[talk] is none)
+}
+
+fn put_at_old_start(edit draft: Draft, talk: TalkId, edit rng: Rng) {
+  rooms = draft.conference.rooms.size
+  placed = at_old_start(draft.conference, talk, rng.below(rooms)) else return
+  for step in 0..rooms {
+    if draft.insert(talk, Placement { ..placed, room: (placed.room + step) % rooms }) { return }
+  }
+}
+
+fn put_anywhere(edit draft: Draft, talk: TalkId, edit rng: Rng) {
+  first = rng.below(draft.sessions.size)
+  for step in 0..draft.sessions.size {
+    session = (first + step) % draft.sessions.size
+    if draft.spare_minutes(session, draft.sessions[session]) >= draft.conference.talks[talk].minutes
+        and could_hold(draft.conference, draft.slot_of(session), talk)
+        and filling.insert_in(edit draft, session, talk) {
+      return
+    }
+  }
+}
