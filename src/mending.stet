@@ -1,9 +1,11 @@
 // Looks for the revision with the least upheaval, by simulated annealing over shakes.
 import random { Rng }
-import ./conference { Conference, TalkId }
-import ./draft { Draft }
+import ./conference { TalkId }
+import ./draft { Draft, SessionId }
+import ./filling
 import ./old_places { is_old_place, is_old_start, keeps_promises }
 import ./revising { Upheaval, upheaval }
+import ./scoring { Scorer }
 import ./shaking { shake }
 
 // What the search minds, in units of one moved talk. The numbers were found by experiment. Space is
@@ -23,7 +25,7 @@ pub fn could_help(draft: Draft) -> Bool {
 }
 
 // A shake takes as long as many moves do.
-pub fn shake_count(talks: [TalkId], rounds: Size) -> Int { rounds * (2 + talks.size / 20) }
+fn shake_count(talks: [TalkId], rounds: Size) -> Int { rounds * (2 + talks.size / 20) }
 
 // Moves other talks, if that makes space for those of these that are left out.
 pub fn make_space(edit draft: Draft, talks: [TalkId], rounds: Size, edit rng: Rng) {
@@ -78,4 +80,36 @@ fn strain(draft: Draft, talks: [TalkId], aim: Aim) -> F64 {
   }
 
   total
+}
+
+// There may be many ways to have the least upheaval, which differ in who moves or is left out. This
+// looks among those that are a few shakes away for better themes, clashes and seats.
+pub fn polish(edit draft: Draft, scorer: Scorer, talks: [TalkId], rounds: Size, edit rng: Rng) {
+  filling.fill_gaps(edit draft, talks)
+  var trial = copy draft
+  for _ in 0..shake_count(talks, rounds) {
+    shake(edit trial, talks, edit rng)
+    if is_better(trial, draft, scorer) {
+      // A talk mustn't be left waiting just to avoid a clash.
+      filling.fill_gaps(edit trial, [])
+      if is_better(trial, draft, scorer) { draft.become(trial.timetable) }
+    }
+
+    if rng.below(2) == 0 { trial.become(draft.timetable) }
+  }
+}
+
+fn is_better(trial: Draft, draft: Draft, scorer: Scorer) -> Bool {
+  if upheaval(trial.conference, trial.timetable) > upheaval(draft.conference, draft.timetable) {
+    return false
+  }
+
+  var changed = List<SessionId>()
+  for talk, entry in trial.timetable {
+    if entry == draft.timetable[talk] { continue }
+    if entry is some(placed) { changed.push_unique(draft.session_at(placed)) }
+    if draft.timetable[talk] is some(placed) { changed.push_unique(draft.session_at(placed)) }
+  }
+
+  scorer.standing(trial, changed) < scorer.standing(draft, changed)
 }

@@ -35,13 +35,14 @@ pub fn Scorer.new(conference: Conference) -> Scorer {
   }
 }
 
-pub fn Scorer.standing(self, draft: Draft) -> Standing {
+// Two drafts that differ only in these sessions compare as they would with all of them.
+pub fn Scorer.standing(self, draft: Draft, sessions: [SessionId]) -> Standing {
   unplaced = all_ids(draft.timetable.size).filter(talk => draft.timetable[talk] is none)
   Standing {
     upheaval: upheaval(draft.conference, draft.timetable),
     unplaced_talks: unplaced.size,
     unplaced_marks: unplaced.sum(talk => Int(@interest.marks[talk])),
-    cost: @cost(draft, all_ids(draft.sessions.size)),
+    cost: @cost(draft, sessions),
   }
 }
 

@@ -2,12 +2,14 @@
 // willing to keep one that makes things worse.
 import parallel
 import random { Rng }
-import ./conference { Conference, TalkId }
+import ./conference { Conference, TalkId, all_ids }
 import ./draft { Draft, Lineup, SessionId }
 import ./filling
 import ./mending
 import ./moves { Move, Mover }
-import ./old_places { is_in_old_place, keeps_promises, moves_nothing, needs_no_revision }
+import ./old_places {
+  is_in_old_place, is_old_start, keeps_promises, moves_nothing, needs_no_revision,
+}
 import ./revising { priority, upheaval }
 import ./scoring { Scorer, Standing }
 import ./timetable { Placement, leaves_no_gap, obeys_rules }
@@ -57,8 +59,14 @@ fn attempt(conference: Conference, scorer: Scorer, rounds: Size, take rng: Rng) 
   }
 
   search.arrange(scorer, rounds)
+  if not search.talks.is_empty() and conference.talks.any(talk => talk.past is :placed(_)) {
+    mending.polish(edit search.draft, scorer, talks, rounds, edit search.rng)
+  }
+
+  search.use_earlier_gaps(scorer)
   filling.fill_gaps(edit search.draft, talks)
-  Outcome { timetable: search.draft.timetable, standing: scorer.standing(search.draft) }
+  standing = scorer.standing(search.draft, all_ids(search.draft.sessions.size))
+  Outcome { timetable: search.draft.timetable, standing }
 }
 
 // Takes talks from their old places, where that lessens the upheaval.
@@ -121,6 +129,32 @@ fn Search.arrange(edit self, scorer: Scorer, rounds: Size) {
     temperature = F64(scorer.off_theme) / 2.0 * cooled(round, rounds)
     @run_round(worths, temperature, (draft, sessions) => scorer.cost(draft, sessions))
   }
+}
+
+// Gives a talk the gap before one that has its old start, unless its later turn costs less.
+fn Search.use_earlier_gaps(edit self, scorer: Scorer) {
+  for session in 0..@draft.sessions.size {
+    for later in 1..@draft.sessions[session].size {
+      talk = @draft.sessions[session][later]
+      if @has_old_start(talk) { continue }
+      for earlier in 0..later {
+        if not @has_old_start(@draft.sessions[session][earlier]) { continue }
+        var talks = @draft.sessions[session]
+        talks.insert(earlier, talks.remove(later))
+        _ = @try_change(
+          [Lineup { session, talks }],
+          0,
+          0.0,
+          (draft, sessions) => scorer.cost(draft, sessions),
+        )
+        if @draft.sessions[session][earlier] == talk { break }
+      }
+    }
+  }
+}
+
+fn Search.has_old_start(self, talk: TalkId) -> Bool {
+  is_old_start(@draft.conference.talks[talk], @draft.timetable[talk])
 }
 
 fn cooled(round: Int, rounds: Int) -> F64 {

@@ -1,6 +1,6 @@
 import ./conference { Span, Talk }
 import ./interest { Interest }
-import ./samples { talk }
+import ./samples { talk, was_at }
 import ./themes
 import ./timetable { session_talks }
 
@@ -78,4 +78,18 @@ test "talks that fill the grid to the minute are all placed, where first fit lea
   conference = samples.conference(talks, 4, [10, 10, 10])
   expect search(conference, 1, rounds: 0).has(none)
   expect not search(conference, each(1..4)).has(none)
+}
+
+test "a talk takes the gap before an old start, unless it would clash there" {
+  talks = [
+    talk(15, past: was_at(25, 0)),
+    talk(20, [], [0], was_at(0, 1)),
+    talk(40, [], [0], was_at(25, 1)),
+    talk(20),
+  ]
+  var conference = samples.conference(talks, 1, [10, 10])
+  seed = each(1..6)
+  expect search(conference, seed)[3]?.time.start == 0
+  conference.wishlists = [[1, 3]]
+  expect search(conference, seed)[3]?.time.start == 45
 }
