@@ -4,7 +4,7 @@
 part proofs/draft
 
 import ./conference { Conference, SlotId, Span, Speaker, TalkId }
-import ./old_places { is_old_place, is_old_start, unsettles_nothing }
+import ./old_places { has_old_start, is_old_place, is_old_start, unsettles_nothing }
 import ./timetable {
   Placement, are_too_close, can_come, gap, gaps_match_rules, is_allowed, is_gap_for, obeys_rules,
   speakers_are_free, suits_talk, time_of,
@@ -223,14 +223,43 @@ pub fn Draft.change(edit self, lineups: [Lineup]) -> Undo? {
     }
   }
 
+  prove every goal: List<Placement?> {
+    if unsettles_nothing(@conference, old @timetable, goal) {
+      has_held_starts(@conference, goal, undo)
+    }
+  }
+
   for at, lineup in lineups {
     invariant at > 0 or @timetable == emptied
     invariant differ_only_in(@conference, @timetable, undo.before, undo.sessions)
+    invariant if at == 1 {
+      every talk in lineups[0].talks {
+        is_in(@conference, @timetable, talk, lineups[0].session)
+          and has_held_start(@conference, @timetable, undo, talk)
+      }
+    }
 
     if not @fill(lineup.session, lineup.talks, undo) {
       @restore(undo)
       return none
     }
+  }
+
+  prove every goal: List<Placement?> {
+    if lineups.size == 1
+        and is_goal(@conference, goal, old @timetable, lineups[0].session, lineups[0].talks)
+        and unsettles_nothing(@conference, old @timetable, goal) {
+      unsettles_nothing(@conference, old @timetable, @timetable)
+    }
+  } by {
+    holding_unsettles_nothing(
+      @conference,
+      goal,
+      @timetable,
+      undo,
+      lineups[0].session,
+      lineups[0].talks,
+    )
   }
 
   if @has_unsettled_a_talk(undo) {
@@ -254,6 +283,9 @@ fn Draft.has_unsettled_a_talk(self, undo: Undo) -> Bool {
 
 // Returns the talk's old start, if it had that before the change.
 fn Undo.held_start(self, conference: Conference, talk: TalkId) -> Int? {
+  claim (result is not none) == is_held(conference, self, talk)
+  claim result is none or result == conference.talks[talk].old_start()
+
   start = try conference.talks[talk].old_start()
   if @placements.any(((id, was)) => id == talk and was.time.start == start) { start } else { none }
 }
@@ -424,16 +456,30 @@ fn Draft.fill(edit self, session: SessionId, talks: [TalkId], undo: Undo) -> Boo
   claim differ_only_in(@conference, @timetable, old @timetable, [session])
   claim every goal: List<Placement?> {
     if is_empty_session(@conference, old @timetable, session)
-        and is_goal(@conference, goal, old @timetable, session, talks) {
+        and is_goal(@conference, goal, old @timetable, session, talks)
+        and has_held_starts(@conference, goal, undo) {
       result
     }
   }
 
+  claim if result {
+    every talk in talks {
+      is_in(@conference, @timetable, talk, session)
+        and has_held_start(@conference, @timetable, undo, talk)
+    }
+  }
+
   for at, talk in talks {
+    invariant every i in 0..at {
+      is_in(@conference, @timetable, talks[i], session)
+        and has_held_start(@conference, @timetable, undo, talks[i])
+    }
+
     invariant differ_only_in(@conference, @timetable, old @timetable, [session])
     invariant every goal: List<Placement?> {
       if is_empty_session(@conference, old @timetable, session)
-          and is_goal(@conference, goal, old @timetable, session, talks) {
+          and is_goal(@conference, goal, old @timetable, session, talks)
+          and has_held_starts(@conference, goal, undo) {
         is_ahead_of(@conference, goal, @timetable, session, talks[..at])
       }
     }
@@ -441,7 +487,8 @@ fn Draft.fill(edit self, session: SessionId, talks: [TalkId], undo: Undo) -> Boo
     next = @next_place(session, talk, undo.held_start(@conference, talk))
     prove every goal: List<Placement?> {
       if is_empty_session(@conference, old @timetable, session)
-          and is_goal(@conference, goal, old @timetable, session, talks) {
+          and is_goal(@conference, goal, old @timetable, session, talks)
+          and has_held_starts(@conference, goal, undo) {
         next is not none
           and is_ahead_of(
             @conference,

@@ -5,6 +5,7 @@ import ./conference { Conference, Span, TalkId, all_ids }
 import ./draft {
   Draft, Lineup, SessionId, comes_before, could_hold, is_goal, is_running_order, session_of,
 }
+import ./old_places { unsettles_nothing }
 import ./timetable {
   Placement, gaps_match_rules, has_no_gap_for, is_gap_for, obeys_rules, suits_talk,
 }
@@ -45,6 +46,7 @@ pub fn placeable_talks(conference: Conference) -> List<TalkId> {
 
 // Goes on until no gap can hold one of these talks, and no talk could start earlier.
 pub fn fill_gaps(edit draft: Draft, talks: [TalkId]) {
+  claim unsettles_nothing(draft.conference, old draft.timetable, draft.timetable)
   claim every talk in talks { is_settled(draft, talk) }
 
   loop {
@@ -66,6 +68,7 @@ pub fn fill_gaps(edit draft: Draft, talks: [TalkId]) {
 
 // Starts each of the session's talks as early as it can.
 fn close_up(edit draft: Draft, session: SessionId) {
+  claim unsettles_nothing(draft.conference, old draft.timetable, draft.timetable)
   claim Draft.change returned some(_)  // So the panic can't happen.
 
   lineups = [Lineup { session, talks: draft.sessions[session] }]
@@ -81,6 +84,7 @@ pub spec fn is_settled(draft: Draft, talk: TalkId) -> Bool {
 // Returns false, and changes nothing, only if the grid has no gap for the talk.
 fn insert_anywhere(edit draft: Draft, talk: TalkId) -> Bool {
   proved require talk < draft.timetable.size and draft.timetable[talk] is none
+  claim unsettles_nothing(draft.conference, old draft.timetable, draft.timetable)
   claim result
     or (draft.timetable == old draft.timetable
       and has_no_gap_for(draft.conference, old draft.timetable, talk))
@@ -101,6 +105,7 @@ fn insert_anywhere(edit draft: Draft, talk: TalkId) -> Bool {
 
 pub fn insert_in(edit draft: Draft, session: SessionId, talk: TalkId) -> Bool {
   proved require talk < draft.timetable.size and draft.timetable[talk] is none
+  claim unsettles_nothing(draft.conference, old draft.timetable, draft.timetable)
   claim result or draft.timetable == old draft.timetable
   claim every placed: Placement {
     if is_gap_in(draft.conference, old draft.timetable, session, talk, placed) { result }

@@ -16,6 +16,9 @@ pub fn read(edit conference: Conference, text: Str) {
   var listed = Set<Text>(), promises = List<Promise>()
   conference.is_revision = true
   Sheet.program.each_row(text, row => {
+    invariant every _, talk in talks { talk < conference.talks.size }
+    invariant every promise in promises { promise.talk < conference.talks.size }
+
     code = row.text("id")
     key = spelling.key(code)
     if listed.has(key) { fail row.mistake("id \"{code}\" is already listed") }
@@ -39,6 +42,8 @@ pub fn read(edit conference: Conference, text: Str) {
 }
 
 fn ids_by_key(names: [Text]) -> Map<Text, Size> {
+  claim every _, id in result { id < names.size }
+
   var ids = Map<Text, Size>()
   for id, name in names { ids[spelling.key(name)] = id }
   ids
@@ -67,6 +72,9 @@ fn is_fixed(row: Row) -> Bool {
 }
 
 fn read_promise(row: Row, conference: Conference, talk: TalkId, earlier: [Promise]) -> Promise {
+  proved require talk < conference.talks.size
+  proved require every other in earlier { other.talk < conference.talks.size }
+
   :placed(place) = conference.talks[talk].past else fail broken_promise(row, "it has no place")
   if place.room is none {
     fail broken_promise(row, "no room is called \"{place.room_name}\"")

@@ -3,7 +3,9 @@ import random { Rng }
 import ./conference { TalkId }
 import ./draft { Draft, SessionId }
 import ./filling
-import ./old_places { is_old_place, is_old_start, keeps_promises }
+import ./old_places {
+  has_no_new_talk, is_faithful, is_old_place, is_old_start, keeps_promises, moves_nothing,
+}
 import ./revising { Upheaval, upheaval }
 import ./scoring { Scorer }
 import ./shaking { shake }
@@ -20,6 +22,10 @@ const final_temperature_fraction = 0.05
 
 // Says whether taking talks from their old places could make the draft any better.
 pub fn could_help(draft: Draft) -> Bool {
+  claim if has_no_new_talk(draft.conference) and moves_nothing(draft.conference, draft.timetable) {
+    not result
+  }
+
   draft.conference.talks.any(talk => talk.past is :placed(place) and not place.is_fixed)
     and upheaval(draft.conference, draft.timetable) != Upheaval {}
 }
@@ -29,16 +35,25 @@ fn shake_count(talks: [TalkId], rounds: Size) -> Int { rounds * (2 + talks.size 
 
 // Moves other talks, if that makes space for those of these that are left out.
 pub fn make_space(edit draft: Draft, talks: [TalkId], rounds: Size, edit rng: Rng) {
+  proved require keeps_promises(draft.conference, draft.timetable)
+  claim keeps_promises(draft.conference, draft.timetable)
+
   anneal(edit draft, talks, :making_space, rounds, edit rng)
 }
 
 // Brings as many talks as it can back to their old places, or else to their old starts.
 pub fn move_less(edit draft: Draft, talks: [TalkId], rounds: Size, edit rng: Rng) {
+  proved require keeps_promises(draft.conference, draft.timetable)
+  claim keeps_promises(draft.conference, draft.timetable)
+
   anneal(edit draft, talks, :moving_less, rounds, edit rng)
 }
 
 // The draft only ever takes a trial that has less upheaval.
 fn anneal(edit draft: Draft, talks: [TalkId], aim: Aim, rounds: Size, edit rng: Rng) {
+  proved require keeps_promises(draft.conference, draft.timetable)
+  claim keeps_promises(draft.conference, draft.timetable)
+
   var least = upheaval(draft.conference, draft.timetable), trial = copy draft
   var accepted = draft.timetable, accepted_strain = strain(draft, talks, aim)
   steps = shake_count(talks, rounds)
@@ -85,6 +100,9 @@ fn strain(draft: Draft, talks: [TalkId], aim: Aim) -> F64 {
 // There may be many ways to have the least upheaval, which differ in who moves or is left out. This
 // looks among those that are a few shakes away for better themes, clashes and seats.
 pub fn polish(edit draft: Draft, scorer: Scorer, talks: [TalkId], rounds: Size, edit rng: Rng) {
+  proved require is_faithful(draft.conference, draft.timetable)
+  claim is_faithful(draft.conference, draft.timetable)
+
   filling.fill_gaps(edit draft, talks)
   var trial = copy draft
   for _ in 0..shake_count(talks, rounds) {
@@ -100,6 +118,13 @@ pub fn polish(edit draft: Draft, scorer: Scorer, talks: [TalkId], rounds: Size, 
 }
 
 fn is_better(trial: Draft, draft: Draft, scorer: Scorer) -> Bool {
+  proved require identical(trial.conference, draft.conference)
+  claim if result
+      and has_no_new_talk(draft.conference)
+      and moves_nothing(draft.conference, draft.timetable) {
+    moves_nothing(draft.conference, trial.timetable)
+  }
+
   if upheaval(trial.conference, trial.timetable) > upheaval(draft.conference, draft.timetable) {
     return false
   }

@@ -44,11 +44,21 @@ pub spec fn moves_nothing(conference: Conference, timetable: [Placement?]) -> Bo
   }
 }
 
+pub spec fn has_no_new_talk(conference: Conference) -> Bool {
+  every talk in conference.talks { talk.past is not :new }
+}
+
 // No talk is new, and the old places are all still allowed together.
 pub spec fn needs_no_revision(conference: Conference) -> Bool {
-  (every talk in conference.talks { talk.past is not :new }) and any same: List<Placement?> {
+  has_no_new_talk(conference) and any same: List<Placement?> {
     obeys_rules(conference, same) and moves_nothing(conference, same)
   }
+}
+
+// What every draft of a revision owes to the old program.
+pub spec fn is_faithful(conference: Conference, timetable: [Placement?]) -> Bool {
+  keeps_promises(conference, timetable)
+    and if needs_no_revision(conference) { moves_nothing(conference, timetable) }
 }
 
 pub fn is_old_start(talk: Talk, entry: Placement?) -> Bool {

@@ -2,9 +2,10 @@
 import ./conference { Conference, Past, TalkId }
 import ./draft { Draft }
 import ./old_places {
-  is_old_place, is_old_start, keeps_promises, moves_nothing, needs_no_revision, old_placement,
+  has_no_new_talk, has_old_place, is_old_place, is_old_start, keeps_promises, moves_nothing,
+  needs_no_revision, old_placement,
 }
-import ./timetable { Placement }
+import ./timetable { Placement, is_gap_for, obeys_rules }
 
 // Less is better, and each count outweighs all that come after it.
 pub data Upheaval {
@@ -17,8 +18,21 @@ pub data Upheaval {
 pub Upheaval is Ordered
 
 pub fn upheaval(conference: Conference, timetable: [Placement?]) -> Upheaval {
+  claim result >= Upheaval {}
+  claim if has_no_new_talk(conference) {
+    (result == Upheaval {}) == moves_nothing(conference, timetable)
+  }
+
   var total = Upheaval {}
   for id, talk in conference.talks {
+    invariant total.dropped >= 0
+      and total.turned_away >= 0
+      and total.moved >= 0
+      and total.retimed >= 0
+    invariant if has_no_new_talk(conference) {
+      (total == Upheaval {}) == has_old_places(conference, timetable, id)
+    }
+
     entry = timetable[id]
     match talk.past {
       :placed(_) if entry is none => total.dropped += 1
@@ -58,26 +72,91 @@ pub fn first_draft(conference: Conference) -> Draft {
 
   var draft = Draft(conference)
   for id, talk in conference.talks {
+    invariant has_only_old_places(conference, draft.timetable)
+    invariant every other in 0..conference.talks.size {
+      has_old_place(conference, draft.timetable, other)
+        == (other < id and conference.talks[other].is_fixed())
+    }
+
     if talk.is_fixed() and not put_back(edit draft, id) {
       panic("a promise that can't be kept is refused as it's read")
     }
   }
 
-  for id, talk in conference.talks {
-    if not talk.is_fixed() { _ = put_back(edit draft, id) }
+  for id in 0..conference.talks.size {
+    invariant has_only_old_places(conference, draft.timetable)
+      and keeps_promises(conference, draft.timetable)
+    invariant if needs_no_revision(conference) { has_old_places(conference, draft.timetable, id) }
+
+    if draft.timetable[id] is none { _ = put_back(edit draft, id) }
   }
 
   draft
 }
 
+// Of the first `count` talks, each that had a place still has it.
+spec fn has_old_places(conference: Conference, timetable: [Placement?], count: Int) -> Bool {
+  every id, talk in conference.talks {
+    if id < count and talk.past is :placed(_) { has_old_place(conference, timetable, id) }
+  }
+}
+
+spec fn has_only_old_places(conference: Conference, timetable: [Placement?]) -> Bool {
+  every talk, entry in timetable { entry is none or has_old_place(conference, timetable, talk) }
+}
+
 // Gives an unplaced talk its old place, if that's a gap.
 pub fn put_back(edit draft: Draft, talk: TalkId) -> Bool {
+  require draft.timetable[talk] is none
+  claim draft.timetable == (old draft.timetable).with_item_at(talk, draft.timetable[talk])
+  claim if result {
+    has_old_place(draft.conference, draft.timetable, talk)
+  } else {
+    draft.timetable[talk] is none
+  }
+
+  claim if needs_no_revision(draft.conference)
+      and has_only_old_places(draft.conference, old draft.timetable) {
+    result == (draft.conference.talks[talk].past is :placed(_))
+  }
+
+  prove every same: List<Placement?> {
+    if obeys_rules(draft.conference, same)
+        and moves_nothing(draft.conference, same)
+        and has_only_old_places(draft.conference, draft.timetable)
+        and draft.conference.talks[talk].past is :placed(_) {
+      same[talk] is some(wanted) and is_gap_for(draft.conference, draft.timetable, talk, wanted)
+    }
+  } by {
+    old_place_is_free(draft.conference, same, draft.timetable, talk)
+  }
+
   placed = old_placement(draft.conference, talk) else return false
   draft.insert(talk, placed)
 }
 
+// If the old places are allowed together, then any few of them leave a gap for the next.
+proof fn old_place_is_free(
+  conference: Conference,
+  same: [Placement?],
+  timetable: [Placement?],
+  talk: TalkId,
+) {
+  require obeys_rules(conference, same), moves_nothing(conference, same)
+  require obeys_rules(conference, timetable), has_only_old_places(conference, timetable)
+  require talk < timetable.size, timetable[talk] is none, conference.talks[talk].past is :placed(_)
+  claim same[talk] is some(wanted) and is_gap_for(conference, timetable, talk, wanted)
+
+  prove every other, entry in timetable { entry is none or entry == same[other] }
+}
+
 // Only promises are remembered. Talks that had a place still come before the others.
 pub fn without_old_places(conference: Conference) -> Conference {
+  claim every timetable: List<Placement?> {
+    obeys_rules(result, timetable) == obeys_rules(conference, timetable)
+      and keeps_promises(result, timetable) == keeps_promises(conference, timetable)
+  }
+
   var loose = copy conference
   for edit talk in loose.talks {
     if not talk.is_fixed() {

@@ -97,9 +97,12 @@ fn slot_moves(
   shared = shared_rooms(conference, timetable, slot)
   peaks = shared.map(room => rank(timetable, crowds, slot, room))
   matched = match_by_size(peaks, shared.map(room => conference.rooms[room]))
-  List.filled_by(conference.rooms.size, room => {
+  moves: List<RoomId> = List.filled_by(conference.rooms.size, room => {
     if shared.find(room) is some(at) { shared[matched[at]] } else { room }
   })
+
+  proof shuffling_some_shuffles_all(moves, shared, matched)
+  moves
 }
 
 // Returns the rooms that no session of the slot keeps.

@@ -8,7 +8,7 @@ import ./filling
 import ./mending
 import ./moves { Move, Mover }
 import ./old_places {
-  is_in_old_place, is_old_start, keeps_promises, moves_nothing, needs_no_revision,
+  is_faithful, is_in_old_place, is_old_start, keeps_promises, unsettles_nothing,
 }
 import ./revising { priority, upheaval }
 import ./scoring { Scorer, Standing }
@@ -31,8 +31,7 @@ type Outcome { timetable: List<Placement?>, standing: Standing }
 
 pub fn best_timetable(conference: Conference, settings: Settings) -> List<Placement?> {
   claim obeys_rules(conference, result) and leaves_no_gap(conference, result)
-  claim keeps_promises(conference, result)
-  claim if needs_no_revision(conference) { moves_nothing(conference, result) }
+  claim is_faithful(conference, result)
 
   scorer = Scorer(conference)
   outcomes = parallel.filled_by(attempts, index => {
@@ -45,8 +44,7 @@ pub fn best_timetable(conference: Conference, settings: Settings) -> List<Placem
 
 fn attempt(conference: Conference, scorer: Scorer, rounds: Size, take rng: Rng) -> Outcome {
   claim obeys_rules(conference, result.timetable) and leaves_no_gap(conference, result.timetable)
-  claim keeps_promises(conference, result.timetable)
-  claim if needs_no_revision(conference) { moves_nothing(conference, result.timetable) }
+  claim is_faithful(conference, result.timetable)
 
   talks = filling.placeable_talks(conference)
   var search = Search { draft: revising.first_draft(conference), mover: Mover(conference), rng }
@@ -71,6 +69,9 @@ fn attempt(conference: Conference, scorer: Scorer, rounds: Size, take rng: Rng) 
 
 // Takes talks from their old places, where that lessens the upheaval.
 fn Search.mend(edit self, talks: [TalkId], rounds: Size) {
+  proved require is_faithful(@draft.conference, @draft.timetable)
+  claim is_faithful(@draft.conference, @draft.timetable)
+
   // A talk that was unplaced takes only space that's left over.
   if talks.any(talk => @draft.conference.talks[talk].past is :unplaced) { return }
   if not mending.could_help(@draft) { return }
@@ -82,6 +83,9 @@ fn Search.mend(edit self, talks: [TalkId], rounds: Size) {
 
 // A last resort for a tight grid, which may move many talks to place one more.
 fn Search.repack(edit self, talks: [TalkId], rounds: Size) {
+  proved require keeps_promises(@draft.conference, @draft.timetable)
+  claim keeps_promises(@draft.conference, @draft.timetable)
+
   loose = revising.without_old_places(@draft.conference)
   var search = Search {
     draft: Draft(loose),
@@ -107,6 +111,8 @@ fn Search.unplaced(self) -> List<TalkId> { @talks.filter(talk => @draft.timetabl
 
 // Makes space for unplaced talks, by gathering the odd minutes of many sessions into a few.
 fn Search.pack(edit self, rounds: Size) {
+  claim unsettles_nothing(@draft.conference, old @draft.timetable, @draft.timetable)
+
   worths = @draft.conference.talks.map(talk => priority(talk.past))
   for round in 0..rounds {
     if @unplaced().is_empty() { return }
@@ -119,6 +125,8 @@ fn Search.pack(edit self, rounds: Size) {
 
 // Improves the themes, clashes and seats, and lets an unplaced talk replace a less wanted one.
 fn Search.arrange(edit self, scorer: Scorer, rounds: Size) {
+  claim unsettles_nothing(@draft.conference, old @draft.timetable, @draft.timetable)
+
   conference = @draft.conference
   more_than_any_marks = conference.wishlists.size + 1
   worths = List.filled_by(conference.talks.size, talk => {
@@ -133,6 +141,8 @@ fn Search.arrange(edit self, scorer: Scorer, rounds: Size) {
 
 // Gives a talk the gap before one that has its old start, unless its later turn costs less.
 fn Search.use_earlier_gaps(edit self, scorer: Scorer) {
+  claim unsettles_nothing(@draft.conference, old @draft.timetable, @draft.timetable)
+
   for session in 0..@draft.sessions.size {
     for later in 1..@draft.sessions[session].size {
       talk = @draft.sessions[session][later]
@@ -168,6 +178,8 @@ fn Search.run_round(
   temperature: F64,
   cost: fn(Draft, [SessionId]) -> Int,
 ) {
+  claim unsettles_nothing(@draft.conference, old @draft.timetable, @draft.timetable)
+
   unplaced = @unplaced()
   for _ in 0..@talks.size {
     pool = if not unplaced.is_empty() and @rng.below(8) == 0 { unplaced[..] } else { @talks[..] }
@@ -192,6 +204,8 @@ fn Search.try_change(
   temperature: F64,
   cost: fn(Draft, [SessionId]) -> Int,
 ) -> Bool {
+  claim unsettles_nothing(@draft.conference, old @draft.timetable, @draft.timetable)
+
   sessions = lineups.map(lineup => lineup.session)
   before = cost(@draft, sessions)
   undo = @draft.change(lineups) else return false

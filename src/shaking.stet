@@ -4,12 +4,17 @@ import random { Rng }
 import ./conference { Span, TalkId, all_ids }
 import ./draft { Draft, SessionId, could_hold, earliest_available }
 import ./filling
-import ./old_places { at_old_start, is_in_old_place, keeps_promises, old_placement }
+import ./old_places {
+  at_old_start, is_in_old_place, keeps_promises, old_placement, unsettles_nothing,
+}
 import ./revising { put_back }
 import ./timetable { Placement, are_too_close, is_allowed, time_of }
 
 // `talks` are those that may be placed.
 pub fn shake(edit draft: Draft, talks: [TalkId], edit rng: Rng) {
+  proved require keeps_promises(draft.conference, draft.timetable)
+  claim keeps_promises(draft.conference, draft.timetable)
+
   conference = draft.conference
   unsettled = talks.filter(talk => not is_in_old_place(conference, draft.timetable, talk))
   left_out = unsettled.filter(talk => draft.timetable[talk] is none)
@@ -51,6 +56,9 @@ pub fn shake(edit draft: Draft, talks: [TalkId], edit rng: Rng) {
 
 // Takes out those of the talks that aren't fixed.
 fn lift(edit draft: Draft, talks: [TalkId], edit waiting: List<TalkId>) {
+  proved require keeps_promises(draft.conference, draft.timetable)
+  claim keeps_promises(draft.conference, draft.timetable)
+
   for talk in talks {
     if draft.conference.talks[talk].is_fixed() { continue }
     draft.remove(talk)
@@ -60,6 +68,9 @@ fn lift(edit draft: Draft, talks: [TalkId], edit waiting: List<TalkId>) {
 
 // Gives an unplaced talk a random place, unless a fixed talk is in the way.
 fn force(edit draft: Draft, talk: TalkId, edit waiting: List<TalkId>, edit rng: Rng) {
+  proved require keeps_promises(draft.conference, draft.timetable)
+  claim keeps_promises(draft.conference, draft.timetable)
+
   placed = choose_place(draft, talk, edit rng) else return
   in_the_way =
     all_ids(draft.timetable.size).filter(other => draft.is_too_close(talk, placed, other))
@@ -103,6 +114,8 @@ fn choose_place(draft: Draft, talk: TalkId, edit rng: Rng) -> Placement? {
 // Puts talks back in their old places, or else at their old starts, or else anywhere. Returns those
 // that are still unplaced.
 fn settle(edit draft: Draft, talks: [TalkId], edit rng: Rng) -> List<TalkId> {
+  claim unsettles_nothing(draft.conference, old draft.timetable, draft.timetable)
+
   // Now and then a talk passes up its old place, which may be just what another needs.
   for talk in talks {
     if draft.timetable[talk] is none and rng.below(10) > 0 { _ = put_back(edit draft, talk) }
@@ -122,6 +135,8 @@ fn settle(edit draft: Draft, talks: [TalkId], edit rng: Rng) -> List<TalkId> {
 }
 
 fn put_at_old_start(edit draft: Draft, talk: TalkId, edit rng: Rng) {
+  claim unsettles_nothing(draft.conference, old draft.timetable, draft.timetable)
+
   rooms = draft.conference.rooms.size
   placed = at_old_start(draft.conference, talk, rng.below(rooms)) else return
   for step in 0..rooms {
@@ -130,6 +145,9 @@ fn put_at_old_start(edit draft: Draft, talk: TalkId, edit rng: Rng) {
 }
 
 fn put_anywhere(edit draft: Draft, talk: TalkId, edit rng: Rng) {
+  proved require talk < draft.timetable.size and draft.timetable[talk] is none
+  claim unsettles_nothing(draft.conference, old draft.timetable, draft.timetable)
+
   first = rng.below(draft.sessions.size)
   for step in 0..draft.sessions.size {
     session = (first + step) % draft.sessions.size

@@ -215,3 +215,46 @@ proof fn session_fits_slot(
     session_fits_slot(conference, timetable, session, talks[..talks.size - 1])
   }
 }
+
+// The talk had its old start in one of the sessions that were emptied.
+spec fn is_held(conference: Conference, undo: Undo, talk: Int) -> Bool {
+  0 <= talk < conference.talks.size
+    and conference.talks[talk].past is :placed(place)
+    and any entry in undo.placements { entry.0 == talk and entry.1.time.start == place.start }
+}
+
+spec fn has_held_start(
+  conference: Conference,
+  timetable: [Placement?],
+  undo: Undo,
+  talk: Int,
+) -> Bool {
+  not is_held(conference, undo, talk) or has_old_start(conference, timetable, talk)
+}
+
+spec fn has_held_starts(conference: Conference, timetable: [Placement?], undo: Undo) -> Bool {
+  every talk in 0..conference.talks.size { has_held_start(conference, timetable, undo, talk) }
+}
+
+// If some times for a lineup unsettle no talk, then nor do any that give the held talks their
+// starts.
+proof fn holding_unsettles_nothing(
+  conference: Conference,
+  goal: [Placement?],
+  timetable: [Placement?],
+  undo: Undo,
+  session: SessionId,
+  talks: [TalkId],
+) {
+  require undo.sessions == [session],
+    undo.applies_to(conference, timetable),
+    obeys_rules(conference, timetable)
+  require is_goal(conference, goal, undo.before, session, talks),
+    unsettles_nothing(conference, undo.before, goal)
+  require every talk in talks {
+    is_in(conference, timetable, talk, session)
+      and has_held_start(conference, timetable, undo, talk)
+  }
+
+  claim unsettles_nothing(conference, undo.before, timetable)
+}

@@ -106,3 +106,30 @@ proof fn moving_opens_no_gap(
     }
   }
 }
+
+// `matched` shuffles the positions in `shared`, and every other room stays as it is.
+proof fn shuffling_some_shuffles_all(moves: [RoomId], shared: [RoomId], matched: [RoomId]) {
+  require is_shuffle(matched, shared.size)
+  require every at, room in shared {
+    room < moves.size and every other in 0..at { shared[other] != room }
+  }
+
+  require every room, to in moves {
+    to == if shared.find(room) is some(at) { shared[matched[at]] } else { room }
+  }
+
+  claim is_shuffle(moves, moves.size)
+
+  prove every at, room in shared {
+    shared.find(room) == at and moves[room] == shared[matched[at]]
+  }
+
+  prove every room in 0..moves.size { moves.has(room) } by {
+    if shared.find(room) is some(to) {
+      prove matched.has(to)
+      if matched.find(to) is some(from) { prove moves[shared[from]] == room }
+    } else {
+      prove moves[room] == room
+    }
+  }
+}
