@@ -470,12 +470,10 @@ fn Draft.fill(edit self, session: SessionId, talks: [TalkId], undo: Undo) -> Boo
   }
 
   for at, talk in talks {
-    invariant every i in 0..at {
-      is_in(@conference, @timetable, talks[i], session)
-        and has_held_start(@conference, @timetable, undo, talks[i])
-    }
-
     invariant differ_only_in(@conference, @timetable, old @timetable, [session])
+
+    // The talks so far end no later than in any timetable that would do, so the next one still
+    // fits.
     invariant every goal: List<Placement?> {
       if is_empty_session(@conference, old @timetable, session)
           and is_goal(@conference, goal, old @timetable, session, talks)

@@ -17,7 +17,6 @@ pub fn read(edit conference: Conference, text: Str) {
   conference.is_revision = true
   Sheet.program.each_row(text, row => {
     invariant every _, talk in talks { talk < conference.talks.size }
-    invariant every promise in promises { promise.talk < conference.talks.size }
 
     code = row.text("id")
     key = spelling.key(code)

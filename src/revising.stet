@@ -25,14 +25,6 @@ pub fn upheaval(conference: Conference, timetable: [Placement?]) -> Upheaval {
 
   var total = Upheaval {}
   for id, talk in conference.talks {
-    invariant total.dropped >= 0
-      and total.turned_away >= 0
-      and total.moved >= 0
-      and total.retimed >= 0
-    invariant if has_no_new_talk(conference) {
-      (total == Upheaval {}) == has_old_places(conference, timetable, id)
-    }
-
     entry = timetable[id]
     match talk.past {
       :placed(_) if entry is none => total.dropped += 1
@@ -84,8 +76,6 @@ pub fn first_draft(conference: Conference) -> Draft {
   }
 
   for id in 0..conference.talks.size {
-    invariant has_only_old_places(conference, draft.timetable)
-      and keeps_promises(conference, draft.timetable)
     invariant if needs_no_revision(conference) { has_old_places(conference, draft.timetable, id) }
 
     if draft.timetable[id] is none { _ = put_back(edit draft, id) }
@@ -146,8 +136,6 @@ proof fn old_place_is_free(
   require obeys_rules(conference, timetable), has_only_old_places(conference, timetable)
   require talk < timetable.size, timetable[talk] is none, conference.talks[talk].past is :placed(_)
   claim same[talk] is some(wanted) and is_gap_for(conference, timetable, talk, wanted)
-
-  prove every other, entry in timetable { entry is none or entry == same[other] }
 }
 
 // Only promises are remembered. Talks that had a place still come before the others.

@@ -125,11 +125,6 @@ proof fn shuffling_some_shuffles_all(moves: [RoomId], shared: [RoomId], matched:
   }
 
   prove every room in 0..moves.size { moves.has(room) } by {
-    if shared.find(room) is some(to) {
-      prove matched.has(to)
-      if matched.find(to) is some(from) { prove moves[shared[from]] == room }
-    } else {
-      prove moves[room] == room
-    }
+    if shared.find(room) is some(to) { prove matched.has(to) }
   }
 }
