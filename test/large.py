@@ -1,6 +1,7 @@
 #!/usr/bin/env python3
-"""Plans a conference of about 1,000 talks, and checks the printed report against the input."""
+"""Plans and revises a conference of about 1,000 talks, and checks the printed report against the input."""
 import collections
+import csv
 import itertools
 import os
 import random
@@ -48,16 +49,20 @@ def write(name, header, rows):
         file.writelines(",".join(map(str, row)) + "\n" for row in [[header], *rows])
 
 
-write("talks.csv", "id,title,minutes,speakers,topics", [(c, "Title", *talks[c]) for c in codes])
+def write_talks():
+    write("talks.csv", "id,title,minutes,speakers,topics", [(c, "Title", *talks[c]) for c in codes])
+
+
+write_talks()
 write("rooms.csv", "room,seats", seats.items())
 write("slots.csv", "date,start,end", [(d, clock(s), clock(s + SLOT_MINUTES)) for d, s in slots])
 write("availability.csv", "speaker,date,start,end", [(*row, "", "") for row in only_day.items()])
 write("interests.csv", "attendee,talks", [(n, ";".join(sorted(w))) for n, w in enumerate(wishlists)])
 
 
-def plan(effort, clashes=10, exit_code=0):
+def plan(effort, clashes=10, exit_code=0, options=()):
     command = [os.environ["PROGRAM"], ".", "--effort", str(effort), "--clashes", str(clashes)]
-    result = subprocess.run(command, capture_output=True, text=True)
+    result = subprocess.run([*command, *options], capture_output=True, text=True)
     assert result.returncode == exit_code, (result.returncode, result.stderr)
     return result.stdout
 
@@ -155,7 +160,7 @@ for day, slot in slots:
 write("rooms.csv", "room,seats", seats.items())
 slots = [(day, 480 + SLOT_MINUTES * (n % 6)) for n, (day, _) in enumerate(slots)]
 write("slots.csv", "date,start,end", [(d, clock(s), clock(s + SLOT_MINUTES)) for d, s in slots])
-placed = placements(plan(1))
+placed = placements(plan(1, options=["--save", "program.csv"]))
 assert sorted(talk.code for talk in placed) == sorted(codes), "each talk is placed once"
 
 for talk in placed:
@@ -168,3 +173,63 @@ for talk in placed:
     ]
     assert talk.start == max([talk.slot] + [other.end + CHANGEOVER for other in in_the_way]), talk
     assert talk.end <= talk.slot + SLOT_MINUTES, talk
+
+
+def saved_rows():
+    with open("program.csv") as file:
+        return list(csv.DictReader(file))
+
+
+def saved_places():
+    rows = [row for row in saved_rows() if row["date"]]
+    return {row["id"]: (row["date"], minutes_of(row["start"]), row["room"]) for row in rows}
+
+
+def revise():
+    """Revises program.csv, checks the rules, and returns the verb for each talk that has changed."""
+    before = saved_places()
+    report = plan(1, options=["--keep", "program.csv", "--save", "program.csv"])
+    after, placed = saved_places(), placements(report)
+    assert list(after.items()) == [(t.code, (t.day, t.start, t.room)) for t in placed]
+
+    for talk in placed:
+        assert talk.slot <= talk.start and talk.end <= talk.slot + SLOT_MINUTES, talk
+        assert only_day.get(talks[talk.code].speaker, talk.day) == talk.day, talk
+    for a, b in itertools.combinations(placed, 2):
+        same_session = (a.slot, a.room) == (b.slot, b.room)
+        if a.day == b.day and (same_session or talks[a.code].speaker == talks[b.code].speaker):
+            assert max(a.start - b.end, b.start - a.end) >= CHANGEOVER, (a, b)
+
+    changes = dict(re.findall(r"^(\w+) (\w+) (?:from|at) ", report.split("CHANGES")[1], re.MULTILINE))
+    assert set(changes) == {code for code in before | after if before.get(code) != after.get(code)}
+    return changes
+
+
+# One withdrawal moves nothing, and its marks are still ignored the next time.
+withdrawn = next(code for code in codes if talks[code].speaker not in only_day)
+codes.remove(withdrawn)
+write_talks()
+assert revise() == {withdrawn: "withdrawn"}
+assert revise() == {}
+
+# Three speakers can no longer come on their days, and two talks need whole sessions, while every
+# tenth talk is fixed.
+rows = saved_rows()
+movable = [row for n, row in enumerate(rows[:-1]) if n % 10 and row["speakers"].startswith("guest")]
+displaced = rng.sample(movable, 3)
+for row in displaced:
+    only_day[row["speakers"]] = next(day for day, _ in slots if day != row["date"])
+write("availability.csv", "speaker,date,start,end", [(*row, "", "") for row in only_day.items()])
+for code in ["N1", "N2"]:
+    talks[code] = Talk(SLOT_MINUTES, f"guest{code}", 0)
+    codes.append(code)
+write_talks()
+fixed = [row["id"] for row in rows[:-1:10]]
+places = [(r["id"], r["date"], r["start"], r["room"], "yes" * (r["id"] in fixed)) for r in rows]
+write("program.csv", "id,date,start,room,fixed", places)
+
+changes = revise()
+assert not set(changes) & set(fixed), "promises are kept"
+assert sorted(row["id"] for row in saved_rows() if row["fixed"]) == sorted(fixed)
+assert changes.pop("N1") == changes.pop("N2") == "added"
+assert set(changes.values()) == {"moved"} and len(changes) <= 3 * 2 + 2, changes
