@@ -44,7 +44,9 @@ fn read_conference(options: Options) -> Conference {
 
 fn read_sheet(options: Options, sheet: Sheet) -> Text {
   path: Path = "{options.folder.path()}/{sheet.file_name()}"
-  if options.save is some(file) and io.is_same_file(file.path(), path) {
+
+  // If either path can't be followed, reading or saving says so, with its own exit code.
+  if options.save is some(file) and (io.is_same_file(file.path(), path) catch _ { false }) {
     fail error.other("--save would overwrite {sheet.file_name()}")
   }
 

@@ -33,6 +33,11 @@ expect_text out 'Marks that can be followed  2 of 2'
 expect_exit 1 "$PROGRAM" in --changeover 6
 expect_text out 'Talks placed                1 of 2'
 
+# A place that can't be saved to isn't bad input.
+ln -s loop loop
+expect_exit 3 "$PROGRAM" in --save loop
+expect_text err "the program wasn't saved"
+
 expect_exit 2 "$PROGRAM" missing
 expect_text err 'no such file or folder'
 
