@@ -58,6 +58,10 @@ fn report_error(exit_code: u8, message: Str) -> u8 {
 }
 
 fn main() -> u8 {
+  // Bad input writes nothing, and nor does a run whose report is lost.
+  claim before io.save_or_print(_, _) { read_conference returned _ }
+  claim before io.save_or_print(_, _) { io.write_stdout returned _ }
+
   options = cli.read<Options>("program-grid") catch e { return cli.report(e) }
   conference = read_conference(options) catch e {
     if e is Mistake(mistake) and mistake.sheet is :program and options.keep is some(file) {
