@@ -138,7 +138,8 @@ proof fn old_place_is_free(
   claim same[talk] is some(wanted) and is_gap_for(conference, timetable, talk, wanted)
 }
 
-// Only promises are remembered. Talks that had a place still come before the others.
+// Forgets every old place but the promises. The other talks each go down one priority, so those
+// that had a place still come first.
 pub fn without_old_places(conference: Conference) -> Conference {
   claim every timetable: List<Placement?> {
     obeys_rules(result, timetable) == obeys_rules(conference, timetable)

@@ -8,7 +8,7 @@ import ./old_places {
   at_old_start, is_in_old_place, keeps_promises, old_placement, unsettles_nothing,
 }
 import ./revising { put_back }
-import ./timetable { Placement, are_too_close, is_allowed, time_of }
+import ./timetable { Placement, is_allowed, time_of }
 
 // `talks` are those that may be placed.
 pub fn shake(edit draft: Draft, talks: [TalkId], edit rng: Rng) {
@@ -20,14 +20,16 @@ pub fn shake(edit draft: Draft, talks: [TalkId], edit rng: Rng) {
   left_out = unsettled.filter(talk => draft.timetable[talk] is none)
   displaced = unsettled.filter(talk => conference.talks[talk].past is :placed(_))
   pool = match rng.below(4) {
-    2 => talks
     0 if not left_out.is_empty() => left_out[..]
     1 if not displaced.is_empty() => displaced[..]
+    2 => talks
     else => unsettled[..]
   }
 
   focus = rng.choice(pool) else return
   if conference.talks[focus].is_fixed() { return }
+
+  // Taking out a few more talks than it has to lets them trade places or shift.
   var waiting = List<TalkId>()
   lift(edit draft, [focus], edit waiting)
   if rng.below(4) == 0 and rng.choice(unsettled) is some(other) {
@@ -82,8 +84,8 @@ fn force(edit draft: Draft, talk: TalkId, edit waiting: List<TalkId>, edit rng: 
   _ = draft.insert(talk, placed)
 }
 
-// Returns the talk's old place, its old start in any room, or a start that's next to another talk
-// or to one end of a slot.
+// Returns the talk's old place, its old start in any room, or a start that's just after another
+// talk or at one end of a slot.
 fn choose_place(draft: Draft, talk: TalkId, edit rng: Rng) -> Placement? {
   conference = draft.conference
   room = rng.below(conference.rooms.size)
