@@ -1,6 +1,6 @@
 # Conference Program Grid
 
-`program-grid` groups accepted talks into themed sessions and places them in rooms, using attendees' interest lists to keep popular talks from clashing. It prints the grid, each talk's time and expected attendance, the worst clashes, and any talks that it couldn't place.
+`program-grid` groups accepted talks into themed sessions and places them in rooms, using attendees' interest lists to keep popular talks from clashing. It prints the grid, each talk's time and expected attendance, the worst clashes, and any talks that it couldn't place. It can save a program, and later revise it without reshuffling it.
 
     stet build -o tmp/program-grid
     tmp/program-grid example
@@ -20,12 +20,14 @@ The first run's report begins:
 
 | Option | Default | Meaning |
 |-|-|-|
+| `--save FILE` | | Also write the program as CSV |
+| `--keep FILE` | | Revise a saved program. It may be the same file as for `--save` |
 | `--changeover N` | 5 | Minutes between the talks of a session, and between any two talks of one speaker |
 | `--clashes N` | 10 | How many of the worst clashes to list |
 | `--effort N` | 10 | How long to search. Time grows in proportion |
 | `--seed N` | 1 | Another number may give another program. The same input and options give the same one |
 
-It exits with 0 if every talk is placed, 1 if it printed a program with some unplaced, 2 for bad input and 3 if the output was lost.
+It exits with 0 if every talk is placed, 1 if it printed a program with some unplaced, 2 for bad input and 3 if the output was lost or couldn't be saved. With 2 or 3, any old saved file is left whole.
 
 On four cores, 200 talks in 6 rooms take about 2 seconds, and 1,000 in 20 rooms about 30. Time also grows with the number of talks in a session: in slots that last all day, those 200 take about 13 seconds, or 100 if they're all five minutes long. Back-to-back slots can take three times as long if a few speakers give most of the talks. 4,500 talks with 50,000 attendees take about 75 seconds with `--effort 1`, and 120 MB, which grows with the square of the number of talks.
 
@@ -39,6 +41,33 @@ The folder has five UTF-8 CSV files, as in [example/](example). Each starts with
 | slots.csv | `date,start,end` | A time at which each room can hold one session. Slots can't overlap |
 | interests.csv | `attendee,talks` | An attendee and a list of talk ids. An attendee may have several rows |
 | availability.csv | `speaker,date,start,end` | A time when a speaker can come, or the whole day if it has no times. A speaker with no rows can always come |
+
+## Saving and revising
+    tmp/program-grid example --save program.csv
+    tmp/program-grid example --keep program.csv --save program.csv
+
+The saved file has the columns `id,date,start,end,room,fixed,session,title,speakers,expected`. Placed talks come first, as in SESSIONS, then unplaced ones, and then the ids of withdrawn ones.
+
+`--keep` reads only `id,date,start,room`, and `fixed` if it's there. Lengths come from talks.csv.
+
+| A talk | Is |
+|-|-|
+| with a date, start and room | left in that old place, unless it has to move |
+| with `yes` under `fixed` too | promised exactly that place. A promise that can't be kept is refused, with its line |
+| with those three empty | unplaced, and takes only space that's left over |
+| with no row | new |
+| with a row, but not in talks.csv | withdrawn. Marks for it are ignored |
+
+A revision seeks, in this order, the fewest talks left out that had a place, the fewest new talks left out, the fewest talks moved, and the fewest whose date or start changes. Only then come themes, clashes and seats. So in a very tight grid, many talks may move to make space for one more, unless they're fixed. A talk may keep its old start with a gap before it, and a session with a talk in its old place keeps its room, whatever its crowd.
+
+The report then has a section CHANGES before its summary:
+
+    T1 moved from Thu 2027-03-04 09:00, Hall to Fri 2027-03-05 10:00, Studio.
+    T2 added at Thu 2027-03-04 09:00, Hall.
+    T3 dropped from Thu 2027-03-04 09:35, Hall.
+    T4 withdrawn from Thu 2027-03-04 11:00, Studio.
+
+Withdrawals alone take under a second. Other revisions take about as long as planning afresh, or up to about five times as long if the grid is too tight for all the talks or its slots last all day. With `--effort 0`, a talk that could stay in its old place never makes way for another.
 
 ## Speakers to check
 A speaker is known only by name, so "Ann Lee" and "Dr. Ann Lee" are planned as two people. If two speakers look alike, and have talks that overlap or are less than a changeover apart, the report has a section SPEAKERS TO CHECK before its summary:
@@ -54,27 +83,31 @@ Two speakers look alike if their names have the same last word. That's the last 
 - It doesn't carry one spelling's availability over to another, so "Dr. Ann Lee" may be booked, with no warning, when "Ann Lee" can't come.
 
 ## What's proved, checked and tested
-**Proved** of the program that's planned, for any conference, effort and seed:
+**Proved** of the program that's planned or revised, for any conference, effort and seed:
 - Each talk has one place or none.
 - A talk has its full length inside its slot, and the talks of a session are at least a changeover apart.
 - No speaker is needed in two rooms at once, or outside the times that they gave. Any two of their talks are at least a changeover apart, whatever their slots, rooms or days. Joining a speaker's times adds no minute and loses none.
 - Expected attendance counts each person in at most one room at a time, and only at talks that they marked. They miss a placed talk only because they're at one that overlaps it. At no minute do all the rooms together hold more people than there are.
-- Of two sessions in a slot, the one with the bigger crowd at its fullest talk never has the smaller room, and no bigger room stands empty. Those crowds are the program's expected attendance.
+- Of two sessions in a slot, the one with the bigger crowd at its fullest talk never has the smaller room, and no bigger room stands empty. Those crowds are the program's expected attendance. In a revision, this leaves out the sessions that have a talk in its old place, and their rooms.
 - No talk is left out if it could be added, in any room and at any minute, with the other talks staying where they are.
+- A fixed talk has exactly the date, start and room that it was promised.
+- If no talk is new and the old places are all still allowed together, no talk moves or is dropped.
 
 **Also proved:**
 - The list of clashes has every pair of overlapping talks that somebody marked both of, once each, and no other pair. Each has the number of people who marked both, and the worst come first. Cutting the list to `--clashes` is only tested.
 - The list of speakers to check has every pair of different speakers with the same last word whose talks overlap or lack a changeover, once each and in order, and no other pair. Finding a name's last word is only tested.
+- The list of changes has every talk of talks.csv that has gained, lost or changed its place, once each and in order, with its old and new places, and no other talk. Listing the withdrawn talks is only tested.
 - An unplaced talk's reason is "longer than any slot" exactly when that's so, and "no free time" exactly when some slot is long enough at a time when its speakers can come.
-- In any conference that's read, slots are in order and never overlap, every id refers to something, and no attendee's marks or talk's speakers have a repeat.
+- In any conference that's read, slots are in order and never overlap, every talk's speakers and topics and every mark refer to something, and no attendee's marks or talk's speakers have a repeat.
+- Nothing is saved unless the input was accepted and the report was printed.
 - Giving out the rooms can't crash.
 
 **Where the proofs stop:**
-- They begin with the conference as it was read, and end before the report is written. That those match the files and the printed page is only tested.
+- They begin with the conference as it was read, and end before the report is written. That those match the files, the printed page and the saved program is only tested.
 - A speaker is known only by name. "Ann Lee" and "A. Lee" are two speakers, who may be set against each other with just a warning. "Ann Lee" and "Ann Lee Bo Chen" get none. A name such as "Ann Lee, Bo Chen", "Ann Lee (Acme)" or "Lee, Ann" is refused beside "Ann Lee", while two people may share a note such as "(she/her)". [NOTES.md](NOTES.md) has those rules, which are only tested.
 - They take the claims of Stet's libraries as given.
 - They cover the runs that finish. That the rest of the planner finishes and doesn't crash is only tested.
 
-**Checked at run time:** that the search never tries to place a talk that already has a place, and that no number overflows or index is out of range. If one failed, the command would crash and print no program.
+**Checked at run time:** that the search never tries to place a talk that already has a place, that a promise which was accepted can be kept, and that no number overflows or index is out of range. If one failed, the command would crash and print no program.
 
-**Only tested:** reading the files, printing the report (including that it shows each talk once, and its summary), the exit codes, that people who face a choice are divided evenly, that talks start as early as they can, that a placed talk waits to make space for its speaker's earlier one, and how good the themes and the choice of clashes are. The search is a heuristic, so a better program may exist. In a very tight grid, more `--effort` may place another talk by moving others, and the talks that are left out may not be those with the fewest marks.
+**Only tested:** reading the files, which promises are refused, saving (including under a kill, a power cut or a failing disk), that a revision leaves out and moves as few talks as it can, printing the report (including that it shows each talk once, and its summary), the exit codes, that people who face a choice are divided evenly, that talks start as early as they can, that a placed talk waits to make space for its speaker's earlier one, and how good the themes and the choice of clashes are. The search is a heuristic, so a better program may exist. In a very tight grid, more `--effort` may place another talk by moving others, and the talks that are left out may not be those with the fewest marks. Likewise, a revision may drop or move more talks than it had to.
