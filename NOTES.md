@@ -3,10 +3,8 @@
 ## Open questions
 SPEC.md and the tickets leave these open. Each has the answer that the program uses today.
 
-- **May availability.csv still name the speaker of a withdrawn talk?** No. Only marks are forgiven, so a speaker who has no talk left is refused there, as any unknown name is.
-- **Is a withdrawn talk new if it comes back?** No. Its saved row has no place, so it takes only space that's left over. Deleting the row makes it new.
-- **Is the program saved if the report can't be printed?** No, since its CHANGES would be lost for good. The report comes first, so exit code 3 always leaves the old file as it was.
-- **May `--save` name one of the five input files?** No. That's refused as bad input.
+- **What if a plenary and a talk in another room of its slot are both fixed?** The later row is refused, as any promise that can't be kept is. If only one is fixed, the other gives way, even if it's the plenary.
+- **Do a plenary's marks outweigh an ordinary talk's?** No. That aim counts marks and not talks, so among programs that leave out as many of each kind, every mark counts the same.
 
 ## Rules that must always hold
 1. No talk goes missing or appears twice: each is placed once, or listed as unplaced.
@@ -15,21 +13,24 @@ SPEC.md and the tickets leave these open. Each has the answer that the program u
 4. No speaker is booked for a time when they said they can't come.
 5. Expected attendance counts each person in at most one room at a time, and only at talks that they marked.
 6. Of two sessions in one slot, the bigger crowd never has the smaller room, unless one of them has a talk in its old place. Such a session keeps its room.
-7. A talk isn't left out while the grid has a gap that could hold it.
+7. A talk isn't left out while the grid has a gap that could hold it. A closed room has no gaps, and a gap holds a plenary only if the slot's other rooms are empty.
 8. The list of clashes has every overlapping pair that somebody marked both of, with the right count, and the worst first.
 9. Look-alike speakers whose talks overlap or lack a changeover are always listed, and no others are.
 10. A note in brackets never hides a double booking that "(Acme)" in its place would have had refused.
-11. A fixed talk is exactly where it was promised, or the input is refused. No old place ever breaks rules 1 to 7.
+11. A fixed talk is exactly where it was promised, or the input is refused. No old place ever breaks rules 1 to 7, or 15.
 12. If no talk is new and the old places are all still allowed together, no talk moves or is dropped.
 13. CHANGES lists every changed place, and nothing else.
 14. Bad input writes nothing, and a save that fails leaves any old file whole.
+15. No other room has a talk in a plenary's slot.
+16. Where no talk is a plenary, the column `plenary` changes no answer.
 
 ## Other rules
 - People may change rooms between talks, so two talks clash only if their times overlap.
-- Every room is open in every slot, and holds at most one session in it.
+- A room holds at most one session in a slot. It's open in every slot, unless another room has a plenary there.
 - A talk whose crowd is too big for its room is still placed, and the report says by how many seats the room is short. Nobody is assumed to go elsewhere.
 - Placing as many talks as possible comes first, so even a popular long talk may be left out for two short ones. Next, the talks that are left out should have the fewest marks. Themes, clashes and seats are then weighed against each other.
 - With `--keep`, four aims come before those, in this order: the fewest talks left out that had a place, the fewest new talks left out, the fewest talks moved, and the fewest whose date or start changes.
+- In each of the three aims that count talks left out, one plenary outweighs any number of ordinary talks. The aims keep their order, so an ordinary talk that had a place may move for a new plenary, but isn't dropped for it.
 - A place is a date, a start and a room. A talk whose length changes, or whose room is only spelled another way, hasn't moved. A room with a new name is another room.
 - Talks are related if they list the same topic. "Web, Data" is one topic, and is unrelated to "Web".
 - A talk outside its session's main topic weighs as much as disappointing an average talk's audience, and one more session weighs half of that. A person who has to change rooms within a slot weighs a quarter of one who misses a talk or finds no seat.
@@ -53,4 +54,8 @@ SPEC.md and the tickets leave these open. Each has the answer that the program u
 - Cells may be separated by commas, semicolons, tabs or "|". Blank rows are skipped, even above the column names. A column that's read can't be repeated.
 - All five files are required, though a file may have only its column names.
 - In the file for `--keep`, a date or a start that can't be read is refused, as is a start at 24:00, even for a withdrawn talk. Someone who marked only withdrawn talks is still an attendee.
+- Only marks are forgiven for a withdrawn talk, so availability.csv can't name a speaker who has no talk left.
+- A withdrawn talk that comes back is unplaced, and not new, while its saved row is there.
+- The report is printed before the program is saved, and if it's lost, nothing is saved.
+- `--save` can't name one of the five input files. That's refused as bad input.
 - A saved file has commas, LF line endings and no byte-order mark. Its cells are written as they are, even one that a spreadsheet would take for a formula.

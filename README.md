@@ -58,6 +58,8 @@ The saved file has the columns `id,date,start,end,room,fixed,session,title,speak
 | with no row | new |
 | with a row, but not in talks.csv | withdrawn. Marks for it are ignored |
 
+When you withdraw a speaker's last talk, delete their rows from availability.csv, or it will be refused. To bring a withdrawn talk back as new, delete its row from the saved file. Otherwise it counts as unplaced.
+
 A revision seeks, in this order, the fewest talks left out that had a place, the fewest new talks left out, the fewest talks moved, and the fewest whose date or start changes. Only then come themes, clashes and seats. So in a very tight grid, many talks may move to make space for one more, unless they're fixed. A talk may keep its old start with a gap before it, and a session with a talk in its old place keeps its room, whatever its crowd.
 
 The report then has a section CHANGES before its summary:
