@@ -23,6 +23,7 @@ pub data Talk {
   minutes: TalkMinutes,
   speakers: List<SpeakerId>,
   topics: List<TopicId>,
+  is_plenary: Bool = false,  // its session has the slot to itself
   past: Past = :new,
 }
 

@@ -68,6 +68,7 @@ pub fn read(files: Files, changeover: Changeover) -> Conference {
         else fail row.wrong("minutes", "from 1 to {minutes_per_day}"),
       speakers: speakers.find_or_add_all(row.list("speakers")),
       topics: topics.find_or_add_all(row.list("topics")),
+      is_plenary: row.is_yes("plenary"),
     }
 
     if talk.code.has(';') { fail row.mistake("an id can't contain a semicolon") }

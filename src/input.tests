@@ -103,6 +103,28 @@ test "names that a reader can tell apart stay apart" {
   expect complaint(:rooms, "{a},5\n{b},5") == "none"
 }
 
+fn with_plenary_cell(cell: Str) -> Files {
+  talks =
+    "id,title,speakers,minutes,topics,Plenary\nA1,Ants,Bo,5,,\nB2,Bees,,5,,{cell}\nC3,Cats,,5,, "
+  Files { ..small_files(), talks }
+}
+
+test "a talk is a plenary if its cell says yes, and any other word is refused" {
+  expect read(small_files(), 5).talks.all(talk => not talk.is_plenary)
+  expect read(with_plenary_cell(each("yes", "YES", " Yes ")), 5).talks.map(talk => talk.is_plenary)
+    == [false, true, false]
+
+  word = each("no", "y", "true", "yes please")
+  message = {
+    _ = read(with_plenary_cell(word), 5)
+    "none"
+  } catch e {
+    "{e}"
+  }
+
+  expect message == "talks.csv, line 3: plenary must be yes or empty, but is \"{word}\""
+}
+
 test "an attendee's rows are joined, and each mark counts once" {
   expect "{read(small_files(), 5).wishlists}" == "[[1, 0, 2], []]"
 }

@@ -31,8 +31,8 @@ pub fn read(edit conference: Conference, text: Str) {
         :unplaced
       }
 
-      if is_fixed(row) { promises.push(read_promise(row, conference, talk, promises)) }
-    } else if is_fixed(row) {
+      if row.is_yes("fixed") { promises.push(read_promise(row, conference, talk, promises)) }
+    } else if row.is_yes("fixed") {
       fail broken_promise(row, "no talk has that id")
     } else {
       conference.withdrawn.push(Withdrawn { code, place })
@@ -60,14 +60,8 @@ fn read_place(row: Row, rooms: Map<Text, Size>) -> OldPlace? {
     start: row.start(),
     room: rooms.get(spelling.key(room_name)),
     room_name,
-    is_fixed: is_fixed(row),
+    is_fixed: row.is_yes("fixed"),
   }
-}
-
-fn is_fixed(row: Row) -> Bool {
-  word = spelling.key(row.cell("fixed"))
-  if word != "" and word != "yes" { fail row.wrong("fixed", "yes or empty") }
-  word == "yes"
 }
 
 fn read_promise(row: Row, conference: Conference, talk: TalkId, earlier: [Promise]) -> Promise {

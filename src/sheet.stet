@@ -7,7 +7,7 @@ import ./spelling
 
 // A file may have its columns in any order, and others beside them.
 pub table Sheet | columns: Str                       | optional_columns: Str {
-  talks         | "id title speakers minutes topics" | ""
+  talks         | "id title speakers minutes topics" | "plenary"
   rooms         | "room seats"                       | ""
   slots         | "date start end"                   | ""
   interests     | "attendee talks"                   | ""
@@ -115,6 +115,12 @@ pub fn Row.list_as_typed(self, column: Str) -> List<Str> {
     .split(';')
     .map(item => unicode.trim(item))
     .filter(item => not spelling.looks_empty(item))
+}
+
+pub fn Row.is_yes(self, column: Str) -> Bool {
+  word = spelling.key(@cell(column))
+  if word != "" and word != "yes" { fail @wrong(column, "yes or empty") }
+  word == "yes"
 }
 
 pub fn Row.number(self, column: Str) -> Int {
