@@ -3,11 +3,11 @@
 // its old start or its old place keeps it, unless it's removed by name.
 part proofs/draft
 
-import ./conference { Conference, SlotId, Span, Speaker, TalkId }
+import ./conference { Conference, RoomId, SlotId, Span, Speaker, TalkId }
 import ./old_places { has_old_start, is_old_place, is_old_start, unsettles_nothing }
 import ./timetable {
-  Placement, are_too_close, can_come, gap, gaps_match_rules, is_allowed, is_gap_for, obeys_rules,
-  speakers_are_free, suits_talk, time_of,
+  Placement, are_too_close, can_come, gap, gaps_match_rules, is_allowed, is_gap_for, is_open_to,
+  obeys_rules, speakers_are_free, suits_talk, time_of,
 }
 
 // Sessions are numbered slot by slot, with one for each room.
@@ -313,8 +313,28 @@ fn Draft.is_gap(self, talk: TalkId, placed: Placement) -> Bool {
   claim result == is_gap_for(@conference, @timetable, talk, placed)
 
   is_allowed(@conference, @conference.talks[talk], placed)
+    and @is_open(talk, placed.slot, placed.room)
     and not @sessions[@session_at(placed)].any(other => @is_too_close(talk, placed, other))
     and @after_conflicts(talk, placed.time) == placed.time.start
+}
+
+// A plenary's session is the only one in its slot, so it's enough to look at one other session.
+fn Draft.is_open(self, talk: TalkId, slot: SlotId, room: RoomId) -> Bool {
+  proved require slot < @conference.slots.size
+  claim result == is_open_to(@conference, @timetable, talk, slot, room)
+
+  is_plenary = @conference.talks[talk].is_plenary
+  for other in 0..@conference.rooms.size {
+    rival = @first_session(slot) + other
+    if other == room or @sessions[rival].is_empty() { continue }
+    return not is_plenary and not @has_plenary(rival)
+  }
+
+  true
+}
+
+fn Draft.has_plenary(self, session: SessionId) -> Bool {
+  @sessions[session].any(talk => @conference.talks[talk].is_plenary)
 }
 
 pub fn Draft.is_too_close(self, talk: TalkId, placed: Placement, other: TalkId) -> Bool {
@@ -433,6 +453,7 @@ spec fn can_come_last(
     and placed.room < conference.rooms.size
     and suits_talk(conference, talk, placed.slot, placed.time)
     and speakers_are_free(conference, timetable, talk, placed.time)
+    and is_open_to(conference, timetable, talk, placed.slot, placed.room)
     and every entry in timetable {
       if entry is some(busy) and busy.slot == placed.slot and busy.room == placed.room {
         busy.time.end + conference.changeover <= placed.time.start
@@ -525,6 +546,8 @@ fn Draft.next_place(self, session: SessionId, talk: TalkId, start: Int?) -> Plac
   }
 
   slot = @slot_of(session)
+  room = session % @conference.rooms.size
+  if not @is_open(talk, slot, room) { return none }
   room_is_free = match @sessions[session].last() {
     some(previous) => time_of(@timetable, previous).end + @conference.changeover
     none => @conference.slots[slot].start
@@ -532,7 +555,7 @@ fn Draft.next_place(self, session: SessionId, talk: TalkId, start: Int?) -> Plac
 
   time = try @earliest_time(talk, slot, max(room_is_free, start else room_is_free))
   if start is some(minute) and time.start != minute { return none }
-  Placement { slot, room: session % @conference.rooms.size, time }
+  Placement { slot, room, time }
 }
 
 // Returns the first time in the slot at which all of the talk's speakers are there and free.

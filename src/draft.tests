@@ -1,4 +1,4 @@
-import ./samples { talk, was_at }
+import ./samples { plenary, talk, was_at }
 
 fn Draft.starts(self) -> List<Int?> {
   @timetable.map(entry => entry.map(placed => placed.time.start))
@@ -76,4 +76,14 @@ test "a talk that has only its old start may change rooms, until it's back in it
     is not none
   expect draft.change([Lineup { session: 0, talks: [] }, Lineup { session: 1, talks: [0] }]) is none
   expect draft.timetable == [at(0, 30)]
+}
+
+test "a plenary needs the other rooms of its slot, and keeps them closed until it leaves" {
+  conference = samples.conference([plenary(30), talk(30), talk(30)], 2, [10, 10, 10])
+  var draft = Draft(conference)
+  expect draft.set(2, [1]) and not draft.set(0, [0]) and not draft.insert(0, at(1, 35))
+  expect draft.set(2, [1, 0]) and not draft.set(0, [2]) and not draft.insert(2, at(1, 0))
+  expect draft.set(3, [2]) and draft.set(3, [])
+  draft.remove(0)
+  expect draft.set(0, [2])
 }

@@ -5,7 +5,7 @@ import ./conference { Conference, OldPlace, Past, TalkId, Withdrawn }
 import ./old_places { old_placement }
 import ./sheet { Row, Sheet }
 import ./spelling
-import ./timetable { Placement, are_too_close, is_allowed }
+import ./timetable { Placement, are_too_close, is_allowed, rival_a_plenary }
 
 type Promise { talk: TalkId, placed: Placement, line: Int }
 
@@ -79,9 +79,16 @@ fn read_promise(row: Row, conference: Conference, talk: TalkId, earlier: [Promis
   }
 
   for other in earlier {
+    code = conference.talks[other.talk].code
     if are_too_close(conference, talk, placed, other.talk, other.placed) {
-      code = conference.talks[other.talk].code
       fail broken_promise(row, "it's too close to \"{code}\" on line {other.line}")
+    }
+
+    if rival_a_plenary(conference, talk, placed, other.talk, other.placed) {
+      fail broken_promise(
+        row,
+        "\"{code}\" on line {other.line} is in another room of its slot, and one of them is a plenary",
+      )
     }
   }
 

@@ -3,7 +3,13 @@ import ./input { Files }
 // The dates are in 1970, so that the times are small numbers.
 fn revising(program: Str, marks: Str = "A") -> Conference {
   files = Files {
-    talks: "id,title,speakers,minutes,topics\nA,Ants,Ann,30,\nB,Bees,Bo;Ann,20,\nC,Cats,Cy,20,\n",
+    talks: """
+      id,title,speakers,minutes,topics,plenary
+      A,Ants,Ann,30,,
+      B,Bees,Bo;Ann,20,,
+      C,Cats,Cy,20,,
+      P,Pandas,Di,10,,yes
+      """,
     rooms: "room,seats\nHall,10\nNook,5\n",
     slots: "date,start,end\n1970-01-01,1:00,2:00\n1970-01-01,2:00,3:00\n",
     interests: "attendee,talks\np,{marks}\n",
@@ -23,7 +29,7 @@ test "a talk was placed, was unplaced or is new, and the file is read like the o
   conference =
     revising("\u{feff}\r\nRoom;ID;end;date;start\r\n NOOK ;a;?;1970-01-01;1:05:00\r\n;b;;;\r\n")
   place = OldPlace { start: 65, room: 1, room_name: "NOOK", is_fixed: false }
-  expect conference.talks.map(talk => talk.past) == [:placed(place), :unplaced, :new]
+  expect conference.talks.map(talk => talk.past) == [:placed(place), :unplaced, :new, :new]
 }
 
 test "marks for a withdrawn talk are ignored, and other unknown ones are still refused" {
@@ -83,4 +89,14 @@ test "two promises need a changeover in one session, or with one speaker" {
   expect complaint("{first},yes\n{apart},yes") == "none"
   expect complaint("{first},yes\n{close},yes")
     == "line 3: \"{close[..1]}\" is fixed, but it's too close to \"A\" on line 2"
+}
+
+test "two promises can't be in different rooms of a plenary's slot" {
+  (plenary, rival) = ("P,1970-01-01,1:50,Hall", "A,1970-01-01,1:00,Nook")
+  (first, second) = each((plenary, rival), (rival, plenary))
+  expect complaint("{first},yes\n{second},yes")
+    == "line 3: \"{second[..1]}\" is fixed, but \"{first[..1]}\" on line 2 is in another room of its "
+      + "slot, and one of them is a plenary"
+  expect complaint("{first},yes\n{second},") == "none"
+  expect complaint("{plenary},yes\nA,1970-01-01,{each("1:00,Hall", "2:00,Nook")},yes") == "none"
 }

@@ -163,3 +163,13 @@ test "space goes first to talks that had a place, then to new ones, whatever the
   conference.wishlists = [[0, 1], [0]]
   expect unplaced(quick_plan(conference)) == [0, 1][..3 - slots]
 }
+
+test "no other room has a talk in a plenary's slot" (revision: Revision) {
+  conference = each(revision.sketch.conference(), revision.conference())
+  timetable = quick_plan(conference).timetable
+  for id, entry in timetable {
+    if entry is some(placed) and conference.talks[id].is_plenary {
+      expect timetable.all(other => other?.slot != placed.slot or other?.room == placed.room)
+    }
+  }
+}

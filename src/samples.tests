@@ -12,6 +12,10 @@ pub fn talk(
   Talk { code: "", title: "", minutes, speakers, topics, past }
 }
 
+pub fn plenary(minutes: Int, speakers: [Size] = [], take past: Past = :new) -> Talk {
+  Talk { ..talk(minutes, speakers, past: past), is_plenary: true }
+}
+
 pub fn was_at(start: Int, room: Size?, is_fixed: Bool = false) -> Past {
   :placed(OldPlace { start, room, room_name: "", is_fixed })
 }
@@ -47,6 +51,7 @@ pub data Sketch {
   windows: [[Bool; 6]?; 4],  // for each speaker, the 40-minute periods in which they can come
   marks: List<Set<OneOfEight>>,
   changeover: Few,
+  plenaries: [OneOfEight; 3]?,  // some may be repeats, or past the last talk
 }
 
 pub type Few = Size where it < 4
@@ -63,6 +68,12 @@ pub fn Sketch.conference(self) -> Conference {
   built.wishlists = @marks.map(marked => {
     marked.keys().map(id => Size(id)).filter(id => id < talks.size)
   })
+
+  if @plenaries is some(chosen) {
+    for id in chosen {
+      if id < talks.size { built.talks[id].is_plenary = true }
+    }
+  }
 
   for speaker, entry in @windows {
     for period, can_come in entry else continue {

@@ -58,10 +58,24 @@ pub spec fn share_a_speaker(a: Talk, b: Talk) -> Bool {
 
 pub spec fn gap(a: Span, b: Span) -> Int { max(a.start - b.end, b.start - a.end) }
 
+// No other room has a talk in a plenary's slot.
+pub spec fn plenaries_are_alone(conference: Conference, timetable: [Placement?]) -> Bool {
+  timetable.size == conference.talks.size and every a in 0..timetable.size {
+    every b in 0..a {
+      if timetable[a] is some(first) and timetable[b] is some(second) {
+        if conference.talks[a].is_plenary or conference.talks[b].is_plenary {
+          first.slot != second.slot or first.room == second.room
+        }
+      }
+    }
+  }
+}
+
 pub spec fn obeys_rules(conference: Conference, timetable: [Placement?]) -> Bool {
   talks_fit_slots(conference, timetable)
     and speakers_are_available(conference, timetable)
     and nothing_is_double_booked(conference, timetable)
+    and plenaries_are_alone(conference, timetable)
 }
 
 // The talk could be given at this time in this slot, if there were no other talks.
@@ -92,6 +106,23 @@ pub spec fn speakers_are_free(
     }
 }
 
+// The slot's other rooms have no plenary, and have no talk at all if this is one.
+pub spec fn is_open_to(
+  conference: Conference,
+  timetable: [Placement?],
+  talk: Int,
+  slot: Int,
+  room: Int,
+) -> Bool {
+  timetable.size == conference.talks.size
+    and 0 <= talk < timetable.size
+    and every other, entry in timetable {
+      if entry is some(busy) and busy.slot == slot and busy.room != room {
+        not conference.talks[talk].is_plenary and not conference.talks[other].is_plenary
+      }
+    }
+}
+
 // The talk could be given here, with no other talk moved.
 pub spec fn is_gap_for(
   conference: Conference,
@@ -102,6 +133,7 @@ pub spec fn is_gap_for(
   placed.room < conference.rooms.size
     and suits_talk(conference, talk, placed.slot, placed.time)
     and speakers_are_free(conference, timetable, talk, placed.time)
+    and is_open_to(conference, timetable, talk, placed.slot, placed.room)
     and every entry in timetable {
       if entry is some(busy) and busy.slot == placed.slot and busy.room == placed.room {
         gap(placed.time, busy.time) >= conference.changeover
@@ -121,7 +153,7 @@ pub spec fn leaves_no_gap(conference: Conference, timetable: [Placement?]) -> Bo
 }
 
 // The harm that leaving no gap prevents: a talk is turned away while a room stands empty for a slot
-// that suits it, and none of its speakers has another talk.
+// that suits it, no plenary rules that out, and none of its speakers has another talk.
 pub proof fn no_empty_room_is_wasted(
   conference: Conference,
   timetable: [Placement?],
@@ -133,6 +165,7 @@ pub proof fn no_empty_room_is_wasted(
   require obeys_rules(conference, timetable), leaves_no_gap(conference, timetable)
   require room < conference.rooms.size, suits_talk(conference, talk, slot, time)
   require every entry in timetable { not is_in_session(entry, slot, room) }
+  require is_open_to(conference, timetable, talk, slot, room)
   require every other, details in conference.talks {
     other == talk or not share_a_speaker(conference.talks[talk], details)
   }
@@ -210,6 +243,21 @@ pub proof fn no_room_has_two_talks(
   claim a == b
 }
 
+// Nobody has to choose between a plenary and another talk: while it's given, nothing else is.
+pub proof fn nothing_runs_against_a_plenary(
+  conference: Conference,
+  timetable: [Placement?],
+  minute: Int,
+  plenary: TalkId,
+  other: TalkId,
+) {
+  require obeys_rules(conference, timetable), plenary < timetable.size, other < timetable.size
+  require conference.talks[plenary].is_plenary
+  require timetable[plenary] is some(first) and is_during(first.time, minute)
+  require timetable[other] is some(second) and is_during(second.time, minute)
+  claim other == plenary
+}
+
 // The rules in a form that tests can run.
 pub fn is_valid(conference: Conference, timetable: [Placement?]) -> Bool {
   claim result == obeys_rules(conference, timetable)
@@ -221,6 +269,7 @@ pub fn is_valid(conference: Conference, timetable: [Placement?]) -> Bool {
     for earlier in 0..talk {
       other = timetable[earlier] else continue
       if are_too_close(conference, talk, placed, earlier, other) { return false }
+      if rival_a_plenary(conference, talk, placed, earlier, other) { return false }
     }
   }
 
@@ -241,6 +290,19 @@ pub fn are_too_close(
     and second.time.start < first.time.end + pause
     and (is_same_session
       or conference.talks[a].speakers.any(speaker => conference.talks[b].speakers.has(speaker)))
+}
+
+// One of the two talks is a plenary, and these places are in different rooms of one slot.
+pub fn rival_a_plenary(
+  conference: Conference,
+  a: TalkId,
+  first: Placement,
+  b: TalkId,
+  second: Placement,
+) -> Bool {
+  first.slot == second.slot
+    and first.room != second.room
+    and (conference.talks[a].is_plenary or conference.talks[b].is_plenary)
 }
 
 // Checks the rules that don't depend on where the other talks are.

@@ -64,6 +64,14 @@ test "a speaker is available for the whole talk" {
   expect not accepts([none, none, each(at(0, 0, 19), at(1, 0, 90))])
 }
 
+test "no other room has a talk in a plenary's slot, even at another time" {
+  var conference = three_talks()
+  conference.talks[each(0, 2)].is_plenary = true
+  expect is_valid(conference, [at(0, 0, 0), none, at(0, 0, 35)])
+  expect is_valid(conference, [at(1, 1, 90), none, at(0, 0, 60)])
+  expect not is_valid(conference, [at(0, 0, 0), none, at(0, 1, each(20, 60))])
+}
+
 test "a session lists its own talks, by their start" {
   timetable = [at(0, 0, 40), none, at(0, 1, 0), at(1, 0, 90), at(0, 0, 0)]
   expect session_talks(timetable, 0, 0) == [4, 0] and session_talks(timetable, 1, 1) == []
