@@ -120,10 +120,11 @@ data Rows {
   rooms: Str = "Hall,10\nStudio,4",
   interests: Str = "p0,T1\np1,T1\np2,T1;T2",
   availability: Str = "",
+  talk_columns: Str = "id,title,speakers,minutes,topics",
 }
 
 fn Rows.run(self, options: Str = "") -> CommandResult {
-  write_file("in/talks.csv", "id,title,speakers,minutes,topics\n{@talks}\n")
+  write_file("in/talks.csv", "{@talk_columns}\n{@talks}\n")
   write_file("in/slots.csv", "date,start,end\n{@slots}\n")
   write_file("in/rooms.csv", "room,seats\n{@rooms}\n")
   write_file("in/interests.csv", "attendee,talks\n{@interests}\n")
@@ -471,5 +472,69 @@ test "talks whose room has gone keep their starts in another" with scenarios {
       T3,2027-03-04,09:00,Hall
       """
     expect rows.revise(program) == printed("room_gone.txt")
+  })
+}
+
+const with_plenaries = "id,title,speakers,minutes,topics,plenary"
+
+test "a plenary's other rooms are closed, and only yes makes a talk one" with scenarios {
+  with_folder(() => {
+    rows = Rows {
+      talk_columns: with_plenaries,
+      talks: "T1,On T1,Ann Lee,60,,yes\nT2,On T2,Bo Chen,30,Data,\nT3,On T3,Cy Roe,30,Web,",
+      slots: "2027-03-04,09:00,10:00\n2027-03-04,11:00,11:30",
+      interests: "p0,T1\np1,T1\np2,T2;T3\np3,T2;T3\np4,T2",
+    }
+
+    expect rows.run() == printed("plenary.txt")
+    expect Rows { ..rows, talks: rows.talks.replace("Data,", "Data,maybe") }.run()
+      == refusal(`talks.csv, line 3: plenary must be yes or empty, but is "maybe"`)
+  })
+}
+
+test "an ordinary talk may follow a plenary, in the biggest room" with scenarios {
+  with_folder(() => {
+    rows = Rows {
+      talk_columns: with_plenaries,
+      talks: "T1,On T1,Ann Lee,30,Data,YES\nT2,On T2,Bo Chen,30,Web,",
+      slots: "2027-03-04,09:00,10:05",
+      rooms: "Studio,4\nHall,10\nAnnex,6",
+      interests: "p0,T1\np1,T1\np2,T2",
+      availability: "Ann Lee,2027-03-04,09:00,09:30",
+    }
+
+    expect rows.run() == printed("after_a_plenary.txt")
+  })
+}
+
+test "a plenary that's left out closes nothing" with scenarios {
+  with_folder(() => {
+    rows = Rows {
+      talk_columns: with_plenaries,
+      talks: "T1,On T1,Ann Lee,90,,yes\nT2,On T2,Bo Chen,30,Data,",
+      slots: "2027-03-04,09:00,09:30",
+      interests: "p0,T1;T2\np1,T1",
+    }
+
+    expect rows.run() == printed("plenary_left_out.txt", exit_code: 1)
+  })
+}
+
+test "two plenaries may share a session" with scenarios {
+  with_folder(() => {
+    rows = Rows {
+      talk_columns: with_plenaries,
+      talks: """
+        T1,On T1,Ann Lee,40,,yes
+        T2,On T2,Bo Chen,40,,yes
+        T3,On T3,Cy Roe,30,Data,
+        T4,On T4,Di Fox,30,Web,
+        """,
+      slots: "2027-03-04,09:00,10:25\n2027-03-04,10:25,10:55\n2027-03-05,09:00,09:20",
+      interests: "p0,T1;T2;T3\np1,T1;T3\np2,T2;T4",
+      availability: "Bo Chen,2027-03-04,09:00,09:40",
+    }
+
+    expect rows.run() == printed("two_plenaries.txt")
   })
 }

@@ -10,7 +10,7 @@ import ./look_alikes
 import ./planner { Program }
 import ./rooms { peak_crowd }
 import ./themes
-import ./timetable { Placement, session_talks, time_of }
+import ./timetable { Placement, has_plenary, session_talks, time_of }
 
 const cell_width = 28.0
 
@@ -60,7 +60,10 @@ fn Report.grid(self) -> Text {
 // Returns the lines that show a session's theme, talks and biggest crowd.
 fn Report.grid_cell(self, slot: SlotId, room: RoomId) -> List<Text> {
   talks = session_talks(@program.timetable, slot, room)
-  peak = peak_crowd(talks, @program.attendance.crowds) else return ["(free)"]
+  peak = peak_crowd(talks, @program.attendance.crowds) else return [
+    if has_plenary(@conference, @program.timetable, slot) { "(closed)" } else { "(free)" },
+  ]
+
   text = [
     themes.title(@conference, talks),
     talks.map(talk => @conference.talks[talk].code).join(", "),

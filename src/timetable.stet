@@ -344,6 +344,13 @@ pub fn session_talks(timetable: [Placement?], slot: SlotId, room: RoomId) -> Lis
   talks.sorted_by(talk => time_of(timetable, talk).start)
 }
 
+// Says whether the slot has a plenary, and so no use for its other rooms.
+pub fn has_plenary(conference: Conference, timetable: [Placement?], slot: SlotId) -> Bool {
+  any talk, entry in timetable {
+    entry is some(placed) and placed.slot == slot and conference.talks[talk].is_plenary
+  }
+}
+
 pub fn time_of(timetable: [Placement?], talk: TalkId) -> Span {
   placed = timetable[talk] else panic("only a placed talk is asked for its time")
   placed.time
