@@ -538,3 +538,40 @@ test "two plenaries may share a session" with scenarios {
     expect rows.run() == printed("two_plenaries.txt")
   })
 }
+
+test "a plenary isn't left out for several talks that could have had its slot" with scenarios {
+  with_folder(() => {
+    rows = Rows {
+      talk_columns: with_plenaries,
+      talks: "T1,On T1,Ann Lee,30,Data,\nT2,On T2,Bo Chen,30,Web,\nT3,On T3,Cy Roe,30,,yes",
+      slots: "2027-03-04,09:00,09:30",
+      interests: "p0,T1\np1,T1\np2,T2\np3,T2\np4,T3",
+    }
+
+    expect rows.run() == printed("plenary_outweighs.txt", exit_code: 1)
+  })
+}
+
+test "talks beside one that has become a plenary are moved, or else dropped" with scenarios {
+  with_folder(() => {
+    rows = Rows {
+      talk_columns: with_plenaries,
+      talks: "T1,On T1,Ann Lee,30,Data,yes\nT2,On T2,Bo Chen,30,Web,\nT3,On T3,Cy Roe,30,Ops,",
+      slots: "2027-03-04,09:00,09:30\n2027-03-04,11:00,11:30",
+      interests: "p0,T1;T2\np1,T1;T3\np2,T3",
+    }
+
+    program = "id,date,start,room,fixed\nT1,2027-03-04,09:00,Hall,\nT2,2027-03-04,09:00,Studio,\n"
+    expect rows.revise("{program}T3,2027-03-04,11:00,Hall,") == printed("moved_for_a_plenary.txt")
+
+    one_slot = Rows {
+      ..rows,
+      slots: "2027-03-04,09:00,09:30",
+      rooms: "Studio,4\nHall,10\nAnnex,6",
+      interests: "p0,T1\np1,T1\np2,T2\np3,T3",
+    }
+
+    expect one_slot.revise("{program}T3,2027-03-04,09:00,Annex,")
+      == printed("dropped_for_a_plenary.txt", exit_code: 1)
+  })
+}

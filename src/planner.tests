@@ -1,6 +1,6 @@
 import random
-import ./conference { Span, Speaker, Talk }
-import ./samples { Few, Revision, Sketch, talk, was_at }
+import ./conference { Past, Span, Speaker, Talk }
+import ./samples { Few, Revision, Sketch, plenary, talk, was_at }
 import ./timetable { is_valid, session_talks }
 
 fn quick_plan(conference: Conference) -> Program {
@@ -172,4 +172,20 @@ test "no other room has a talk in a plenary's slot" (revision: Revision) {
       expect timetable.all(other => other?.slot != placed.slot or other?.room == placed.room)
     }
   }
+}
+
+test "a plenary outweighs ordinary talks with the same past, but not one with a stronger claim" {
+  pasts = [was_at(999, 0), Past.new, Past.unplaced]
+  (ours, theirs) = (each(0..3), each(0..3))
+  talks = List.filled(3, talk(65, past: pasts[theirs])) + [plenary(65, past: pasts[ours])]
+  var conference = samples.conference(talks, 1, [10, 10, 10])
+  conference.wishlists = [[0, 1, 2]]
+  expected: List<Int> = if ours <= theirs { [0, 1, 2] } else { [3] }
+  expect unplaced(quick_plan(conference)) == expected
+}
+
+test "with no search, a plenary still keeps its old place before the talks beside it" {
+  talks = [talk(65, past: was_at(0, 0)), plenary(65, past: was_at(0, 1))]
+  conference = samples.conference(talks, 1, [10, 10])
+  expect unplaced(plan(conference, search.Settings { rounds: 0, seed: 1 })) == [0]
 }

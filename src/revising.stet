@@ -1,5 +1,5 @@
 // Where a revision starts from, and what it seeks before anything else.
-import ./conference { Conference, Past, TalkId }
+import ./conference { Conference, Talk, TalkId }
 import ./draft { Draft }
 import ./old_places {
   has_no_new_talk, has_old_place, is_old_place, is_old_start, keeps_promises, moves_nothing,
@@ -7,10 +7,19 @@ import ./old_places {
 }
 import ./timetable { Placement, is_gap_for, obeys_rules }
 
+// A count of talks that are left out, in which one plenary outweighs any number of ordinary talks.
+pub data LeftOut { plenaries: Int = 0, ordinary: Int = 0 }
+
+pub LeftOut is Ordered
+
+pub fn LeftOut.add(edit self, talk: Talk) {
+  if talk.is_plenary { @plenaries += 1 } else { @ordinary += 1 }
+}
+
 // Less is better, and each count outweighs all that come after it.
 pub data Upheaval {
-  dropped: Int = 0,      // talks that had a place and are left out
-  turned_away: Int = 0,  // new talks that are left out
+  dropped: LeftOut = LeftOut {},      // talks that had a place
+  turned_away: LeftOut = LeftOut {},  // new talks
   moved: Int = 0,
   retimed: Int = 0,  // moved talks whose date or start changes
 }
@@ -27,12 +36,12 @@ pub fn upheaval(conference: Conference, timetable: [Placement?]) -> Upheaval {
   for id, talk in conference.talks {
     entry = timetable[id]
     match talk.past {
-      :placed(_) if entry is none => total.dropped += 1
+      :placed(_) if entry is none => total.dropped.add(talk)
       :placed(_) => {
         if not is_old_place(talk, entry) { total.moved += 1 }
         if not is_old_start(talk, entry) { total.retimed += 1 }
       }
-      :new => if entry is none { total.turned_away += 1 }
+      :new => if entry is none { total.turned_away.add(talk) }
       :unplaced => {}
     }
   }
@@ -41,22 +50,26 @@ pub fn upheaval(conference: Conference, timetable: [Placement?]) -> Upheaval {
 }
 
 // No talk is left out to make space for talks of a lower priority.
-pub table priority(past: Past) -> Int {
-  :placed(_) => 3
-  :new       => 2
-  :unplaced  => 1
+pub fn priority(talk: Talk) -> Int {
+  by_past = match talk.past {
+    :placed(_) => 5
+    :new => 3
+    :unplaced => 1
+  }
+
+  by_past + Int(talk.is_plenary)
 }
 
 // Returns the talks of the highest priority, then those of the highest two, and so on, so that each
 // can get their space before the next are let in.
 pub fn intakes(conference: Conference, talks: [TalkId]) -> List<List<TalkId>> {
-  var levels = talks.map(talk => priority(conference.talks[talk].past)).sorted()
+  var levels = talks.map(talk => priority(conference.talks[talk])).sorted()
   levels.dedup()
-  levels.reversed()
-    .map(level => talks.filter(talk => priority(conference.talks[talk].past) >= level))
+  levels.reversed().map(level => talks.filter(talk => priority(conference.talks[talk]) >= level))
 }
 
 // Has the fixed talks, and each other talk whose old place is still free after those before it.
+// Plenaries go before ordinary talks.
 pub fn first_draft(conference: Conference) -> Draft {
   claim identical(result.conference, conference)
   claim keeps_promises(conference, result.timetable)
@@ -73,6 +86,12 @@ pub fn first_draft(conference: Conference) -> Draft {
     if talk.is_fixed() and not put_back(edit draft, id) {
       panic("a promise that can't be kept is refused as it's read")
     }
+  }
+
+  for id, talk in conference.talks {
+    invariant has_only_old_places(conference, draft.timetable)
+
+    if talk.is_plenary and draft.timetable[id] is none { _ = put_back(edit draft, id) }
   }
 
   for id in 0..conference.talks.size {
@@ -138,7 +157,7 @@ proof fn old_place_is_free(
   claim same[talk] is some(wanted) and is_gap_for(conference, timetable, talk, wanted)
 }
 
-// Forgets every old place but the promises. The other talks each go down one priority, so those
+// Forgets every old place but the promises. The other talks each go down in priority, so those
 // that had a place still come first.
 pub fn without_old_places(conference: Conference) -> Conference {
   claim every timetable: List<Placement?> {

@@ -3,7 +3,7 @@ import ./conference { Conference, Room, RoomId, SlotId, TalkId, all_ids }
 import ./draft { Draft, SessionId }
 import ./interest { Interest }
 import ./old_places { is_in_old_place }
-import ./revising { Upheaval, upheaval }
+import ./revising { LeftOut, Upheaval, upheaval }
 import ./themes
 import ./timetable { time_of }
 
@@ -21,7 +21,7 @@ pub type Scorer {
 }
 
 // All that's sought of a program, most important first. Less is better.
-pub data Standing { upheaval: Upheaval, unplaced_talks: Int, unplaced_marks: Int, cost: Int }
+pub data Standing { upheaval: Upheaval, unplaced_talks: LeftOut, unplaced_marks: Int, cost: Int }
 
 pub Standing is Ordered
 
@@ -38,9 +38,11 @@ pub fn Scorer.new(conference: Conference) -> Scorer {
 // Two drafts that differ only in these sessions compare as they would with all of them.
 pub fn Scorer.standing(self, draft: Draft, sessions: [SessionId]) -> Standing {
   unplaced = all_ids(draft.timetable.size).filter(talk => draft.timetable[talk] is none)
+  var unplaced_talks = LeftOut {}
+  for talk in unplaced { unplaced_talks.add(draft.conference.talks[talk]) }
   Standing {
     upheaval: upheaval(draft.conference, draft.timetable),
-    unplaced_talks: unplaced.size,
+    unplaced_talks,
     unplaced_marks: unplaced.sum(talk => Int(@interest.marks[talk])),
     cost: @cost(draft, sessions),
   }

@@ -113,7 +113,7 @@ fn Search.unplaced(self) -> List<TalkId> { @talks.filter(talk => @draft.timetabl
 fn Search.pack(edit self, rounds: Size) {
   claim unsettles_nothing(@draft.conference, old @draft.timetable, @draft.timetable)
 
-  worths = @draft.conference.talks.map(talk => priority(talk.past))
+  worths = @draft.conference.talks.map(talk => priority(talk))
   for round in 0..rounds {
     if @unplaced().is_empty() { return }
     temperature = packing_temperature * cooled(round, rounds)
@@ -130,7 +130,7 @@ fn Search.arrange(edit self, scorer: Scorer, rounds: Size) {
   conference = @draft.conference
   more_than_any_marks = conference.wishlists.size + 1
   worths = List.filled_by(conference.talks.size, talk => {
-    priority(conference.talks[talk].past) * more_than_any_marks + scorer.interest.marks[talk]
+    priority(conference.talks[talk]) * more_than_any_marks + scorer.interest.marks[talk]
   })
 
   for round in 0..rounds {
