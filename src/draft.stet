@@ -7,7 +7,7 @@ import ./conference { Conference, RoomId, SlotId, Span, Speaker, TalkId }
 import ./old_places { has_old_start, is_old_place, is_old_start, unsettles_nothing }
 import ./timetable {
   Placement, are_too_close, can_come, gap, gaps_match_rules, is_allowed, is_gap_for, is_open_to,
-  obeys_rules, speakers_are_free, suits_talk, time_of,
+  obeys_rules, rival_a_plenary, speakers_are_free, suits_talk, time_of,
 }
 
 // Sessions are numbered slot by slot, with one for each room.
@@ -134,6 +134,21 @@ pub fn Draft.spare_minutes(self, session: SessionId, talks: [TalkId]) -> Int {
   slot = @conference.slots[@slot_of(session)]
   changeovers = max(talks.size - 1, 0) * @conference.changeover
   slot.end - slot.start - changeovers - talks.sum(talk => @conference.talks[talk].minutes)
+}
+
+// Returns the minutes that the session has left for more talks. A closed room has none.
+pub fn Draft.free_minutes(self, session: SessionId) -> Int {
+  talks = @sessions[session]
+  if talks.is_empty() and @has_plenary(@slot_of(session)) { return 0 }
+  @spare_minutes(session, talks)
+}
+
+pub fn Draft.has_plenary(self, slot: SlotId) -> Bool {
+  for session in @first_session(slot)..@first_session(slot + 1) {
+    if not @sessions[session].is_empty() { return @is_plenary_session(session) }
+  }
+
+  false
 }
 
 // Adds the sessions of later slots that may have to wait for the speakers of these lineups, with
@@ -327,18 +342,22 @@ fn Draft.is_open(self, talk: TalkId, slot: SlotId, room: RoomId) -> Bool {
   for other in 0..@conference.rooms.size {
     rival = @first_session(slot) + other
     if other == room or @sessions[rival].is_empty() { continue }
-    return not is_plenary and not @has_plenary(rival)
+    return not is_plenary and not @is_plenary_session(rival)
   }
 
   true
 }
 
-fn Draft.has_plenary(self, session: SessionId) -> Bool {
+fn Draft.is_plenary_session(self, session: SessionId) -> Bool {
   @sessions[session].any(talk => @conference.talks[talk].is_plenary)
 }
 
 pub fn Draft.is_too_close(self, talk: TalkId, placed: Placement, other: TalkId) -> Bool {
   @timetable[other] is some(busy) and are_too_close(@conference, talk, placed, other, busy)
+}
+
+pub fn Draft.is_rival(self, talk: TalkId, placed: Placement, other: TalkId) -> Bool {
+  @timetable[other] is some(busy) and rival_a_plenary(@conference, talk, placed, other, busy)
 }
 
 // Takes on a timetable that another draft has, or that this one had.

@@ -1,14 +1,15 @@
-// Looks for the revision with the least upheaval, by simulated annealing over shakes.
+// Looks for the revision with the least upheaval, by simulated annealing over shakes. A fresh
+// program needs shakes too, to find the best slots for its plenaries.
 import random { Rng }
-import ./conference { TalkId }
+import ./conference { TalkId, all_ids }
 import ./draft { Draft, SessionId }
 import ./filling
 import ./old_places {
   has_no_new_talk, is_faithful, is_old_place, is_old_start, keeps_promises, moves_nothing,
 }
-import ./revising { Upheaval, upheaval }
+import ./revising { LeftOut, Upheaval, left_out, upheaval }
 import ./scoring { Scorer }
-import ./shaking { shake }
+import ./shaking { movable_plenaries, relocate, shake, slot_load }
 
 // What the search minds, in units of one moved talk. The numbers were found by experiment. Space is
 // made by gathering the odd minutes of many sessions into a few, which raises their squares' sum.
@@ -32,6 +33,59 @@ pub fn could_help(draft: Draft) -> Bool {
 
 // A shake takes as long as many moves do.
 fn shake_count(talks: [TalkId], rounds: Size) -> Int { rounds * (2 + talks.size / 20) }
+
+// A relocation takes as long as many shakes, so it's that much rarer.
+fn shake_or_relocate(edit draft: Draft, talks: [TalkId], can_relocate: Bool, edit rng: Rng) {
+  proved require keeps_promises(draft.conference, draft.timetable)
+  claim keeps_promises(draft.conference, draft.timetable)
+
+  if can_relocate and rng.below(slot_load(draft.conference)) == 0 {
+    relocate(edit draft, talks, edit rng)
+  } else {
+    shake(edit draft, talks, edit rng)
+  }
+}
+
+fn has_movable_plenary(draft: Draft, talks: [TalkId]) -> Bool {
+  not movable_plenaries(draft.conference, talks).is_empty()
+}
+
+// What a choice of slots for the plenaries costs. Less is better.
+data Price { upheaval: Upheaval, left_out: LeftOut, closed_minutes: Int }
+
+Price is Ordered
+
+fn price(draft: Draft) -> Price {
+  slots = draft.conference.slots
+  closed = all_ids(slots.size).filter(slot => draft.has_plenary(slot))
+  Price {
+    upheaval: upheaval(draft.conference, draft.timetable),
+    left_out: left_out(draft.conference, draft.timetable),
+    closed_minutes: closed.sum(slot => slots[slot].end - slots[slot].start),
+  }
+}
+
+// Gives the plenaries the slots that the other talks can best do without.
+pub fn choose_slots(edit draft: Draft, talks: [TalkId], rounds: Size, edit rng: Rng) {
+  proved require keeps_promises(draft.conference, draft.timetable)
+  claim keeps_promises(draft.conference, draft.timetable)
+  claim if is_faithful(draft.conference, old draft.timetable) {
+    is_faithful(draft.conference, draft.timetable)
+  }
+
+  if not has_movable_plenary(draft, talks) { return }
+  var trial = copy draft
+  for _ in 0..shake_count(talks, rounds) / slot_load(draft.conference) {
+    relocate(edit trial, talks, edit rng)
+    if price(trial) <= price(draft) {
+      draft.become(trial.timetable)
+    } else {
+      trial.become(draft.timetable)
+    }
+  }
+
+  filling.fill_gaps(edit draft, talks)
+}
 
 // Moves other talks, if that makes space for those of these that are left out.
 pub fn make_space(edit draft: Draft, talks: [TalkId], rounds: Size, edit rng: Rng) {
@@ -57,10 +111,12 @@ fn anneal(edit draft: Draft, talks: [TalkId], aim: Aim, rounds: Size, edit rng: 
   var least = upheaval(draft.conference, draft.timetable), trial = copy draft
   var accepted = draft.timetable, accepted_strain = strain(draft, talks, aim)
   steps = shake_count(talks, rounds)
+  can_relocate = has_movable_plenary(draft, talks)
   for step in 0..steps {
     if aim is :making_space and talks.all(talk => draft.timetable[talk] is not none) { return }
-    shake(edit trial, talks, edit rng)
+    shake_or_relocate(edit trial, talks, can_relocate, edit rng)
     trial_upheaval = upheaval(trial.conference, trial.timetable)
+    (losses, least_losses) = (trial_upheaval.losses(), least.losses())
     if trial_upheaval < least {
       draft.become(trial.timetable)
       least = trial_upheaval
@@ -68,7 +124,15 @@ fn anneal(edit draft: Draft, talks: [TalkId], aim: Aim, rounds: Size, edit rng: 
 
     temperature = aim.first_temperature * final_temperature_fraction.pow(F64(step) / F64(steps))
     trial_strain = strain(trial, talks, aim)
-    if trial_strain - accepted_strain <= -temperature * (1.0 - rng.float()).ln() {
+
+    // A relocation may spare a whole slot's talks, which mustn't make up for leaving one out.
+    is_accepted = if can_relocate and losses != least_losses {
+      losses < least_losses
+    } else {
+      trial_strain - accepted_strain <= -temperature * (1.0 - rng.float()).ln()
+    }
+
+    if is_accepted {
       (accepted, accepted_strain) = (trial.timetable, trial_strain)
     } else {
       trial.become(accepted)
@@ -90,8 +154,8 @@ fn strain(draft: Draft, talks: [TalkId], aim: Aim) -> F64 {
   }
 
   if aim is :moving_less { return total }
-  for session, lineup in draft.sessions {
-    total -= aim.squared_spare_minute * F64(draft.spare_minutes(session, lineup).pow(2))
+  for session in 0..draft.sessions.size {
+    total -= aim.squared_spare_minute * F64(draft.free_minutes(session).pow(2))
   }
 
   total
@@ -105,8 +169,9 @@ pub fn polish(edit draft: Draft, scorer: Scorer, talks: [TalkId], rounds: Size, 
 
   filling.fill_gaps(edit draft, talks)
   var trial = copy draft
+  can_relocate = has_movable_plenary(draft, talks)
   for _ in 0..shake_count(talks, rounds) {
-    shake(edit trial, talks, edit rng)
+    shake_or_relocate(edit trial, talks, can_relocate, edit rng)
     if is_better(trial, draft, scorer) {
       // A talk mustn't be left waiting just to avoid a clash.
       filling.fill_gaps(edit trial, [])

@@ -1,6 +1,6 @@
 import ./conference { Conference, Past, Span, Talk }
 import ./filling
-import ./samples { Revision, talk, was_at }
+import ./samples { Revision, plenary, talk, was_at }
 import ./search
 import ./timetable { Placement, is_valid }
 
@@ -10,13 +10,16 @@ fn revised(conference: Conference, seed: Int = 1) -> List<Placement?> {
   timetable
 }
 
-// The ticket's first four aims, worked out from its words.
-fn aims(conference: Conference, timetable: [Placement?]) -> [Int; 4] {
-  var counts = [0; 4]
+// A revision's first five aims, worked out from the tickets' words. A plenary that's left out
+// weighs more than all the talks together.
+fn aims(conference: Conference, timetable: [Placement?]) -> [Int; 5] {
+  var counts = [0; 5]
   for id, entry in timetable {
     past = conference.talks[id].past
-    if entry is none and past is :placed(_) { counts[0] += 1 }
-    if entry is none and past is :new { counts[1] += 1 }
+    weight = if conference.talks[id].is_plenary { conference.talks.size + 1 } else { 1 }
+    if entry is none and past is :placed(_) { counts[0] += weight }
+    if entry is none and past is :new { counts[1] += weight }
+    if entry is none { counts[4] += weight }
     if entry is some(now) and past is :placed(then) {
       if now.time.start != then.start or some(now.room) != then.room { counts[2] += 1 }
       if now.time.start != then.start { counts[3] += 1 }
@@ -31,7 +34,7 @@ fn can_beat(
   conference: Conference,
   edit timetable: List<Placement?>,
   id: Int,
-  target: [Int; 4],
+  target: [Int; 5],
 ) -> Bool {
   if aims(conference, timetable[..id])[..] >= target[..] or not is_valid(conference, timetable) {
     return false
@@ -75,6 +78,61 @@ test "a small revision has the least upheaval of any timetable" {
   expect not can_beat(conference, edit empty, 0, aims(conference, revised(conference)))
 }
 
+test "with plenaries, no timetable beats a small program or revision on those aims" {
+  var rng = random.new(each(0..60))
+  is_revision = rng.below(3) > 0
+  talks = List.filled_by(5, id => {
+    past = match if is_revision { rng.below(6) } else { 0 } {
+      0 => :new
+      1 => :unplaced
+      else => was_at([0, 35, 65][rng.below(3)], Size(rng.below(2)))
+    }
+
+    ordinary = talk([30, 30, 40, 65][rng.below(4)], [rng.below(4)], past: past)
+    Talk { ..ordinary, is_plenary: id == 0 or rng.below(4) == 0 }
+  })
+
+  var conference = samples.conference(talks, 0, [10, 10])
+  conference.slots = [Span { start: 0, end: 65 }, Span { start: 65, end: 110 }]
+  conference.speakers[0].windows = [conference.slots[rng.below(2)]]
+  var empty = List<Placement?>.filled(talks.size, none)
+  expect not can_beat(conference, edit empty, 0, aims(conference, revised(conference)))
+}
+
+test "a plenary takes the slot that the other talks can do without" {
+  // The others fill two slots of four rooms, and their speakers can't come to the last.
+  var conference = samples.conference(
+    [plenary(65)] + List.filled_by(8, id => talk(65, [id % 4])),
+    3,
+    [10, 10, 10, 10],
+  )
+  for edit speaker in conference.speakers { speaker.windows = [Span { start: 0, end: 165 }] }
+  timetable = revised(conference, each(1..4))
+  expect not timetable.has(none) and timetable[0]?.slot == 2
+}
+
+test "a talk that becomes a plenary moves, if that spares the several beside it" {
+  talks = [plenary(65, past: was_at(0, 0))] + [1, 2, 3].map(room => talk(65, past: was_at(0, room)))
+  timetable = revised(samples.conference(talks, 2, [10, 10, 10, 10]), each(1..4))
+  expect timetable.map(entry => entry?.slot) == [1, 0, 0, 0]
+}
+
+test "the emptiest slot is cleared for a new plenary, but not for one that was unplaced" {
+  past = each(Past.new, Past.unplaced)
+  places = [(0, 0), (0, 1), (0, 2), (100, 3), (100, 2), (200, 0), (200, 1), (200, 2)]
+  talks = places.map(((start, room)) => talk(65, past: was_at(start, room)))
+  conference = samples.conference([plenary(65, past: past)] + talks, 3, [10, 10, 10, 10])
+  timetable = revised(conference, each(1..4))
+  expect timetable[0]?.slot == if past is :new { 1 } else { none }
+  expect aims(conference, timetable)[2] == 2 * Int(past is :new)
+}
+
+test "a plenary gives way to a promise in another room, and keeps its start if it can" {
+  talks = [plenary(30, past: was_at(0, 0)), talk(30, past: was_at(35, 1, is_fixed: true))]
+  timetable = revised(samples.conference(talks, 2, [10, 10]), each(1..4))
+  expect timetable.map(entry => (entry?.time.start, entry?.room)) == [(0, 1), (35, 1)]
+}
+
 test "a chain of talks moves along, so that none is left out" {
   // Each talk's speaker can come only to its own slot and the next, and the new talk's to the
   // first.
@@ -112,12 +170,15 @@ test "a grid is packed to the minute, if that's what it takes to place a new tal
   expect not revised(samples.conference(talks, 7, [10]), each(1..4)).has(none)
 }
 
-test "a shake breaks no rule and no promise" (revision: Revision, seed: u8) {
+test "a shake or a relocation breaks no rule and no promise" (revision: Revision, seed: u8) {
   conference = revision.conference()
   var draft = revising.first_draft(conference), rng = random.new(seed)
   first = copy draft.timetable
   for _ in 0..50 {
-    shake(edit draft, filling.placeable_talks(conference), edit rng)
+    talks = filling.placeable_talks(conference)
+    shake(edit draft, talks, edit rng)
+    expect is_valid(conference, draft.timetable)
+    if has_movable_plenary(draft, talks) { relocate(edit draft, talks, edit rng) }
     expect is_valid(conference, draft.timetable)
     for id, details in conference.talks {
       expect not details.is_fixed() or draft.timetable[id] == first[id]

@@ -12,8 +12,17 @@ pub data LeftOut { plenaries: Int = 0, ordinary: Int = 0 }
 
 pub LeftOut is Ordered
 
-pub fn LeftOut.add(edit self, talk: Talk) {
+fn LeftOut.add(edit self, talk: Talk) {
   if talk.is_plenary { @plenaries += 1 } else { @ordinary += 1 }
+}
+
+pub fn left_out(conference: Conference, timetable: [Placement?]) -> LeftOut {
+  var count = LeftOut {}
+  for id, talk in conference.talks {
+    if timetable[id] is none { count.add(talk) }
+  }
+
+  count
 }
 
 // Less is better, and each count outweighs all that come after it.
@@ -25,6 +34,8 @@ pub data Upheaval {
 }
 
 pub Upheaval is Ordered
+
+pub fn Upheaval.losses(self) -> (LeftOut, LeftOut) { (@dropped, @turned_away) }
 
 pub fn upheaval(conference: Conference, timetable: [Placement?]) -> Upheaval {
   claim result >= Upheaval {}

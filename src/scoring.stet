@@ -3,7 +3,7 @@ import ./conference { Conference, Room, RoomId, SlotId, TalkId, all_ids }
 import ./draft { Draft, SessionId }
 import ./interest { Interest }
 import ./old_places { is_in_old_place }
-import ./revising { LeftOut, Upheaval, upheaval }
+import ./revising { LeftOut, Upheaval, left_out, upheaval }
 import ./themes
 import ./timetable { time_of }
 
@@ -38,11 +38,9 @@ pub fn Scorer.new(conference: Conference) -> Scorer {
 // Two drafts that differ only in these sessions compare as they would with all of them.
 pub fn Scorer.standing(self, draft: Draft, sessions: [SessionId]) -> Standing {
   unplaced = all_ids(draft.timetable.size).filter(talk => draft.timetable[talk] is none)
-  var unplaced_talks = LeftOut {}
-  for talk in unplaced { unplaced_talks.add(draft.conference.talks[talk]) }
   Standing {
     upheaval: upheaval(draft.conference, draft.timetable),
-    unplaced_talks,
+    unplaced_talks: left_out(draft.conference, draft.timetable),
     unplaced_marks: unplaced.sum(talk => Int(@interest.marks[talk])),
     cost: @cost(draft, sessions),
   }

@@ -52,12 +52,19 @@ fn attempt(conference: Conference, scorer: Scorer, rounds: Size, take rng: Rng) 
   for admitted in revising.intakes(conference, talks) {
     filling.fill_gaps(edit search.draft, admitted)
     search.work_on(admitted)
+    search.choose_slots(admitted, rounds)
     search.pack(rounds)
+
+    // Packing may have emptied enough sessions to clear a slot.
+    if not search.unplaced().is_empty() { search.choose_slots(admitted, rounds) }
     search.mend(admitted, rounds)
   }
 
   search.arrange(scorer, rounds)
-  if not search.talks.is_empty() and conference.talks.any(talk => talk.past is :placed(_)) {
+
+  // No move takes a talk from its old place, or clears a slot for a plenary.
+  if not search.talks.is_empty()
+      and conference.talks.any(talk => talk.is_plenary or talk.past is :placed(_)) {
     mending.polish(edit search.draft, scorer, talks, rounds, edit search.rng)
   }
 
@@ -65,6 +72,18 @@ fn attempt(conference: Conference, scorer: Scorer, rounds: Size, take rng: Rng) 
   filling.fill_gaps(edit search.draft, talks)
   standing = scorer.standing(search.draft, all_ids(search.draft.sessions.size))
   Outcome { timetable: search.draft.timetable, standing }
+}
+
+fn Search.choose_slots(edit self, talks: [TalkId], rounds: Size) {
+  proved require keeps_promises(@draft.conference, @draft.timetable)
+  claim keeps_promises(@draft.conference, @draft.timetable)
+  claim if is_faithful(@draft.conference, old @draft.timetable) {
+    is_faithful(@draft.conference, @draft.timetable)
+  }
+
+  if @talks.is_empty() { return }
+  mending.choose_slots(edit @draft, talks, rounds, edit @rng)
+  @work_on(talks)
 }
 
 // Takes talks from their old places, where that lessens the upheaval.
@@ -96,6 +115,7 @@ fn Search.repack(edit self, talks: [TalkId], rounds: Size) {
   search.draft.become(@draft.timetable)
   search.work_on(talks)
   search.pack(rounds)
+  search.choose_slots(talks, rounds)
   if upheaval(@draft.conference, search.draft.timetable)
       < upheaval(@draft.conference, @draft.timetable) {
     @draft.become(search.draft.timetable)
@@ -118,7 +138,7 @@ fn Search.pack(edit self, rounds: Size) {
     if @unplaced().is_empty() { return }
     temperature = packing_temperature * cooled(round, rounds)
     @run_round(worths, temperature, (draft, sessions) => {
-      -sessions.sum(session => draft.spare_minutes(session, draft.sessions[session]).pow(2))
+      -sessions.sum(session => draft.free_minutes(session).pow(2))
     })
   }
 }

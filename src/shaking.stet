@@ -1,13 +1,13 @@
-// Makes one random change to a revision: it forces a talk into a place, and then finds places for
-// the talks that were in its way. Unlike a move, this may take a talk from its old place.
+// Makes one random change to a draft: it forces a talk into a place, and then finds places for the
+// talks that were in its way. Unlike a move, this may take a talk from its old place.
 import random { Rng }
-import ./conference { Span, TalkId, all_ids }
+import ./conference { Conference, Span, TalkId, all_ids }
 import ./draft { Draft, SessionId, could_hold, earliest_available }
 import ./filling
 import ./old_places {
   at_old_start, is_in_old_place, keeps_promises, old_placement, unsettles_nothing,
 }
-import ./revising { put_back }
+import ./revising { priority, put_back }
 import ./timetable { Placement, is_allowed, time_of }
 
 // `talks` are those that may be placed.
@@ -45,8 +45,15 @@ pub fn shake(edit draft: Draft, talks: [TalkId], edit rng: Rng) {
     if rng.choice(left_out) is some(talk) { waiting.push_unique(talk) }
   }
 
-  // A talk that finds no gap may be forced in as well, which makes a chain.
-  var links = rng.below(3)
+  settle_in_chain(edit draft, waiting, edit rng)
+}
+
+// A talk that finds no gap may be forced in as well, which makes a chain.
+fn settle_in_chain(edit draft: Draft, talks: [TalkId], edit rng: Rng) {
+  proved require keeps_promises(draft.conference, draft.timetable)
+  claim keeps_promises(draft.conference, draft.timetable)
+
+  var waiting = copy talks, links = rng.below(3)
   loop {
     rng.shuffle(edit waiting)
     waiting = settle(edit draft, waiting, edit rng)
@@ -54,6 +61,86 @@ pub fn shake(edit draft: Draft, talks: [TalkId], edit rng: Rng) {
     links -= 1
     force(edit draft, waiting[0], edit waiting, edit rng)
   }
+}
+
+pub fn movable_plenaries(conference: Conference, talks: [TalkId]) -> List<TalkId> {
+  talks.filter(talk => conference.talks[talk].is_plenary and not conference.talks[talk].is_fixed())
+}
+
+// About how many talks a slot has, and so how many shakes take as long as one relocation.
+pub fn slot_load(conference: Conference) -> Int {
+  2 + conference.talks.size / max(conference.slots.size, 1)
+}
+
+// A shake of whole slots: it clears one for a plenary, and refills any that the plenary has left.
+pub fn relocate(edit draft: Draft, talks: [TalkId], edit rng: Rng) {
+  proved require keeps_promises(draft.conference, draft.timetable)
+  claim keeps_promises(draft.conference, draft.timetable)
+
+  conference = draft.conference
+  var left_out = talks.filter(talk => draft.timetable[talk] is none), waiting = List<TalkId>()
+  closed = all_ids(conference.slots.size).filter(slot => draft.has_plenary(slot))
+  move_plenaries(edit draft, movable_plenaries(conference, talks), edit waiting, edit rng)
+
+  // The talks that a plenary had displaced can now go back.
+  opened = closed.filter(slot => not draft.has_plenary(slot))
+  displaced = talks.filter(talk => {
+    conference.talks[talk].old_start() is some(start)
+      and opened.any(slot => conference.slots[slot].start <= start < conference.slots[slot].end)
+  })
+
+  lift(edit draft, displaced, edit waiting)
+  rng.shuffle(edit left_out)
+  for talk in left_out.first_items(slot_load(conference)) { waiting.push_unique(talk) }
+  if rng.below(2) == 0 { rng.shuffle(edit waiting) }
+  waiting.sort_by(talk => -priority(conference.talks[talk]))
+  for talk in waiting {
+    if draft.timetable[talk] is none { _ = put_back(edit draft, talk) }
+  }
+
+  settle_in_chain(edit draft, settle(edit draft, waiting, edit rng), edit rng)
+}
+
+// Gives one of the plenaries a random place, and then finds places for those that it unseats.
+fn move_plenaries(
+  edit draft: Draft,
+  plenaries: [TalkId],
+  edit waiting: List<TalkId>,
+  edit rng: Rng,
+) {
+  proved require keeps_promises(draft.conference, draft.timetable)
+  claim keeps_promises(draft.conference, draft.timetable)
+
+  var next = rng.choice(plenaries) else return
+  if draft.timetable[next] is some(placed) and rng.below(2) == 0 {
+    lift(edit draft, copy draft.sessions[draft.session_at(placed)], edit waiting)
+  }
+
+  lift(edit draft, [next], edit waiting)
+  if rng.below(4) == 0 and rng.choice(plenaries) is some(other) {
+    lift(edit draft, [other], edit waiting)
+  }
+
+  for _ in 0..rng.between(1, 3) {
+    take_slot(edit draft, next, edit waiting, edit rng)
+    unseated = waiting.filter(talk => draft.conference.talks[talk].is_plenary)
+    next = rng.choice(settle(edit draft, unseated, edit rng)) else return
+  }
+}
+
+// Like `force`, but it also clears the slot's other rooms. It takes the talks out session by
+// session, since in that order they're the likeliest to fit another slot.
+fn take_slot(edit draft: Draft, plenary: TalkId, edit waiting: List<TalkId>, edit rng: Rng) {
+  proved require keeps_promises(draft.conference, draft.timetable)
+  claim keeps_promises(draft.conference, draft.timetable)
+
+  placed = choose_place(draft, plenary, edit rng) else return
+  in_the_way = draft.sessions.flat_map(talks => talks.filter(other => {
+    draft.is_rival(plenary, placed, other) or draft.is_too_close(plenary, placed, other)
+  }))
+
+  lift(edit draft, in_the_way, edit waiting)
+  _ = draft.insert(plenary, placed)
 }
 
 // Takes out those of the talks that aren't fixed.
