@@ -1,6 +1,6 @@
 // Proposes small random changes to a draft. None of them lowers the number of placed talks.
 import random { Rng }
-import ./conference { Conference, TalkId }
+import ./conference { Conference, SlotId, TalkId, all_ids }
 import ./draft { Draft, Lineup, SessionId }
 
 pub data Move {
@@ -28,6 +28,10 @@ pub fn Mover.propose(self, draft: Draft, talk: TalkId, edit rng: Rng) -> Move {
   position = draft.sessions[home].find(talk) else panic("a placed talk is in its session")
   if target == home {
     reorder(draft, home, position, edit rng)
+  } else if draft.conference.talks[talk].is_plenary
+      and draft.slot_of(target) != placed.slot
+      and rng.below(2) == 0 {
+    swap_slots(draft, placed.slot, draft.slot_of(target))
   } else if rng.below(5) == 0 {
     swap_sessions(draft, home, target)
   } else {
@@ -73,6 +77,19 @@ fn swap_sessions(draft: Draft, first: SessionId, second: SessionId) -> Move {
       Lineup { session: second, talks: draft.sessions[first] },
     ],
   }
+}
+
+// A plenary can only enter a busy slot if all of that slot's sessions leave at once.
+fn swap_slots(draft: Draft, first: SlotId, second: SlotId) -> Move {
+  lineups = all_ids(draft.conference.rooms.size).flat_map(room => {
+    swap_sessions(
+      draft,
+      draft.first_session(first) + room,
+      draft.first_session(second) + room,
+    ).lineups
+  })
+
+  Move { lineups }
 }
 
 // Trades the talks from `start` on, or some of them, for a run of the target's, which may be empty.

@@ -1,4 +1,4 @@
-import ./samples { Sketch }
+import ./samples { Sketch, plenary, talk }
 import ./timetable { is_valid }
 
 test "a move keeps the draft valid, and changes who's placed only as it says" (
@@ -19,11 +19,26 @@ test "a move keeps the draft valid, and changes who's placed only as it says" (
     }
 
     if draft.change(lineups) is not none {
-      if move.admitted is some(talk) { is_placed[talk] = true }
-      if move.evicted is some(talk) { is_placed[talk] = false }
+      if move.admitted is some(id) { is_placed[id] = true }
+      if move.evicted is some(id) { is_placed[id] = false }
     }
 
     expect is_valid(conference, draft.timetable)
     expect draft.timetable.map(entry => entry is not none) == is_placed
   }
+}
+
+test "a plenary can trade its slot for one that's full" {
+  conference = samples.conference([plenary(65), talk(65), talk(65)], 2, [10, 10])
+  var draft = Draft(conference), rng = random.new(1)
+  for id, session in [0, 2, 3] {
+    expect draft.change([Lineup { session, talks: [id] }]) is not none
+  }
+
+  for _ in 0..100 {
+    _ = draft.change(Mover(conference).propose(draft, 0, edit rng).lineups)
+    if draft.has_plenary(1) { break }
+  }
+
+  expect draft.timetable.map(entry => entry?.slot) == [1, 0, 0]
 }
