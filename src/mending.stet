@@ -46,7 +46,7 @@ fn shake_or_relocate(edit draft: Draft, talks: [TalkId], can_relocate: Bool, edi
   }
 }
 
-fn has_movable_plenary(draft: Draft, talks: [TalkId]) -> Bool {
+pub fn has_movable_plenary(draft: Draft, talks: [TalkId]) -> Bool {
   not movable_plenaries(draft.conference, talks).is_empty()
 }
 
@@ -73,7 +73,6 @@ pub fn choose_slots(edit draft: Draft, talks: [TalkId], rounds: Size, edit rng: 
     is_faithful(draft.conference, draft.timetable)
   }
 
-  if not has_movable_plenary(draft, talks) { return }
   var trial = copy draft
   for _ in 0..shake_count(talks, rounds) / slot_load(draft.conference) {
     relocate(edit trial, talks, edit rng)

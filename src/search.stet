@@ -81,7 +81,7 @@ fn Search.choose_slots(edit self, talks: [TalkId], rounds: Size) {
     is_faithful(@draft.conference, @draft.timetable)
   }
 
-  if @talks.is_empty() { return }
+  if @talks.is_empty() or not mending.has_movable_plenary(@draft, talks) { return }
   mending.choose_slots(edit @draft, talks, rounds, edit @rng)
   @work_on(talks)
 }
