@@ -6,8 +6,8 @@ part proofs/draft
 import ./conference { Conference, RoomId, SlotId, Span, Speaker, TalkId }
 import ./old_places { has_old_start, is_old_place, is_old_start, unsettles_nothing }
 import ./timetable {
-  Placement, are_too_close, can_come, gap, gaps_match_rules, is_allowed, is_gap_for, is_open_to,
-  obeys_rules, rival_a_plenary, speakers_are_free, suits_talk, time_of,
+  Placement, are_too_close, can_come, gap, gaps_match_rules, is_allowed, is_gap_for, is_in_session,
+  is_open_to, obeys_rules, rival_a_plenary, speakers_are_free, suits_talk, time_of,
 }
 
 // Sessions are numbered slot by slot, with one for each room.
@@ -335,13 +335,19 @@ fn Draft.is_gap(self, talk: TalkId, placed: Placement) -> Bool {
 
 // A plenary's session is the only one in its slot, so it's enough to look at one other session.
 fn Draft.is_open(self, talk: TalkId, slot: SlotId, room: RoomId) -> Bool {
-  proved require slot < @conference.slots.size
+  require slot < @conference.slots.size
   claim result == is_open_to(@conference, @timetable, talk, slot, room)
 
   is_plenary = @conference.talks[talk].is_plenary
   for other in 0..@conference.rooms.size {
+    invariant every entry in @timetable {
+      if entry is some(busy) and busy.slot == slot { busy.room == room or busy.room >= other }
+    }
+
     rival = @first_session(slot) + other
     if other == room or @sessions[rival].is_empty() { continue }
+    prove every id in @sessions[rival] { is_in_session(@timetable[id], slot, other) }
+    prove is_in_session(@timetable[@sessions[rival][0]], slot, other)
     return not is_plenary and not @is_plenary_session(rival)
   }
 

@@ -94,11 +94,17 @@ pub fn relocate(edit draft: Draft, talks: [TalkId], edit rng: Rng) {
   for talk in left_out.first_items(slot_load(conference)) { waiting.push_unique(talk) }
   if rng.below(2) == 0 { rng.shuffle(edit waiting) }
   waiting.sort_by(talk => -priority(conference.talks[talk]))
-  for talk in waiting {
+  put_all_back(edit draft, waiting)
+  settle_in_chain(edit draft, settle(edit draft, waiting, edit rng), edit rng)
+}
+
+// `settle` would have some of them pass up their old places, which adds up over a whole slot.
+fn put_all_back(edit draft: Draft, talks: [TalkId]) {
+  claim unsettles_nothing(draft.conference, old draft.timetable, draft.timetable)
+
+  for talk in talks {
     if draft.timetable[talk] is none { _ = put_back(edit draft, talk) }
   }
-
-  settle_in_chain(edit draft, settle(edit draft, waiting, edit rng), edit rng)
 }
 
 // Gives one of the plenaries a random place, and then finds places for those that it unseats.
