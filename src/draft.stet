@@ -347,7 +347,6 @@ fn Draft.is_open(self, talk: TalkId, slot: SlotId, room: RoomId) -> Bool {
     rival = @first_session(slot) + other
     if other == room or @sessions[rival].is_empty() { continue }
     prove every id in @sessions[rival] { is_in_session(@timetable[id], slot, other) }
-    prove is_in_session(@timetable[@sessions[rival][0]], slot, other)
     return not is_plenary and not @is_plenary_session(rival)
   }
 
@@ -516,8 +515,6 @@ fn Draft.fill(edit self, session: SessionId, talks: [TalkId], undo: Undo) -> Boo
   }
 
   for at, talk in talks {
-    invariant differ_only_in(@conference, @timetable, old @timetable, [session])
-
     // The talks so far end no later than in any timetable that would do, so the next one still
     // fits.
     invariant every goal: List<Placement?> {

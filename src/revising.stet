@@ -88,7 +88,6 @@ pub fn first_draft(conference: Conference) -> Draft {
 
   var draft = Draft(conference)
   for id, talk in conference.talks {
-    invariant has_only_old_places(conference, draft.timetable)
     invariant every other in 0..conference.talks.size {
       has_old_place(conference, draft.timetable, other)
         == (other < id and conference.talks[other].is_fixed())

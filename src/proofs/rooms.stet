@@ -124,7 +124,5 @@ proof fn shuffling_some_shuffles_all(moves: [RoomId], shared: [RoomId], matched:
     shared.find(room) == at and moves[room] == shared[matched[at]]
   }
 
-  prove every room in 0..moves.size { moves.has(room) } by {
-    if shared.find(room) is some(to) { prove matched.has(to) }
-  }
+  prove every room in 0..moves.size { moves.has(room) }
 }
