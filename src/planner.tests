@@ -189,3 +189,12 @@ test "with no search, a plenary still keeps its old place before the talks besid
   conference = samples.conference(talks, 1, [10, 10])
   expect unplaced(plan(conference, search.Settings { rounds: 0, seed: 1 })) == [0]
 }
+
+test "a lone plenary is left out of a fresh program only if no slot suits it" (sketch: Sketch) {
+  var conference = sketch.conference()
+  if conference.talks.is_empty() or conference.rooms.is_empty() { return }
+  last = conference.talks.size - 1
+  for id in 0..=last { conference.talks[id].is_plenary = id == last }
+  expect quick_plan(conference).timetable[last] is not none
+    or obstacle(conference, last) != :no_space
+}
