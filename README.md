@@ -36,11 +36,24 @@ The folder has five UTF-8 CSV files, as in [example/](example). Each starts with
 
 | File | Columns | Each row is |
 |-|-|-|
-| talks.csv | `id,title,speakers,minutes,topics` | A talk. `speakers` and `topics` are lists, and may be empty |
+| talks.csv | `id,title,speakers,minutes,topics` | A talk. `speakers` and `topics` are lists, and may be empty. There may also be a column `plenary` |
 | rooms.csv | `room,seats` | A room |
 | slots.csv | `date,start,end` | A time at which each room can hold one session. Slots can't overlap |
 | interests.csv | `attendee,talks` | An attendee and a list of talk ids. An attendee may have several rows |
 | availability.csv | `speaker,date,start,end` | A time when a speaker can come, or the whole day if it has no times. A speaker with no rows can always come |
+
+## Plenaries
+Write `yes`, in any case, in a talk's `plenary` cell to give it its slot to itself. An empty cell leaves a talk ordinary, and any other word, even "no", is refused.
+
+A slot with a plenary has only that one session, and GRID shows its other rooms as `(closed)`. Other talks, plenary or not, may come before or after it in the session. A plenary that's left out closes nothing. When talks have to be left out, one plenary outweighs any number of ordinary talks.
+
+That holds within each of a revision's aims too, and they keep their order:
+- A new plenary may move a whole slot's talks, but never has one dropped that had a place. In a full grid, it's left out.
+- If a placed talk becomes a plenary, it or the talks beside it move. If they can't, they're dropped before it is, unless they're fixed.
+- A session with a talk in its old place still keeps its room, so a plenary may be given in a small one. The report says if it's short of seats.
+- A fixed plenary and a fixed talk in another room of its slot are refused.
+
+With a few plenaries, planning takes about twice as long. It can take up to about eight times as long if the grid is too tight for all the talks, or many of them are plenaries.
 
 ## Saving and revising
     tmp/program-grid example --save program.csv
@@ -89,9 +102,10 @@ Two speakers look alike if their names have the same last word. That's the last 
 - Each talk has one place or none.
 - A talk has its full length inside its slot, and the talks of a session are at least a changeover apart.
 - No speaker is needed in two rooms at once, or outside the times that they gave. Any two of their talks are at least a changeover apart, whatever their slots, rooms or days. Joining a speaker's times adds no minute and loses none.
+- No other room has a talk in a plenary's slot, and no other talk runs at the same time as a plenary.
 - Expected attendance counts each person in at most one room at a time, and only at talks that they marked. They miss a placed talk only because they're at one that overlaps it. At no minute do all the rooms together hold more people than there are.
 - Of two sessions in a slot, the one with the bigger crowd at its fullest talk never has the smaller room, and no bigger room stands empty. Those crowds are the program's expected attendance. In a revision, this leaves out the sessions that have a talk in its old place, and their rooms.
-- No talk is left out if it could be added, in any room and at any minute, with the other talks staying where they are.
+- No talk is left out if it could be added, in any room and at any minute, with the other talks staying where they are and every plenary still having the only session in its slot.
 - A fixed talk has exactly the date, start and room that it was promised.
 - If no talk is new and the old places are all still allowed together, no talk moves or is dropped.
 
@@ -112,4 +126,4 @@ Two speakers look alike if their names have the same last word. That's the last 
 
 **Checked at run time:** that the search never tries to place a talk that already has a place, that a promise which was accepted can be kept, and that no number overflows or index is out of range. If one failed, the command would crash and print no program.
 
-**Only tested:** reading the files, which promises are refused, saving (including under a kill, a power cut or a failing disk), that a revision leaves out and moves as few talks as it can, printing the report (including that it shows each talk once, and its summary), the exit codes, that people who face a choice are divided evenly, that talks start as early as they can, that a placed talk waits to make space for its speaker's earlier one, and how good the themes and the choice of clashes are. The search is a heuristic, so a better program may exist. In a very tight grid, more `--effort` may place another talk by moving others, and the talks that are left out may not be those with the fewest marks. Likewise, a revision may drop or move more talks than it had to.
+**Only tested:** reading the files, which promises are refused, saving (including under a kill, a power cut or a failing disk), that a revision leaves out and moves as few talks as it can, that a plenary outweighs ordinary talks and gets the slot that they can best spare, printing the report (including that it shows each talk once, its closed rooms and its summary), the exit codes, that people who face a choice are divided evenly, that talks start as early as they can, that a placed talk waits to make space for its speaker's earlier one, and how good the themes and the choice of clashes are. The search is a heuristic, so a better program may exist. In a very tight grid, more `--effort` may place another talk by moving others, and the talks that are left out may not be those with the fewest marks. Likewise, a revision may drop or move more talks than it had to, or leave out a plenary that it could have cleared a slot for.
