@@ -70,6 +70,9 @@ fn attempt(conference: Conference, scorer: Scorer, rounds: Size, take rng: Rng) 
 
   search.use_earlier_gaps(scorer)
   filling.fill_gaps(edit search.draft, talks)
+
+  // Saying that the draft is still for this conference keeps the proof of its rules quick.
+  prove identical(search.draft.conference, conference)
   standing = scorer.standing(search.draft, all_ids(search.draft.sessions.size))
   Outcome { timetable: search.draft.timetable, standing }
 }
