@@ -101,11 +101,11 @@ Two speakers look alike if their names have the same last word. That's the last 
 **Proved** of the program that's planned or revised, for any conference, effort and seed:
 - Each talk has one place or none.
 - A talk has its full length inside its slot, and the talks of a session are at least a changeover apart.
-- No speaker is needed in two rooms at once, or outside the times that they gave. Any two of their talks are at least a changeover apart, whatever their slots, rooms or days. Joining a speaker's times adds no minute and loses none.
+- No speaker is needed in two rooms at once, or outside the times that they gave. Any two of their talks are at least a changeover apart, whatever their slots, rooms or days. Where a speaker's times touch or overlap, joining them adds no minute and loses none.
 - No other room has a talk in a plenary's slot, and no other talk runs at the same time as a plenary.
 - Expected attendance counts each person in at most one room at a time, and only at talks that they marked. They miss a placed talk only because they're at one that overlaps it. At no minute do all the rooms together hold more people than there are.
-- Of two sessions in a slot, the one with the bigger crowd at its fullest talk never has the smaller room, and no bigger room stands empty. Those crowds are the program's expected attendance. In a revision, this leaves out the sessions that have a talk in its old place, and their rooms.
-- No talk is left out if it could be added, in any room and at any minute, with the other talks staying where they are and every plenary still having the only session in its slot.
+- Of two sessions in a slot, the one that expects more people at its fullest talk never has the smaller room, and no session has a smaller room than one that stands empty. A crowd may still not fit. In a revision, a session with a talk in its old place keeps its room, and this rule covers only the other sessions and rooms.
+- No talk is left out while there's a gap that could hold it, with no other talk moved. A closed room has no gaps, and a gap holds a plenary only if the slot's other rooms are empty. Moving talks to make space, or to clear a slot for a plenary, is only tested.
 - A fixed talk has exactly the date, start and room that it was promised.
 - If no talk is new and the old places are all still allowed together, no talk moves or is dropped.
 
@@ -113,17 +113,27 @@ Two speakers look alike if their names have the same last word. That's the last 
 - The list of clashes has every pair of overlapping talks that somebody marked both of, once each, and no other pair. Each has the number of people who marked both, and the worst come first. Cutting the list to `--clashes` is only tested.
 - The list of speakers to check has every pair of different speakers with the same last word whose talks overlap or lack a changeover, once each and in order, and no other pair. Finding a name's last word is only tested.
 - The list of changes has every talk of talks.csv that has gained, lost or changed its place, once each and in order, with its old and new places, and no other talk. Listing the withdrawn talks is only tested.
-- An unplaced talk's reason is "longer than any slot" exactly when that's so, and "no free time" exactly when some slot is long enough at a time when its speakers can come.
-- In any conference that's read, slots are in order and never overlap, every talk's speakers and topics and every mark refer to something, and no attendee's marks or talk's speakers have a repeat.
+- An unplaced talk's reason is "longer than any slot" exactly when that's so. It's "no free time" exactly when the talk would fit some slot, with its speakers available, if there were no other talks. That doesn't mean that no program could include it.
+- Once the input is accepted, its slots never overlap, and every mark that counts is for a listed talk. No attendee has the same mark twice, and no talk has the same speaker twice.
 - Nothing is saved unless the input was accepted and the report was printed.
 - Giving out the rooms can't crash.
 
 **Where the proofs stop:**
-- They begin with the conference as it was read, and end before the report is written. That those match the files, the printed page and the saved program is only tested.
+- They begin with the conference as it was read, and end before the report is written. That those match the files, the printed page and the saved program is only tested. So a talk is a plenary, or fixed, only if it was read as one: a column headed `Plenary?` or `Fixed?` is ignored, with no warning.
 - A speaker is known only by name. "Ann Lee" and "A. Lee" are two speakers, who may be set against each other with just a warning. "Ann Lee" and "Ann Lee Bo Chen" get none. A name such as "Ann Lee, Bo Chen", "Ann Lee (Acme)" or "Lee, Ann" is refused beside "Ann Lee", while two people may share a note such as "(she/her)". [NOTES.md](NOTES.md) has those rules, which are only tested.
 - They take the claims of Stet's libraries as given.
-- They cover the runs that finish. That the rest of the planner finishes and doesn't crash is only tested.
+- They cover the runs that finish. That planning finishes and doesn't crash is only tested, apart from giving out the rooms.
 
 **Checked at run time:** that the search never tries to place a talk that already has a place, that a promise which was accepted can be kept, and that no number overflows or index is out of range. If one failed, the command would crash and print no program.
 
-**Only tested:** reading the files, which promises are refused, saving (including under a kill, a power cut or a failing disk), that a revision leaves out and moves as few talks as it can, that a plenary outweighs ordinary talks and gets the slot that they can best spare, printing the report (including that it shows each talk once, its closed rooms and its summary), the exit codes, that people who face a choice are divided evenly, that talks start as early as they can, that a placed talk waits to make space for its speaker's earlier one, and how good the themes and the choice of clashes are. The search is a heuristic, so a better program may exist. In a very tight grid, more `--effort` may place another talk by moving others, and the talks that are left out may not be those with the fewest marks. Likewise, a revision may drop or move more talks than it had to, or leave out a plenary that it could have cleared a slot for.
+**Only tested:**
+- Reading the files, which promises are refused, and the exit codes.
+- Printing the report, including that it shows each talk once, its closed rooms and its summary.
+- Saving, including under a kill, a power cut or a failing disk.
+- That a revision leaves out and moves as few talks as it can.
+- That a plenary outweighs ordinary talks, and gets the slot that they can best spare.
+- That talks start as early as they can, and that a placed talk waits to make space for its speaker's earlier one.
+- That people who face a choice are divided evenly.
+- How good the themes and the choice of clashes are.
+
+The search doesn't try every program, so a better one may exist. In a very tight grid, it may leave out a talk that could have fitted, even a plenary, and those that it leaves out may not be the ones with the fewest marks. More `--effort` or another `--seed` may help. Likewise, a revision may drop or move more talks than it had to.
