@@ -575,3 +575,23 @@ test "talks beside one that has become a plenary are moved, or else dropped" wit
       == printed("dropped_for_a_plenary.txt", exit_code: 1)
   })
 }
+
+test "a heading that's nearly fixed or plenary is refused, and nothing is saved" with scenarios {
+  with_folder(() => {
+    rows = Rows { talks: "A,On A,,20,\nN,On N,,30,", rooms: "Hall,100", interests: "" }
+    program = "id,date,start,room,Fixed?\nA,2027-03-04,09:20,Hall,yes\n"
+    expect rows.revise(program, "--save old.csv")
+      == refusal(`old.csv, line 1: "Fixed?" must be just fixed, or a heading without that word`)
+    expect read_file("old.csv") == program
+
+    keynote = Rows {
+      talk_columns: "id,title,speakers,minutes,topics,Plenary?",
+      talks: "K,On K,,60,,yes\nA,On A,,60,,",
+      interests: "",
+    }
+
+    expect keynote.run() == refusal(
+      `talks.csv, line 1: "Plenary?" must be just plenary, or a heading without that word`
+    )
+  })
+}
