@@ -56,6 +56,63 @@ test "a table reads the same whatever columns and blank rows are around it" (
   expect rooms_in(writer.take_text()) == ["Hall, east=80", "Nook; top=5"]
 }
 
+// Writes a sheet's own columns with one more among them, and one row in which every cell says yes.
+fn with_heading(sheet: Sheet, heading: Str, position: u8, separator: csv.Separator) -> Text {
+  var headings = sheet.columns.words().map(column => copy column)
+  headings.insert(Int(position) % (headings.size + 1), heading)
+  var writer = csv.Writer.for_programs(separator)
+  writer.write_row([" "])
+  writer.write_row(headings)
+  writer.write_row(headings.map(_ => "yes"))
+  writer.take_text()
+}
+
+const trimmings: List<Text> = [" ", "\u{200b}", "?", "is", "_", "(y/n)", "s", "2", ",", "\n", "予"]
+
+fn trimming(picks: [u8?]) -> Text {
+  picks.filter_map(pick => pick.map(at => trimmings[Int(at) % trimmings.size])).join("")
+}
+
+test "a yes is never lost under a heading that has an optional column's name in it" (
+  before: [u8?; 2],
+  after: [u8?; 2],
+  capitals: u8,
+  position: u8,
+) {
+  (owner, separator) = (each(Sheet.talks, Sheet.program), each(separators))
+  for column in owner.optional_columns.words() {
+    var heading = trimming(before)
+    for at, letter in column.bytes {
+      heading.push(if (capitals >> (at % 8)) % 2 == 1 { letter.upper_ascii() } else { letter })
+    }
+
+    heading.add(trimming(after))
+    is_exact = spelling.looks_empty(trimming(before) + trimming(after))
+    for sheet in Sheet.all {
+      var rows = 0, refused_at: Int? = none
+      sheet.each_row(with_heading(sheet, heading, position, separator), row => {
+        rows += 1
+        expect sheet != owner or row.is_yes(column)
+      }) catch e {
+        refused_at = e.line
+      }
+
+      expect (rows, refused_at) == if sheet == owner and not is_exact { (0, 2) } else { (1, none) }
+    }
+  }
+}
+
+test "other headings are ignored, however close they come" {
+  heading = each("keynote", "plenery", "ple nary", "fix", "promised")
+  Sheet.talks.each_row(with_heading(:talks, heading, 0, ','), row => {
+    expect not row.is_yes("plenary")
+  })
+
+  Sheet.program.each_row(with_heading(:program, heading, 0, ','), row => {
+    expect not row.is_yes("fixed")
+  })
+}
+
 test "a list is split at semicolons, even where most rows have one" {
   var lists = List<Text>()
   Sheet.interests.each_row("attendee,talks\nann,a; b;;c;\nbo,\ncy,a;b\n", row => {
