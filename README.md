@@ -42,6 +42,8 @@ The folder has five UTF-8 CSV files, as in [example/](example). Each starts with
 | interests.csv | `attendee,talks` | An attendee and a list of talk ids. An attendee may have several rows |
 | availability.csv | `speaker,date,start,end` | A time when a speaker can come, or the whole day if it has no times. A speaker with no rows can always come |
 
+A heading in talks.csv that contains "plenary", in any case, is refused unless it's just that word, so `Plenary?` and `plenary notes` are. The same goes for "fixed" in the file for `--keep`. Any other heading is ignored with no warning, even `keynote` or `plenery`, and a `yes` under it does nothing.
+
 ## Plenaries
 Write `yes`, in any case, in a talk's `plenary` cell to give it its slot to itself. An empty cell leaves a talk ordinary, and any other word, even "no", is refused.
 
@@ -119,7 +121,7 @@ Two speakers look alike if their names have the same last word. That's the last 
 - Giving out the rooms can't crash.
 
 **Where the proofs stop:**
-- They begin with the conference as it was read, and end before the report is written. That those match the files, the printed page and the saved program is only tested. So a talk is a plenary, or fixed, only if it was read as one: a column headed `Plenary?` or `Fixed?` is ignored, with no warning.
+- They begin with the conference as it was read, and end before the report is written. That those match the files, the printed page and the saved program is only tested. So a talk is a plenary, or fixed, only if it was read as one: a column headed `keynote` or `promised` is ignored, with no warning.
 - A speaker is known only by name. "Ann Lee" and "A. Lee" are two speakers, who may be set against each other with just a warning. "Ann Lee" and "Ann Lee Bo Chen" get none. A name such as "Ann Lee, Bo Chen", "Ann Lee (Acme)" or "Lee, Ann" is refused beside "Ann Lee", while two people may share a note such as "(she/her)". [NOTES.md](NOTES.md) has those rules, which are only tested.
 - They take the claims of Stet's libraries as given.
 - They cover the runs that finish. That planning finishes and doesn't crash is only tested, apart from giving out the rooms.

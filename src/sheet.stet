@@ -34,19 +34,7 @@ pub fn Sheet.each_row(self, text: Str, visit: fn(Row) fails Mistake) {
   {
     var reader = csv.reader(text, @separator(text))
     _ = next_filled_row(edit reader)
-    names = reader.row.map(name => spelling.key(name))
-    for column in "{@columns} {@optional_columns}".words() {
-      count = names.count(name => name == column)
-      if count > 1 or (count == 0 and @columns.words().has(column)) {
-        amount = if count == 0 { "no" } else { "more than one" }
-        fail Mistake {
-          sheet: self,
-          line: reader.line,
-          message: "there's {amount} column called {column}",
-        }
-      }
-    }
-
+    names = @column_names(reader.row, reader.line)
     while next_filled_row(edit reader) {
       if reader.row.size != names.size {
         fail csv.ParseError { line: reader.line, kind: :wrong_cell_count }
@@ -60,6 +48,27 @@ pub fn Sheet.each_row(self, text: Str, visit: fn(Row) fails Mistake) {
   } catch csv.ParseError(e) {
     fail Mistake { sheet: self, line: e.line, message: "{e.kind.message()}" }
   }
+}
+
+// Returns the key of each heading.
+fn Sheet.column_names(self, headings: [Text], line: Int) -> List<Text> {
+  names = headings.map(heading => spelling.key(heading))
+  for column in "{@columns} {@optional_columns}".words() {
+    count = names.count(name => name == column)
+    if count > 1 or (count == 0 and @columns.words().has(column)) {
+      amount = if count == 0 { "no" } else { "more than one" }
+      fail Mistake { sheet: self, line, message: "there's {amount} column called {column}" }
+    }
+  }
+
+  // An optional column would never be missed, so a slip in its heading would go unnoticed.
+  for column in @optional_columns.words() {
+    at = names.find_where(name => name != column and name.contains(column)) else continue
+    message = "\"{tidied(headings[at])}\" must be just {column}, or a heading without that word"
+    fail Mistake { sheet: self, line, message }
+  }
+
+  names
 }
 
 // Returns the separator that finds the most of the sheet's columns. Counting marks wouldn't do,
