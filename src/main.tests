@@ -595,3 +595,32 @@ test "a heading that's nearly fixed or plenary is refused, and nothing is saved"
     )
   })
 }
+
+test "a filled cell under an empty heading is refused, unless it's before the named columns"
+    with scenarios {
+  with_folder(() => {
+    advice = `but no heading. A list goes in one cell, separated by ";"`
+    rows = Rows {
+      talk_columns: "id,title,speakers,minutes,topics,,notes",
+      talks: "A,On A,Ann Lee,60,Data,,\nB,On B,Bo Chen,60,Web,Data,late entry",
+      rooms: "Hall,100\nStudio,10",
+      interests: "",
+    }
+
+    expect rows.run() == refusal("talks.csv, line 3: column 6 has \"Data\", {advice}")
+
+    write_file(
+      "in/talks.csv",
+      """
+        id,title,speakers,minutes,topics,keynote, Plenary ,,
+        A,On A,Ann Lee,60,Data,yes,,,
+        B,On B,Bo Chen,60,Web,,, ,
+        """,
+    )
+    write_file("in/interests.csv", "attendee,talks,,\np0,A,B,\n")
+    expect run_command("in") == refusal("interests.csv, line 2: column 3 has \"B\", {advice}")
+
+    write_file("in/interests.csv", ",attendee,talks,,\n1,p0,A,,\n2,p1,A,,\n3,p2,B,,\n")
+    expect run_command("in") == printed("row_numbers.txt")
+  })
+}
