@@ -113,6 +113,40 @@ test "other headings are ignored, however close they come" {
   })
 }
 
+const blanks: List<Text> = ["", " ", "\u{a0}\u{200b}"]
+
+// A column that no sheet reads, which may have a heading, and may be filled in each of two rows.
+data Spare { position: u8, blank: u8, is_named: Bool, is_filled: [Bool; 2] }
+
+test "a filled cell after the first named column has a heading, or its row is refused" (
+  spares: [Spare?; 4],
+) {
+  sheet = each(Sheet.all)
+  var rows = List.filled(3, sheet.columns.words().map(column => copy column))
+  for entry in spares {
+    spare = entry else continue
+    blank = blanks[Int(spare.blank) % blanks.size]
+    for at, has_text in [spare.is_named, spare.is_filled[0], spare.is_filled[1]] {
+      rows[at].insert(Int(spare.position) % (rows[at].size + 1), if has_text { "x" } else { blank })
+    }
+  }
+
+  var writer = csv.Writer.for_programs(each(separators)), first_loss: Int? = none
+  for index, row in rows {
+    writer.write_row(row)
+    for at, cell in row {
+      follows_a_name = rows[0][..at].any(heading => not blanks.has(heading))
+      if cell == "x" and blanks.has(rows[0][at]) and follows_a_name {
+        first_loss = first_loss else index + 1
+      }
+    }
+  }
+
+  var refused_at: Int? = none
+  sheet.each_row(writer.take_text(), _ => {}) catch e { refused_at = e.line }
+  expect refused_at == first_loss
+}
+
 test "a list is split at semicolons, even where most rows have one" {
   var lists = List<Text>()
   Sheet.interests.each_row("attendee,talks\nann,a; b;;c;\nbo,\ncy,a;b\n", row => {
