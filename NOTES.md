@@ -23,6 +23,7 @@ SPEC.md and the tickets leave these open. Each has the answer that the program u
 14. Bad input writes nothing, and a save that fails leaves any old file whole.
 15. No other room has a talk in a plenary's slot.
 16. Where no talk is a plenary, the column `plenary` changes no answer.
+17. A filled cell after the first named column is never ignored for lack of a heading.
 
 ## Other rules
 - People may change rooms between talks, so two talks clash only if their times overlap.
@@ -53,6 +54,7 @@ SPEC.md and the tickets leave these open. Each has the answer that the program u
 - An accent in a last word is any mark or stroke on a Latin, Greek or Cyrillic letter other than й, so "Wałęsa" is like "Walesa", and the optional vowels of Arabic and Hebrew. The vowel signs of Hindi or Thai have to match.
 - Cells may be separated by commas, semicolons, tabs or "|". Blank rows are skipped, even above the column names. A column that's read can't be repeated.
 - Headings match as names do. One that contains "plenary" or "fixed" is refused, in the file that has that column, even beside the real column, inside a longer word such as "prefixed", or with nothing under it.
+- The first named column is the first with any heading, even one that isn't read.
 - All five files are required, though a file may have only its column names.
 - In the file for `--keep`, a date or a start that can't be read is refused, as is a start at 24:00, even for a withdrawn talk. Someone who marked only withdrawn talks is still an attendee.
 - Only marks are forgiven for a withdrawn talk, so availability.csv can't name a speaker who has no talk left.

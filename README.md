@@ -44,6 +44,8 @@ The folder has five UTF-8 CSV files, as in [example/](example). Each starts with
 
 A heading in talks.csv that contains "plenary", in any case, is refused unless it's just that word, so `Plenary?` and `plenary notes` are. The same goes for "fixed" in the file for `--keep`. Any other heading is ignored with no warning, even `keynote` or `plenery`, and a `yes` under it does nothing.
 
+A list goes in one cell. In every file, a filled cell under an empty heading is refused, unless it's before the first named column, as row numbers are.
+
 ## Plenaries
 Write `yes`, in any case, in a talk's `plenary` cell to give it its slot to itself. An empty cell leaves a talk ordinary, and any other word, even "no", is refused.
 

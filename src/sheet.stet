@@ -40,6 +40,7 @@ pub fn Sheet.each_row(self, text: Str, visit: fn(Row) fails Mistake) {
         fail csv.ParseError { line: reader.line, kind: :wrong_cell_count }
       }
 
+      @refuse_unnamed_cells(names, reader.row, reader.line)
       var cells = Map<Text, Text>()
       for column in @optional_columns.words() { cells[column] = "" }
       for at, name in names { cells[name] = reader.row[at] }
@@ -69,6 +70,23 @@ fn Sheet.column_names(self, headings: [Text], line: Int) -> List<Text> {
   }
 
   names
+}
+
+// A list that has spilled out of its cell would be lost. Columns before the first named one may
+// hold anything, such as row numbers.
+fn Sheet.refuse_unnamed_cells(self, names: [Text], cells: [Text], line: Int) {
+  require cells.size == names.size
+
+  var follows_a_name = false
+  for at, cell in cells {
+    if not names[at].is_empty() {
+      follows_a_name = true
+    } else if follows_a_name and not spelling.looks_empty(cell) {
+      message = "column {at + 1} has \"{tidied(cell)}\", but no heading. "
+        + `A list goes in one cell, separated by ";"`
+      fail Mistake { sheet: self, line, message }
+    }
+  }
 }
 
 // Returns the separator that finds the most of the sheet's columns. Counting marks wouldn't do,
