@@ -624,3 +624,29 @@ test "a filled cell under an empty heading is refused, unless it's before the na
     expect run_command("in") == printed("row_numbers.txt")
   })
 }
+
+test "a talk with 90 marks isn't left out for one with none" with scenarios {
+  set_time_limit(120s)
+
+  // Each day, P can only have the morning, X either slot, and Y only the afternoon.
+  var talks = "", slots = "", availability = "", interests = ""
+  for day in 0..6 {
+    (morning, afternoon) = ("2027-03-0{4 + day},09:00,10:00\n", "2027-03-0{4 + day},14:00,15:00\n")
+    slots.add(morning + afternoon)
+    for kind in ["P", "X", "Y"] {
+      talks.add("{kind}{day},On {kind}{day},S{kind}{day},60,\n")
+      if kind != "Y" { availability.add("S{kind}{day},{morning}") }
+      if kind != "P" { availability.add("S{kind}{day},{afternoon}") }
+    }
+
+    for person in 0..100 {
+      interests.add(if person < 90 { "p{person},P{day};X{day}\n" } else { "p{person},X{day}\n" })
+    }
+  }
+
+  options = each("", "--effort 1 --seed 2", "--effort 1 --seed 3")
+  with_folder(() => {
+    expect Rows { talks, slots, rooms: "Hall,200", interests, availability }.run(options)
+      == printed("least_wanted.txt", exit_code: 1)
+  })
+}
