@@ -198,3 +198,72 @@ test "a lone plenary is left out of a fresh program only if no slot suits it" (s
   expect quick_plan(conference).timetable[last] is not none
     or obstacle(conference, last) != :no_space
 }
+
+// Tries every room and minute for the talk, with no other talk moved.
+fn has_gap(conference: Conference, timetable: [Placement?], id: TalkId) -> Bool {
+  var trial = copy timetable
+  for slot, hours in conference.slots {
+    for room in 0..conference.rooms.size {
+      for start in hours.start..=hours.end - conference.talks[id].minutes {
+        time = Span { start, end: start + conference.talks[id].minutes }
+        trial[id] = Placement { slot, room, time }
+        if is_valid(conference, trial) { return true }
+      }
+    }
+  }
+
+  false
+}
+
+// The ticket's rule, tried on every talk that's left out, given up or moved.
+fn expect_no_better_choice(conference: Conference, timetable: [Placement?]) {
+  marks = List.filled_by(timetable.size, id => conference.wishlists.count(list => list.has(id)))
+  for given_up, entry in timetable {
+    place = entry else continue
+    for wanted, details in conference.talks {
+      if timetable[wanted] is not none or marks[wanted] <= marks[given_up] { continue }
+      if details.is_plenary or conference.talks[given_up].is_plenary { continue }
+      for moved in 0..timetable.size {
+        if timetable[moved] is none { continue }
+        var trial = copy timetable
+        end = place.time.start + conference.talks[moved].minutes
+        trial[moved] = Placement { ..place, time: Span { start: place.time.start, end } }
+        trial[given_up] = none
+        expect not (is_valid(conference, trial) and has_gap(conference, trial, wanted))
+      }
+    }
+  }
+}
+
+// Has more talks than space, and speakers who are busy or can only come for a while.
+fn crowded_conference(seed: Int) -> Conference {
+  var rng = random.new(seed)
+  var conference = samples.conference([], rng.between(2, 4), List.filled(rng.between(1, 2), 10))
+  conference = samples.with_breaks(conference, [0, 3, 35][rng.below(3)])
+  lengths = [[65, 65, 65], [30, 30, 65], [15, 25, 40]][rng.below(3)]
+  for id in 0..12 {
+    first = rng.below(conference.slots.size)
+    last = min(first + rng.below(3), conference.slots.size - 1)
+    window = Span {
+      start: conference.slots[first].start + [0, 0, 20][rng.below(3)],
+      end: conference.slots[last].end - [0, 0, 20][rng.below(3)],
+    }
+
+    conference.speakers.push(Speaker { name: "", windows: [window] })
+    shared = Set.of(List.filled_by(rng.below(3), _ => Size(rng.below(3)))).keys()
+    drawn = talk(lengths[rng.below(3)], shared + [4 + id])
+    conference.talks.push(Talk { ..drawn, is_plenary: rng.below(15) == 0 })
+    for _ in 0..rng.below(8) { conference.wishlists.push([id]) }
+  }
+
+  conference
+}
+
+test "no talk is left out if giving up a less wanted one, and moving one more, would make space" (
+  sketch: Sketch,
+  seed: u32,
+) {
+  conference = each(sketch.conference(), crowded_conference(seed))
+  program = plan(conference, search.Settings { rounds: each(1, 30), seed })
+  expect_no_better_choice(conference, program.timetable)
+}
