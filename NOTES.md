@@ -24,12 +24,14 @@ SPEC.md and the tickets leave these open. Each has the answer that the program u
 15. No other room has a talk in a plenary's slot.
 16. Where no talk is a plenary, the column `plenary` changes no answer.
 17. A filled cell after the first named column is never ignored for lack of a heading.
+18. Without `--keep`, and at any effort above 0, no ordinary talk is left out if giving up one ordinary talk with fewer marks, and moving at most one other into that one's place, would make space for it.
 
 ## Other rules
 - People may change rooms between talks, so two talks clash only if their times overlap.
 - A room holds at most one session in a slot. It's open in every slot, unless another room has a plenary there.
 - A talk whose crowd is too big for its room is still placed, and the report says by how many seats the room is short. Nobody is assumed to go elsewhere.
 - Placing as many talks as possible comes first, so even a popular long talk may be left out for two short ones. Next, the talks that are left out should have the fewest marks. Themes, clashes and seats are then weighed against each other.
+- The talk that moves into a less wanted one's place, to make space for one that's left out, may be a plenary. It takes that talk's room and start, or else another turn in its session.
 - With `--keep`, four aims come before those, in this order: the fewest talks left out that had a place, the fewest new talks left out, the fewest talks moved, and the fewest whose date or start changes.
 - In each of the three aims that count talks left out, one plenary outweighs any number of ordinary talks. The aims keep their order, so an ordinary talk that had a place may move for a new plenary, but isn't dropped for it.
 - A place is a date, a start and a room. A talk whose length changes, or whose room is only spelled another way, hasn't moved. A room with a new name is another room.

@@ -29,7 +29,7 @@ The first run's report begins:
 
 It exits with 0 if every talk is placed, 1 if it printed a program with some unplaced, 2 for bad input and 3 if the output was lost or couldn't be saved. With 2 or 3, any old saved file is left whole.
 
-On four cores, 200 talks in 6 rooms take about 2 seconds, and 1,000 in 20 rooms about 30. Time also grows with the number of talks in a session: in slots that last all day, those 200 take about 13 seconds, or 100 if they're all five minutes long. Back-to-back slots can take three times as long if a few speakers give most of the talks. 4,500 talks with 50,000 attendees take about 75 seconds with `--effort 1`, and 120 MB, which grows with the square of the number of talks.
+On four cores, 200 talks in 6 rooms take about 2 seconds, and 1,000 in 20 rooms about 30. Time also grows with the number of talks in a session: in slots that last all day, those 200 take about 13 seconds, or 100 if they're all five minutes long. Back-to-back slots can take three times as long if a few speakers give most of the talks. If talks are left out and speakers' times are tight, it can take a quarter longer, or about twice as long with `--effort 1`. 4,500 talks with 50,000 attendees take about 75 seconds with `--effort 1`, and 120 MB, which grows with the square of the number of talks.
 
 ## The input
 The folder has five UTF-8 CSV files, as in [example/](example). Each starts with its column names, in any order, and other columns are ignored. A `;` separates the items of a list. Dates are written as `2027-03-04` and times as `14:30`.
@@ -140,4 +140,4 @@ Two speakers look alike if their names have the same last word. That's the last 
 - That people who face a choice are divided evenly.
 - How good the themes and the choice of clashes are.
 
-The search doesn't try every program, so a better one may exist. In a very tight grid, it may leave out a talk that could have fitted, even a plenary, and those that it leaves out may not be the ones with the fewest marks. More `--effort` or another `--seed` may help. Likewise, a revision may drop or move more talks than it had to.
+The search doesn't try every program, so a better one may exist. In a very tight grid, it may leave out a talk that could have fitted, even a plenary, and those that it leaves out may not be the ones with the fewest marks. But without `--keep`, and at any effort above 0, it never leaves out an ordinary talk if giving up one ordinary talk with fewer marks, and moving at most one other into that one's place, would make space for it. That's only tested. More `--effort` or another `--seed` may help. Likewise, a revision may drop or move more talks than it had to.

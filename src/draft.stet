@@ -580,6 +580,11 @@ fn Draft.next_place(self, session: SessionId, talk: TalkId, start: Int?) -> Plac
   Placement { slot, room, time }
 }
 
+// Says whether an unplaced talk could be given in the slot, if it had a room to itself.
+pub fn Draft.speakers_have_time(self, talk: TalkId, slot: SlotId) -> Bool {
+  @earliest_time(talk, slot, @conference.slots[slot].start) is not none
+}
+
 // Returns the first time in the slot at which all of the talk's speakers are there and free.
 fn Draft.earliest_time(self, id: TalkId, slot: SlotId, not_before: Int) -> Span? {
   proved require slot < @conference.slots.size and @conference.slots[slot].start <= not_before

@@ -4,6 +4,7 @@ import parallel
 import random { Rng }
 import ./conference { Conference, TalkId, all_ids }
 import ./draft { Draft, Lineup, SessionId }
+import ./exchanging
 import ./filling
 import ./mending
 import ./moves { Move, Mover }
@@ -66,6 +67,10 @@ fn attempt(conference: Conference, scorer: Scorer, rounds: Size, take rng: Rng) 
   if not search.talks.is_empty()
       and conference.talks.any(talk => talk.is_plenary or talk.past is :placed(_)) {
     mending.polish(edit search.draft, scorer, talks, rounds, edit search.rng)
+  }
+
+  if rounds > 0 and conference.talks.all(talk => talk.past is :new) {
+    search.exchange(scorer, rounds)
   }
 
   search.use_earlier_gaps(scorer)
@@ -147,7 +152,7 @@ fn Search.pack(edit self, rounds: Size) {
 }
 
 // Improves the themes, clashes and seats, and lets an unplaced talk replace a less wanted one.
-fn Search.arrange(edit self, scorer: Scorer, rounds: Size) {
+fn Search.arrange(edit self, scorer: Scorer, rounds: Size, first_round: Size = 0) {
   claim unsettles_nothing(@draft.conference, old @draft.timetable, @draft.timetable)
 
   conference = @draft.conference
@@ -156,10 +161,18 @@ fn Search.arrange(edit self, scorer: Scorer, rounds: Size) {
     priority(conference.talks[talk]) * more_than_any_marks + scorer.interest.marks[talk]
   })
 
-  for round in 0..rounds {
+  for round in first_round..rounds {
     temperature = F64(scorer.off_theme) / 2.0 * cooled(round, rounds)
     @run_round(worths, temperature, (draft, sessions) => scorer.cost(draft, sessions))
   }
+}
+
+// An exchange has no thought for themes or clashes, so the end of the arranging is repeated after
+// it.
+fn Search.exchange(edit self, scorer: Scorer, rounds: Size) {
+  if not exchanging.exchange_all(edit @draft, scorer.interest.marks, @talks) { return }
+  @arrange(scorer, rounds, first_round: rounds - rounds / 4)
+  _ = exchanging.exchange_all(edit @draft, scorer.interest.marks, @talks)
 }
 
 // Gives a talk the gap before one that has its old start, unless its later turn costs less.
