@@ -650,3 +650,20 @@ test "a talk with 90 marks isn't left out for one with none" with scenarios {
       == printed("least_wanted.txt", exit_code: 1)
   })
 }
+
+test "with --effort 0, a talk doesn't make way for a new one, whatever else is a plenary"
+    with scenarios {
+  (plenary, fixed) = each(("yes", ""), ("yes", "yes"), ("", ""))
+  with_folder(() => {
+    rows = Rows {
+      talk_columns: with_plenaries,
+      talks: "K,On K,,60,,{plenary}\nA,On A,,20,,\nN,On N,,30,,",
+      slots: "2027-03-04,09:00,10:00\n2027-03-04,10:30,11:30",
+      rooms: "Hall,100",
+      interests: "",
+    }
+
+    program = "id,date,start,room,fixed\nK,2027-03-04,09:00,Hall,{fixed}\nA,2027-03-04,10:50,Hall,"
+    expect rows.revise(program, "--effort 0") == printed("no_effort.txt", exit_code: 1)
+  })
+}
