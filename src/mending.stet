@@ -6,6 +6,7 @@ import ./draft { Draft, SessionId }
 import ./filling
 import ./old_places {
   has_no_new_talk, is_faithful, is_old_place, is_old_start, keeps_promises, moves_nothing,
+  unsettles_nothing,
 }
 import ./revising { LeftOut, Upheaval, left_out, upheaval }
 import ./scoring { Scorer }
@@ -69,6 +70,10 @@ fn price(draft: Draft) -> Price {
 pub fn choose_slots(edit draft: Draft, talks: [TalkId], rounds: Size, edit rng: Rng) {
   proved require keeps_promises(draft.conference, draft.timetable)
   claim keeps_promises(draft.conference, draft.timetable)
+  claim if rounds == 0 {
+    unsettles_nothing(draft.conference, old draft.timetable, draft.timetable)
+  }
+
   claim if is_faithful(draft.conference, old draft.timetable) {
     is_faithful(draft.conference, draft.timetable)
   }
@@ -165,6 +170,9 @@ fn strain(draft: Draft, talks: [TalkId], aim: Aim) -> F64 {
 pub fn polish(edit draft: Draft, scorer: Scorer, talks: [TalkId], rounds: Size, edit rng: Rng) {
   proved require is_faithful(draft.conference, draft.timetable)
   claim is_faithful(draft.conference, draft.timetable)
+  claim if rounds == 0 {
+    unsettles_nothing(draft.conference, old draft.timetable, draft.timetable)
+  }
 
   filling.fill_gaps(edit draft, talks)
   var trial = copy draft

@@ -30,6 +30,26 @@ pub spec fn unsettles_nothing(
   }
 }
 
+// Each talk that's in its old place in the first timetable is in the second too.
+pub spec fn keeps_places(
+  conference: Conference,
+  first: [Placement?],
+  second: [Placement?],
+) -> Bool {
+  every talk in 0..conference.talks.size {
+    if has_old_place(conference, first, talk) { has_old_place(conference, second, talk) }
+  }
+}
+
+// No talk is out of its old place if it could be there, beside the talks that are in theirs.
+pub spec fn keeps_all_that_could_stay(conference: Conference, timetable: [Placement?]) -> Bool {
+  every other: List<Placement?> {
+    if obeys_rules(conference, other) and keeps_places(conference, timetable, other) {
+      keeps_places(conference, other, timetable)
+    }
+  }
+}
+
 // Each fixed talk is exactly where it was promised.
 pub spec fn keeps_promises(conference: Conference, timetable: [Placement?]) -> Bool {
   every id, talk in conference.talks {

@@ -2,7 +2,7 @@
 import ./attendance { Attendance, is_fair_count }
 import ./conference { Conference, TalkId }
 import ./filling
-import ./old_places { keeps_promises, moves_nothing, needs_no_revision }
+import ./old_places { keeps_all_that_could_stay, keeps_promises, moves_nothing, needs_no_revision }
 import ./rooms { rooms_suit_crowds }
 import ./search
 import ./timetable { Placement, leaves_no_gap, obeys_rules }
@@ -22,6 +22,7 @@ pub fn plan(conference: Conference, settings: search.Settings) -> Program {
   claim rooms_suit_crowds(conference, result.timetable, result.attendance.crowds)
   claim keeps_promises(conference, result.timetable)
   claim if needs_no_revision(conference) { moves_nothing(conference, result.timetable) }
+  claim if settings.rounds == 0 { keeps_all_that_could_stay(conference, result.timetable) }
 
   proposal = search.best_timetable(conference, settings)
   expected = attendance.estimate(conference.wishlists, proposal)

@@ -1,5 +1,6 @@
 import random
 import ./conference { Past, Span, Speaker, Talk }
+import ./old_places { old_placement }
 import ./samples { Few, Revision, Sketch, plenary, talk, was_at }
 import ./timetable { is_valid, session_talks }
 
@@ -188,6 +189,25 @@ test "with no search, a plenary still keeps its old place before the talks besid
   talks = [talk(65, past: was_at(0, 0)), plenary(65, past: was_at(0, 1))]
   conference = samples.conference(talks, 1, [10, 10])
   expect unplaced(plan(conference, search.Settings { rounds: 0, seed: 1 })) == [0]
+}
+
+test "with no search, a talk leaves its old place only for another's old place" (
+  revision: Revision,
+) {
+  conference = revision.conference()
+  timetable = plan(conference, search.Settings { rounds: 0, seed: 1 }).timetable
+  old_places = List.filled_by(timetable.size, id => old_placement(conference, id))
+  stayed = List.filled_by(timetable.size, id => if timetable[id] == old_places[id] {
+    timetable[id]
+  } else {
+    none
+  })
+
+  for id, entry in old_places {
+    var trial = copy stayed
+    trial[id] = entry
+    expect trial == stayed or not is_valid(conference, trial)
+  }
 }
 
 test "a lone plenary is left out of a fresh program only if no slot suits it" (sketch: Sketch) {

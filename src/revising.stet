@@ -2,8 +2,8 @@
 import ./conference { Conference, Talk, TalkId }
 import ./draft { Draft }
 import ./old_places {
-  has_no_new_talk, has_old_place, is_old_place, is_old_start, keeps_promises, moves_nothing,
-  needs_no_revision, old_placement,
+  has_no_new_talk, has_old_place, is_old_place, is_old_start, keeps_all_that_could_stay,
+  keeps_places, keeps_promises, moves_nothing, needs_no_revision, old_placement,
 }
 import ./timetable { Placement, is_gap_for, obeys_rules }
 
@@ -85,6 +85,7 @@ pub fn first_draft(conference: Conference) -> Draft {
   claim identical(result.conference, conference)
   claim keeps_promises(conference, result.timetable)
   claim if needs_no_revision(conference) { moves_nothing(conference, result.timetable) }
+  claim keeps_all_that_could_stay(conference, result.timetable)
 
   var draft = Draft(conference)
   for id, talk in conference.talks {
@@ -105,19 +106,48 @@ pub fn first_draft(conference: Conference) -> Draft {
   }
 
   for id in 0..conference.talks.size {
-    invariant if needs_no_revision(conference) { has_old_places(conference, draft.timetable, id) }
+    invariant has_all_that_could_stay(conference, draft.timetable, id)
 
+    invariant has_only_old_places(conference, draft.timetable)
+
+    spec before = draft.timetable
     if draft.timetable[id] is none { _ = put_back(edit draft, id) }
+    prove keeps_places(conference, before, draft.timetable)
+    prove every other: List<Placement?> {
+      if keeps_places(conference, draft.timetable, other) {
+        keeps_places(conference, before, other)
+      }
+    }
   }
 
   draft
 }
 
-// Of the first `count` talks, each that had a place still has it.
-spec fn has_old_places(conference: Conference, timetable: [Placement?], count: Int) -> Bool {
-  every id, talk in conference.talks {
-    if id < count and talk.past is :placed(_) { has_old_place(conference, timetable, id) }
+// Of the first `count` talks, each is in its old place if it could be.
+spec fn has_all_that_could_stay(
+  conference: Conference,
+  timetable: [Placement?],
+  count: Int,
+) -> Bool {
+  every other: List<Placement?> {
+    every talk in 0..count {
+      if shows_it_could_stay(conference, other, timetable, talk) {
+        has_old_place(conference, timetable, talk)
+      }
+    }
   }
+}
+
+// The other timetable is valid, and has the talk in its old place beside all that are in theirs.
+spec fn shows_it_could_stay(
+  conference: Conference,
+  other: [Placement?],
+  timetable: [Placement?],
+  talk: Int,
+) -> Bool {
+  obeys_rules(conference, other)
+    and keeps_places(conference, timetable, other)
+    and has_old_place(conference, other, talk)
 }
 
 spec fn has_only_old_places(conference: Conference, timetable: [Placement?]) -> Bool {
@@ -134,16 +164,16 @@ pub fn put_back(edit draft: Draft, talk: TalkId) -> Bool {
     draft.timetable[talk] is none
   }
 
-  claim if needs_no_revision(draft.conference)
-      and has_only_old_places(draft.conference, old draft.timetable) {
-    result == (draft.conference.talks[talk].past is :placed(_))
+  claim every same: List<Placement?> {
+    if shows_it_could_stay(draft.conference, same, old draft.timetable, talk)
+        and has_only_old_places(draft.conference, old draft.timetable) {
+      result
+    }
   }
 
   prove every same: List<Placement?> {
-    if obeys_rules(draft.conference, same)
-        and moves_nothing(draft.conference, same)
-        and has_only_old_places(draft.conference, draft.timetable)
-        and draft.conference.talks[talk].past is :placed(_) {
+    if shows_it_could_stay(draft.conference, same, draft.timetable, talk)
+        and has_only_old_places(draft.conference, draft.timetable) {
       same[talk] is some(wanted) and is_gap_for(draft.conference, draft.timetable, talk, wanted)
     }
   } by {
@@ -154,16 +184,16 @@ pub fn put_back(edit draft: Draft, talk: TalkId) -> Bool {
   draft.insert(talk, placed)
 }
 
-// If the old places are allowed together, then any few of them leave a gap for the next.
+// If some old places are allowed together, then any few of them leave a gap for the next.
 proof fn old_place_is_free(
   conference: Conference,
   same: [Placement?],
   timetable: [Placement?],
   talk: TalkId,
 ) {
-  require obeys_rules(conference, same), moves_nothing(conference, same)
+  require shows_it_could_stay(conference, same, timetable, talk)
   require obeys_rules(conference, timetable), has_only_old_places(conference, timetable)
-  require talk < timetable.size, timetable[talk] is none, conference.talks[talk].past is :placed(_)
+  require talk < timetable.size, timetable[talk] is none
   claim same[talk] is some(wanted) and is_gap_for(conference, timetable, talk, wanted)
 }
 

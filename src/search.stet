@@ -9,7 +9,8 @@ import ./filling
 import ./mending
 import ./moves { Move, Mover }
 import ./old_places {
-  is_faithful, is_in_old_place, is_old_start, keeps_promises, unsettles_nothing,
+  is_faithful, is_in_old_place, is_old_start, keeps_all_that_could_stay, keeps_promises,
+  unsettles_nothing,
 }
 import ./revising { priority, upheaval }
 import ./scoring { Scorer, Standing }
@@ -33,6 +34,7 @@ type Outcome { timetable: List<Placement?>, standing: Standing }
 pub fn best_timetable(conference: Conference, settings: Settings) -> List<Placement?> {
   claim obeys_rules(conference, result) and leaves_no_gap(conference, result)
   claim is_faithful(conference, result)
+  claim if settings.rounds == 0 { keeps_all_that_could_stay(conference, result) }
 
   scorer = Scorer(conference)
   outcomes = parallel.filled_by(attempts, index => {
@@ -46,11 +48,16 @@ pub fn best_timetable(conference: Conference, settings: Settings) -> List<Placem
 fn attempt(conference: Conference, scorer: Scorer, rounds: Size, take rng: Rng) -> Outcome {
   claim obeys_rules(conference, result.timetable) and leaves_no_gap(conference, result.timetable)
   claim is_faithful(conference, result.timetable)
+  claim if rounds == 0 { keeps_all_that_could_stay(conference, result.timetable) }
 
   talks = filling.placeable_talks(conference)
   var search = Search { draft: revising.first_draft(conference), mover: Mover(conference), rng }
 
+  spec first = search.draft.timetable
+
   for admitted in revising.intakes(conference, talks) {
+    invariant if rounds == 0 { unsettles_nothing(conference, first, search.draft.timetable) }
+
     filling.fill_gaps(edit search.draft, admitted)
     search.work_on(admitted)
     search.choose_slots(admitted, rounds)
@@ -85,6 +92,10 @@ fn attempt(conference: Conference, scorer: Scorer, rounds: Size, take rng: Rng) 
 fn Search.choose_slots(edit self, talks: [TalkId], rounds: Size) {
   proved require keeps_promises(@draft.conference, @draft.timetable)
   claim keeps_promises(@draft.conference, @draft.timetable)
+  claim if rounds == 0 {
+    unsettles_nothing(@draft.conference, old @draft.timetable, @draft.timetable)
+  }
+
   claim if is_faithful(@draft.conference, old @draft.timetable) {
     is_faithful(@draft.conference, @draft.timetable)
   }
@@ -98,6 +109,9 @@ fn Search.choose_slots(edit self, talks: [TalkId], rounds: Size) {
 fn Search.mend(edit self, talks: [TalkId], rounds: Size) {
   proved require is_faithful(@draft.conference, @draft.timetable)
   claim is_faithful(@draft.conference, @draft.timetable)
+  claim if rounds == 0 {
+    unsettles_nothing(@draft.conference, old @draft.timetable, @draft.timetable)
+  }
 
   // A talk that was unplaced takes only space that's left over.
   if talks.any(talk => @draft.conference.talks[talk].past is :unplaced) { return }
