@@ -3,8 +3,7 @@
 ## Open questions
 SPEC.md and the tickets leave these open. Each has the answer that the program uses today.
 
-- **What if a plenary and a talk in another room of its slot are both fixed?** The later row is refused, as any promise that can't be kept is. If only one is fixed, the other gives way, even if it's the plenary.
-- **Do a plenary's marks outweigh an ordinary talk's?** No. That aim counts marks and not talks, so among programs that leave out as many of each kind, every mark counts the same.
+- **With `--effort 0`, who stays if a placed talk becomes a plenary, beside talks that are in their old places?** They can't all stay, so rule 19 doesn't choose. The plenary stays, unless one of the others is fixed.
 
 ## Rules that must always hold
 1. No talk goes missing or appears twice: each is placed once, or listed as unplaced.
@@ -25,6 +24,7 @@ SPEC.md and the tickets leave these open. Each has the answer that the program u
 16. Where no talk is a plenary, the column `plenary` changes no answer.
 17. A filled cell after the first named column is never ignored for lack of a heading.
 18. Without `--keep`, and at any effort above 0, no ordinary talk is left out if giving up one ordinary talk with fewer marks, and moving at most one other into that one's place, would make space for it.
+19. With `--effort 0`, a talk that could stay in its old place never makes way for another, even a plenary.
 
 ## Other rules
 - People may change rooms between talks, so two talks clash only if their times overlap.
@@ -34,6 +34,8 @@ SPEC.md and the tickets leave these open. Each has the answer that the program u
 - The talk that moves into a less wanted one's place, to make space for one that's left out, may be a plenary. It takes that talk's room and start, or else another turn in its session.
 - With `--keep`, four aims come before those, in this order: the fewest talks left out that had a place, the fewest new talks left out, the fewest talks moved, and the fewest whose date or start changes.
 - In each of the three aims that count talks left out, one plenary outweighs any number of ordinary talks. The aims keep their order, so an ordinary talk that had a place may move for a new plenary, but isn't dropped for it.
+- Among programs that leave out as many talks of each kind, every mark counts the same, even a plenary's.
+- If a plenary and a talk in another room of its slot are both fixed, the later row is refused. If only one is fixed, the other gives way, even if it's the plenary.
 - A place is a date, a start and a room. A talk whose length changes, or whose room is only spelled another way, hasn't moved. A room with a new name is another room.
 - Talks are related if they list the same topic. "Web, Data" is one topic, and is unrelated to "Web".
 - A talk outside its session's main topic weighs as much as disappointing an average talk's audience, and one more session weighs half of that. A person who has to change rooms within a slot weighs a quarter of one who misses a talk or finds no seat.

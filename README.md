@@ -86,7 +86,7 @@ The report then has a section CHANGES before its summary:
     T3 dropped from Thu 2027-03-04 09:35, Hall.
     T4 withdrawn from Thu 2027-03-04 11:00, Studio.
 
-Withdrawals alone take under a second. Other revisions take about as long as planning afresh, or up to about five times as long if the grid is too tight for all the talks or its slots last all day. With `--effort 0`, a talk that could stay in its old place never makes way for another.
+Withdrawals alone take under a second. Other revisions take about as long as planning afresh, or up to about five times as long if the grid is too tight for all the talks or its slots last all day. With `--effort 0`, a talk that could stay in its old place never makes way for another, even a plenary. If two old places are no longer allowed together, one still has to go: a fixed talk stays first, then a plenary, then the earlier in talks.csv.
 
 ## Speakers to check
 A speaker is known only by name, so "Ann Lee" and "Dr. Ann Lee" are planned as two people. If two speakers look alike, and have talks that overlap or are less than a changeover apart, the report has a section SPEAKERS TO CHECK before its summary:
@@ -112,6 +112,7 @@ Two speakers look alike if their names have the same last word. That's the last 
 - No talk is left out while there's a gap that could hold it, with no other talk moved. A closed room has no gaps, and a gap holds a plenary only if the slot's other rooms are empty. Moving talks to make space, or to clear a slot for a plenary, is only tested.
 - A fixed talk has exactly the date, start and room that it was promised.
 - If no talk is new and the old places are all still allowed together, no talk moves or is dropped.
+- With `--effort 0`, a talk loses its old place only if that place is no longer allowed, on its own or beside the talks that are still in theirs. Which of two such talks stays is only tested.
 
 **Also proved:**
 - The list of clashes has every pair of overlapping talks that somebody marked both of, once each, and no other pair. Each has the number of people who marked both, and the worst come first. Cutting the list to `--clashes` is only tested.

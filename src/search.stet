@@ -115,7 +115,7 @@ fn Search.mend(edit self, talks: [TalkId], rounds: Size) {
 
   // A talk that was unplaced takes only space that's left over.
   if talks.any(talk => @draft.conference.talks[talk].past is :unplaced) { return }
-  if not mending.could_help(@draft) { return }
+  if rounds == 0 or not mending.could_help(@draft) { return }
   mending.make_space(edit @draft, talks, rounds, edit @rng)
   if talks.any(talk => @draft.timetable[talk] is none) { @repack(talks, rounds) }
   mending.move_less(edit @draft, talks, rounds, edit @rng)
