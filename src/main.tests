@@ -667,3 +667,23 @@ test "with --effort 0, a talk doesn't make way for a new one, whatever else is a
     expect rows.revise(program, "--effort 0") == printed("no_effort.txt", exit_code: 1)
   })
 }
+
+test "freed time goes to the most wanted of the waiting talks that fit it" with scenarios {
+  with_folder(() => {
+    rows = Rows {
+      talks: "A,On A,,25,\nU,On U,,25,\nV,On V,,25,\nW,On W,,60,",
+      rooms: "Hall,100",
+      interests: "p0,U;V;W\np1,V;W\np2,A;W\np3,B",
+    }
+
+    program = """
+      id,date,start,room,fixed
+      B,2027-03-04,09:00,Hall,
+      A,2027-03-04,09:35,Hall,
+      U,,,,
+      V,,,,
+      W,,,,
+      """
+    expect rows.revise(program) == printed("freed_time.txt", exit_code: 1)
+  })
+}

@@ -1,6 +1,7 @@
 #!/usr/bin/env python3
 """Revises a full grid of 1,000 talks while others are waiting, and checks the answers and the time."""
 import os
+import random
 import resource
 import subprocess
 
@@ -46,3 +47,30 @@ assert revise(others | {"U": (20, "", "", "")}, published) == (
     0,
     [f"U added at {freed}", f"T0 withdrawn from {freed}"],
 )
+
+# Any number of talks may be waiting, for any reason, and a few of them may all fit the freed time.
+for seed in range(12):
+    rng = random.Random(seed)
+    saved = dict(list(published.items())[: -2 * ROOMS])
+    talks = {code: (20, "Busy" * (saved[code][2] == "R0"), rng.randrange(30), "") for code in saved}
+
+    # The last slot has a plenary, or else a long talk in every room.
+    is_plenary = rng.random() < 0.5
+    for room in range(1 if is_plenary else ROOMS):
+        saved[f"K{room}"] = ("2027-03-05", "14:00", f"R{room}")
+        talks[f"K{room}"] = (45, "", "", "yes" * is_plenary)
+
+    # Busy speaks all day, and Away can only come to the last slot.
+    hopeless = [(45, "", 0, ""), (20, "Busy", 0, ""), (20, "", 0, "yes"), (20, "Away", 0, ""), (50, "", 0, "")]
+    kinds = rng.sample(hopeless, rng.randint(1, 5))
+    talks |= {f"W{n}": rng.choice(kinds) for n in range(rng.choice([1, 20, 250]))}
+    freed = rng.sample([c for c in saved if saved[c][1].endswith("25") and not talks[c][1]], rng.choice([0, 3, 400]))
+    hopefuls = {f"U{n}": (20, "", rng.randrange(30), "") for n in range(min(len(freed), rng.choice([0, 1, 3, 8])))}
+    talks = {code: talk for code, talk in (talks | hopefuls).items() if code not in freed}
+
+    marks = [";".join(rng.sample(list(talks), 6)) for _ in range(2000)]
+    away = [("Away", "2027-03-05", "14:00", "14:45")] * any(talk[1] == "Away" for talk in talks.values())
+    _, changes = revise(talks, saved, marks, away)
+    verbs = dict(line.split()[:2] for line in changes if line != "None.")
+    expected = dict.fromkeys(hopefuls, "added") | dict.fromkeys(freed, "withdrawn")
+    assert verbs == expected, (seed, verbs)
