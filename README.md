@@ -86,7 +86,9 @@ The report then has a section CHANGES before its summary:
     T3 dropped from Thu 2027-03-04 09:35, Hall.
     T4 withdrawn from Thu 2027-03-04 11:00, Studio.
 
-Withdrawals alone take under a second. Other revisions take about as long as planning afresh, or up to about five times as long if the grid is too tight for all the talks or its slots last all day. With `--effort 0`, a talk that could stay in its old place never makes way for another, even a plenary. If two old places are no longer allowed together, one still has to go: a fixed talk stays first, then a plenary, then the earlier in talks.csv.
+Withdrawals alone take under a second, even with unplaced talks waiting, unless several of those compete for the freed time. If they can't simply all be fitted in, choosing among them takes as long as any other revision. If they can, sharing out the gaps may take a few seconds once there are twenty of them, or ten in slots that last all day. So may looking for gaps for over a thousand.
+
+Other revisions take about as long as planning afresh, or up to about five times as long if the grid is too tight for all the talks or its slots last all day. With `--effort 0`, a talk that could stay in its old place never makes way for another, even a plenary. If two old places are no longer allowed together, one still has to go: a fixed talk stays first, then a plenary, then the earlier in talks.csv.
 
 ## Speakers to check
 A speaker is known only by name, so "Ann Lee" and "Dr. Ann Lee" are planned as two people. If two speakers look alike, and have talks that overlap or are less than a changeover apart, the report has a section SPEAKERS TO CHECK before its summary:
@@ -135,7 +137,7 @@ Two speakers look alike if their names have the same last word. That's the last 
 - Reading the files, which promises are refused, and the exit codes.
 - Printing the report, including that it shows each talk once, its closed rooms and its summary.
 - Saving, including under a kill, a power cut or a failing disk.
-- That a revision leaves out and moves as few talks as it can.
+- That a revision leaves out and moves as few talks as it can, that waiting talks make the best use of freed time, and how long withdrawals take.
 - That a plenary outweighs ordinary talks, and gets the slot that they can best spare.
 - That talks start as early as they can, and that a placed talk waits to make space for its speaker's earlier one.
 - That people who face a choice are divided evenly.

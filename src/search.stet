@@ -12,9 +12,10 @@ import ./old_places {
   is_faithful, is_in_old_place, is_old_start, keeps_all_that_could_stay, keeps_promises,
   unsettles_nothing,
 }
-import ./revising { priority, upheaval }
+import ./revising { Upheaval, priority, upheaval }
 import ./scoring { Scorer, Standing }
 import ./timetable { Placement, leaves_no_gap, obeys_rules }
+import ./waiting { Openings }
 
 // In each round, the search tries as many moves as there are talks.
 pub data Settings { rounds: Size, seed: Int }
@@ -25,6 +26,9 @@ const attempts = 4
 // These two were found by experiment. The first is in squared minutes, as the cost of a packing is.
 const packing_temperature = 200.0
 const final_temperature_fraction = 0.004
+
+// Waiting talks that have only a few gaps to choose from need only a few rounds.
+const rounds_per_opening = 500
 
 // `talks` are those that the search may move or place.
 type Search { draft: Draft, mover: Mover, talks: List<TalkId> = [], rng: Rng }
@@ -53,33 +57,7 @@ fn attempt(conference: Conference, scorer: Scorer, rounds: Size, take rng: Rng) 
   talks = filling.placeable_talks(conference)
   var search = Search { draft: revising.first_draft(conference), mover: Mover(conference), rng }
 
-  spec first = search.draft.timetable
-
-  for admitted in revising.intakes(conference, talks) {
-    invariant if rounds == 0 { unsettles_nothing(conference, first, search.draft.timetable) }
-
-    filling.fill_gaps(edit search.draft, admitted)
-    search.work_on(admitted)
-    search.choose_slots(admitted, rounds)
-    search.pack(rounds)
-
-    // Packing may have emptied enough sessions to clear a slot.
-    if not search.unplaced().is_empty() { search.choose_slots(admitted, rounds) }
-    search.mend(admitted, rounds)
-  }
-
-  search.arrange(scorer, rounds)
-
-  // No move takes a talk from its old place, or clears a slot for a plenary.
-  if not search.talks.is_empty()
-      and conference.talks.any(talk => talk.is_plenary or talk.past is :placed(_)) {
-    mending.polish(edit search.draft, scorer, talks, rounds, edit search.rng)
-  }
-
-  if rounds > 0 and conference.talks.all(talk => talk.past is :new) {
-    search.exchange(scorer, rounds)
-  }
-
+  if not search.seat_waiting_talks(scorer, talks, rounds) { search.run(scorer, talks, rounds) }
   search.use_earlier_gaps(scorer)
   filling.fill_gaps(edit search.draft, talks)
 
@@ -87,6 +65,70 @@ fn attempt(conference: Conference, scorer: Scorer, rounds: Size, take rng: Rng) 
   prove identical(search.draft.conference, conference)
   standing = scorer.standing(search.draft, all_ids(search.draft.sessions.size))
   Outcome { timetable: search.draft.timetable, standing }
+}
+
+// If nothing has to move, and the waiting talks that have a gap can all be placed, then only they
+// need any search. Otherwise this changes nothing, and returns false.
+fn Search.seat_waiting_talks(edit self, scorer: Scorer, talks: [TalkId], rounds: Size) -> Bool {
+  claim unsettles_nothing(@draft.conference, old @draft.timetable, @draft.timetable)
+
+  if upheaval(@draft.conference, @draft.timetable) != Upheaval {} { return false }
+  published = copy @draft.timetable
+  openings = Openings.find(edit @draft, talks)
+  filling.fill_gaps(edit @draft, openings.hopefuls)
+  if openings.hopefuls.any(talk => @draft.timetable[talk] is none) {
+    @draft.become(published)
+    return false
+  }
+
+  needed = min(rounds, rounds_per_opening * openings.widest_choice())
+  for round in 0..needed {
+    temperature = arranging_temperature(scorer, round, needed)
+    for talk in openings.hopefuls {
+      lineups = openings.propose(@draft, talk, edit @rng)
+      if not @overruns(lineups) {
+        _ = @try_change(lineups, 0, temperature, (draft, sessions) => scorer.cost(draft, sessions))
+      }
+    }
+  }
+
+  true
+}
+
+// The whole search, for a fresh program or any other revision.
+fn Search.run(edit self, scorer: Scorer, talks: [TalkId], rounds: Size) {
+  proved require is_faithful(@draft.conference, @draft.timetable)
+  claim is_faithful(@draft.conference, @draft.timetable)
+  claim if rounds == 0 {
+    unsettles_nothing(@draft.conference, old @draft.timetable, @draft.timetable)
+  }
+
+  for admitted in revising.intakes(@draft.conference, talks) {
+    invariant if rounds == 0 {
+      unsettles_nothing(@draft.conference, old @draft.timetable, @draft.timetable)
+    }
+
+    filling.fill_gaps(edit @draft, admitted)
+    @work_on(admitted)
+    @choose_slots(admitted, rounds)
+    @pack(rounds)
+
+    // Packing may have emptied enough sessions to clear a slot.
+    if not @unplaced().is_empty() { @choose_slots(admitted, rounds) }
+    @mend(admitted, rounds)
+  }
+
+  @arrange(scorer, rounds)
+
+  // No move takes a talk from its old place, or clears a slot for a plenary.
+  if not @talks.is_empty()
+      and @draft.conference.talks.any(talk => talk.is_plenary or talk.past is :placed(_)) {
+    mending.polish(edit @draft, scorer, talks, rounds, edit @rng)
+  }
+
+  if rounds > 0 and @draft.conference.talks.all(talk => talk.past is :new) {
+    @exchange(scorer, rounds)
+  }
 }
 
 fn Search.choose_slots(edit self, talks: [TalkId], rounds: Size) {
@@ -176,7 +218,7 @@ fn Search.arrange(edit self, scorer: Scorer, rounds: Size, first_round: Size = 0
   })
 
   for round in first_round..rounds {
-    temperature = F64(scorer.off_theme) / 2.0 * cooled(round, rounds)
+    temperature = arranging_temperature(scorer, round, rounds)
     @run_round(worths, temperature, (draft, sessions) => scorer.cost(draft, sessions))
   }
 }
@@ -217,6 +259,10 @@ fn Search.has_old_start(self, talk: TalkId) -> Bool {
   is_old_start(@draft.conference.talks[talk], @draft.timetable[talk])
 }
 
+fn arranging_temperature(scorer: Scorer, round: Int, rounds: Int) -> F64 {
+  F64(scorer.off_theme) / 2.0 * cooled(round, rounds)
+}
+
 fn cooled(round: Int, rounds: Int) -> F64 {
   final_temperature_fraction.pow(F64(round) / F64(rounds))
 }
@@ -235,8 +281,7 @@ fn Search.run_round(
     pool = if not unplaced.is_empty() and @rng.below(8) == 0 { unplaced[..] } else { @talks[..] }
     move = @mover.propose(@draft, pool[@rng.below(pool.size)], edit @rng)
     gain = worth_gained(move, worths)
-    overruns = move.lineups.any(lineup => @draft.spare_minutes(lineup.session, lineup.talks) < 0)
-    if gain < 0 or overruns { continue }
+    if gain < 0 or @overruns(move.lineups) { continue }
 
     if @try_change(move.lineups, gain, temperature, cost) { continue }
 
@@ -244,6 +289,10 @@ fn Search.run_round(
     lineups = @draft.with_waiting_sessions(move.lineups)
     if lineups.size > move.lineups.size { _ = @try_change(lineups, gain, temperature, cost) }
   }
+}
+
+fn Search.overruns(self, lineups: [Lineup]) -> Bool {
+  lineups.any(lineup => @draft.spare_minutes(lineup.session, lineup.talks) < 0)
 }
 
 // Makes the change, and takes it back if it costs too much. Returns false if it doesn't fit.
