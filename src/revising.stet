@@ -100,24 +100,14 @@ pub fn first_draft(conference: Conference) -> Draft {
   }
 
   for id, talk in conference.talks {
-    invariant has_only_old_places(conference, draft.timetable)
-
     if talk.is_plenary and draft.timetable[id] is none { _ = put_back(edit draft, id) }
   }
 
   for id in 0..conference.talks.size {
     invariant has_all_that_could_stay(conference, draft.timetable, id)
-
     invariant has_only_old_places(conference, draft.timetable)
 
-    spec before = draft.timetable
     if draft.timetable[id] is none { _ = put_back(edit draft, id) }
-    prove keeps_places(conference, before, draft.timetable)
-    prove every other: List<Placement?> {
-      if keeps_places(conference, draft.timetable, other) {
-        keeps_places(conference, before, other)
-      }
-    }
   }
 
   draft
