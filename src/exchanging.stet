@@ -25,8 +25,7 @@ pub fn exchange_all(edit draft: Draft, marks: [Size], talks: [TalkId]) -> Bool {
   }
 }
 
-// The time that a talk, its holder, would give up, and the slots that are within a changeover of
-// it.
+// What a talk would leave behind: its session, and the slots that are within a changeover of it.
 data Vacancy { holder: TalkId, session: SessionId, slots: List<SlotId> }
 
 // Looks for an exchange in which the holder makes way for a talk that's left out. The spare is the
@@ -36,8 +35,8 @@ fn make_way(edit draft: Draft, marks: [Size], ordinary: [TalkId], holder: TalkId
   held = draft.timetable[holder] else return false
   spares = ordinary.filter(spare => could_replace(draft, holder, spare))
   least = spares.first() else return false
-  wanted = ordinary.reversed()
-    .filter(talk => { draft.timetable[talk] is none and marks[talk] > marks[least] })
+  left_out = ordinary.filter(talk => draft.timetable[talk] is none)
+  wanted = left_out.filter(talk => marks[talk] > marks[least]).reversed()
 
   slots = all_ids(conference.slots.size).filter(slot => is_near(conference, slot, held.time))
   vacancy = Vacancy { holder, session: draft.session_at(held), slots }
@@ -46,7 +45,6 @@ fn make_way(edit draft: Draft, marks: [Size], ordinary: [TalkId], holder: TalkId
   before = copy draft.timetable
   for spare in spares {
     place = before[spare] else panic("a spare is placed")
-
     var hopefuls = takers.filter(talk => marks[talk] > marks[spare])
 
     // A talk may have both of them in its way.
@@ -61,6 +59,8 @@ fn make_way(edit draft: Draft, marks: [Size], ordinary: [TalkId], holder: TalkId
     }
 
     if hopefuls.is_empty() { continue }
+
+    // Taking the spare's own start shifts no other talk, so it may work where shifting doesn't.
     for is_exact in [true, false] {
       draft.remove(spare)
       draft.remove(holder)
