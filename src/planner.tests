@@ -191,6 +191,15 @@ test "with no search, a plenary still keeps its old place before the talks besid
   expect unplaced(plan(conference, search.Settings { rounds: 0, seed: 1 })) == [0]
 }
 
+test "with no search, of two talks that had one place the earlier stays, unless the other is fixed" {
+  is_fixed = each(false, true)
+  talks = [plenary(65, past: was_at(0, 0)), talk(65, past: was_at(0, 0, is_fixed))]
+  var conference = samples.conference(talks, 1, [10])
+  conference.talks[0].is_plenary = each(false, true)
+  conference.wishlists = [[1]]
+  expect unplaced(plan(conference, search.Settings { rounds: 0, seed: 1 })) == [Int(not is_fixed)]
+}
+
 test "with no search, a talk leaves its old place only for another's old place" (
   revision: Revision,
 ) {
