@@ -56,6 +56,9 @@ That holds within each of a revision's aims too, and they keep their order:
 - If a placed talk becomes a plenary, it or the talks beside it move. If they can't, they're dropped before it is, unless they're fixed.
 - A session with a talk in its old place still keeps its room, so a plenary may be given in a small one. The report says if it's short of seats.
 - A fixed plenary and a fixed talk in another room of its slot are refused.
+- A plenary that was saved as unplaced has no talks moved for it. Delete its row from the saved file, and it counts as new.
+
+A short plenary closes the other rooms for all of a long slot, so give it a short slot of its own.
 
 With a few plenaries, planning takes about twice as long. It can take up to about eight times as long if the grid is too tight for all the talks, or many of them are plenaries.
 
@@ -64,6 +67,8 @@ With a few plenaries, planning takes about twice as long. It can take up to abou
     tmp/program-grid example --keep program.csv --save program.csv
 
 The saved file has the columns `id,date,start,end,room,fixed,session,title,speakers,expected`. Placed talks come first, as in SESSIONS, then unplaced ones, and then the ids of withdrawn ones.
+
+`--save` replaces the file whole and keeps no copy. Without `--keep`, the file's places and promises are lost. Columns that you added to it are lost either way.
 
 `--keep` reads only `id,date,start,room`, and `fixed` if it's there. Lengths come from talks.csv.
 
@@ -101,7 +106,10 @@ Two speakers look alike if their names have the same last word. That's the last 
 - It flags unrelated people who have one surname.
 - It misses "Ann Lee PhD" beside "Ann Lee".
 - "Ann Lee (Bo/Cy)" goes unnoticed beside "Bo", since a note with no space in it is one word. The two may be set against each other, with no warning.
+- It misses "Wang Wei" beside "Wei Wang".
 - It doesn't carry one spelling's availability over to another, so "Dr. Ann Lee" may be booked, with no warning, when "Ann Lee" can't come.
+
+"TBA" is one speaker like any other, whose talks can't run at the same time, so leave that cell empty instead.
 
 ## What's proved, checked and tested
 **Proved** of the program that's planned or revised, for any conference, effort and seed:
