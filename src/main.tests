@@ -687,3 +687,146 @@ test "freed time goes to the most wanted of the waiting talks that fit it" with 
     expect rows.revise(program) == printed("freed_time.txt", exit_code: 1)
   })
 }
+
+test "the worst clash is listed and the rest are counted, and small rooms lack seats"
+    with scenarios {
+  pairs = ["A;B", "A;B", "A;B", "A;B", "A;B", "A;B", "A;C", "A;C", "A;C", "A;C", "B;C", "B;C"]
+  with_folder(() => {
+    rows = Rows {
+      talks: "A,On A,Ann Lee,60,Data\nB,On B,Bo Chen,60,Web\nC,On C,Cy Roe,60,Ops",
+      rooms: "Hall,10\nStudio,3\nAnnex,2",
+      interests: List.filled_by(pairs.size, person => "p{person},{pairs[person]}").join("\n"),
+    }
+
+    expect rows.run("--clashes 1") == printed("worst_clash.txt")
+  })
+}
+
+test "a speaker's times are joined, and a talk needs all of its speakers at once" with scenarios {
+  with_folder(() => {
+    rows = Rows {
+      talks: "A,On A,Ann Lee,60,Data\nB,On B,Bo Chen; Cy Roe,30,Web\nC,On C,Cy Roe,60,Ops",
+      slots: "2027-03-04,09:00,10:00\n2027-03-05,09:00,10:00",
+      rooms: "Hall,10",
+      interests: "p0,A;B\np1,B;C",
+      availability: """
+        Ann Lee,2027-03-04,09:30,10:00
+        Ann Lee,2027-03-04,09:00,09:30
+        Bo Chen,2027-03-04,09:00,12:00
+        Cy Roe,2027-03-05,,
+        """,
+    }
+
+    expect rows.run() == printed("speakers_times.txt", exit_code: 1)
+  })
+}
+
+test "each file may have its own separator, order of columns and spellings" with scenarios {
+  with_folder(() => {
+    write_file(
+      "in/talks.csv",
+      """
+        ID,Title,Speakers,Minutes,Topics,Notes
+        A,On A,Ann Lee,60,Data,"needs a mic, please"
+        B,On B,Bo Chen,30,DATA,
+        """,
+    )
+    write_file("in/rooms.csv", "\u{feff}Seats;Floor;Room\r\n10;2; Main  Hall \r\n;;\r\n")
+    write_file(
+      "in/slots.csv",
+      "\nend|start|date\n11:30:00|11:00:00|2027-03-04\n10:00|9:00|2027-03-04\n",
+    )
+    write_file("in/interests.csv", "talks\tattendee\na; A\tPat\nb\tPAT\nB\tSam\n")
+    write_file("in/availability.csv", "speaker,date,start,end\n")
+    expect run_command("in") == printed("odd_files.txt")
+  })
+}
+
+test "a program that can't be saved is still printed, and leaves no file" with scenarios {
+  with_folder(() => {
+    rows = Rows { talks: "A,On A,Ann Lee,60,Data", rooms: "Hall,10", interests: "p0,A" }
+    result = rows.run("--save missing/program.csv")
+    expect result
+      == CommandResult { ..printed("not_saved.txt", exit_code: 3), stderr: result.stderr }
+    expect result.stderr.contains("wasn't saved") and read_file("missing/program.csv") is none
+  })
+}
+
+test "waiting talks that all fit the freed time go where they suit the themes" with scenarios {
+  with_folder(() => {
+    rows = Rows {
+      talks: "A,On A,,30,Data\nC,On C,,30,Web\nU,On U,,30,Web\nV,On V,,30,Data",
+      slots: "2027-03-04,09:00,10:05\n2027-03-04,11:00,12:05",
+      rooms: "Hall,10",
+      interests: "p0,A;B;V\np1,C;U",
+    }
+
+    program = """
+      id,date,start,room,fixed
+      A,2027-03-04,09:00,Hall,
+      B,2027-03-04,09:35,Hall,
+      C,2027-03-04,11:00,Hall,
+      D,2027-03-04,11:35,Hall,
+      U,,,,
+      V,,,,
+      """
+    expect rows.revise(program) == printed("all_waiting_fit.txt")
+  })
+}
+
+test "no talk moves for a plenary that was unplaced, until its saved row is deleted"
+    with scenarios {
+  with_folder(() => {
+    rows = Rows {
+      talk_columns: with_plenaries,
+      talks: "A,On A,,60,,\nB,On B,,60,,\nK,On K,,60,,yes",
+      slots: "2027-03-04,09:00,10:00\n2027-03-04,11:00,12:00",
+      interests: "p0,A;K\np1,B;K",
+    }
+
+    program = "id,date,start,room,fixed\nA,2027-03-04,09:00,Hall,\nB,2027-03-04,11:00,Hall,\n"
+    expect rows.revise("{program}K,,,,\n") == printed("plenary_still_waiting.txt", exit_code: 1)
+    expect rows.revise(program).exit_code == 0
+  })
+}
+
+test "with --effort 0, a talk that has become a plenary stays, and those beside it move"
+    with scenarios {
+  with_folder(() => {
+    rows = Rows {
+      talk_columns: with_plenaries,
+      talks: "A,On A,,60,,\nB,On B,,60,,\nK,On K,,60,,yes",
+      slots: "2027-03-04,09:00,10:00\n2027-03-04,11:00,12:00",
+      rooms: "Hall,10\nStudio,4\nAnnex,2",
+      interests: "p0,A;K\np1,A\np2,B;K",
+    }
+
+    program = """
+      id,date,start,room,fixed
+      A,2027-03-04,09:00,Hall,
+      B,2027-03-04,09:00,Studio,
+      K,2027-03-04,09:00,Annex,
+      """
+    expect rows.revise(program, "--effort 0") == printed("plenary_stays.txt")
+  })
+}
+
+test "a fixed talk in another room of a fixed plenary's slot is refused" with scenarios {
+  with_folder(() => {
+    rows = Rows {
+      talk_columns: with_plenaries,
+      talks: "A,On A,,20,,\nK,On K,,20,,yes",
+      interests: "",
+    }
+
+    program = """
+      id,date,start,room,fixed
+      K,2027-03-04,09:00,Hall,yes
+      A,2027-03-04,09:35,Studio,yes
+      """
+    expect rows.revise(program) == refusal(
+      `old.csv, line 3: "A" is fixed, but "K" on line 2 is in another room of its slot, `
+        + "and one of them is a plenary"
+    )
+  })
+}
