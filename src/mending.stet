@@ -1,6 +1,7 @@
 // Looks for the revision with the least upheaval, by simulated annealing over shakes. A fresh
 // program needs shakes too, to find the best slots for its plenaries.
 import random { Rng }
+import ./annealing { Cooling }
 import ./conference { TalkId, all_ids }
 import ./draft { Draft, SessionId }
 import ./filling
@@ -20,7 +21,6 @@ table Aim      | left_out: F64 | squared_spare_minute: F64 | first_temperature: 
 }
 
 const retimed = 0.3
-const final_temperature_fraction = 0.05
 
 // Says whether taking talks from their old places could make the draft any better.
 pub fn could_help(draft: Draft) -> Bool {
@@ -126,14 +126,14 @@ fn anneal(edit draft: Draft, talks: [TalkId], aim: Aim, rounds: Size, edit rng: 
       least = trial_upheaval
     }
 
-    temperature = aim.first_temperature * final_temperature_fraction.pow(F64(step) / F64(steps))
+    temperature = Cooling.over_shakes.temperature(aim.first_temperature, step, steps)
     trial_strain = strain(trial, talks, aim)
 
     // A relocation may spare a whole slot's talks, which mustn't make up for leaving one out.
     is_accepted = if can_relocate and losses != least_losses {
       losses < least_losses
     } else {
-      trial_strain - accepted_strain <= -temperature * (1.0 - rng.float()).ln()
+      annealing.accepts(trial_strain - accepted_strain, temperature, edit rng)
     }
 
     if is_accepted {

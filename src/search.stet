@@ -2,6 +2,7 @@
 // willing to keep one that makes things worse.
 import parallel
 import random { Rng }
+import ./annealing { Cooling }
 import ./conference { Conference, TalkId, all_ids }
 import ./draft { Draft, Lineup, SessionId }
 import ./exchanging
@@ -23,9 +24,8 @@ pub data Settings { rounds: Size, seed: Int }
 // This is fixed, and not the number of cores, so that every machine prints the same program.
 const attempts = 4
 
-// These two were found by experiment. The first is in squared minutes, as the cost of a packing is.
+// This was found by experiment. It's in squared minutes, as the cost of a packing is.
 const packing_temperature = 200.0
-const final_temperature_fraction = 0.004
 
 // Waiting talks that have only a few gaps to choose from need only a few rounds.
 const rounds_per_opening = 500
@@ -200,7 +200,7 @@ fn Search.pack(edit self, rounds: Size) {
   worths = @draft.conference.talks.map(talk => priority(talk))
   for round in 0..rounds {
     if @unplaced().is_empty() { return }
-    temperature = packing_temperature * cooled(round, rounds)
+    temperature = Cooling.over_moves.temperature(packing_temperature, round, rounds)
     @run_round(worths, temperature, (draft, sessions) => {
       -sessions.sum(session => draft.free_minutes(session).pow(2))
     })
@@ -260,11 +260,7 @@ fn Search.has_old_start(self, talk: TalkId) -> Bool {
 }
 
 fn arranging_temperature(scorer: Scorer, round: Int, rounds: Int) -> F64 {
-  F64(scorer.off_theme) / 2.0 * cooled(round, rounds)
-}
-
-fn cooled(round: Int, rounds: Int) -> F64 {
-  final_temperature_fraction.pow(F64(round) / F64(rounds))
+  Cooling.over_moves.temperature(F64(scorer.off_theme) / 2.0, round, rounds)
 }
 
 // The worth of the placed talks comes first, and `cost` only judges the moves that leave it as is.
@@ -308,8 +304,8 @@ fn Search.try_change(
   sessions = lineups.map(lineup => lineup.session)
   before = cost(@draft, sessions)
   undo = @draft.change(lineups) else return false
-  tolerance = -temperature * (1.0 - @rng.float()).ln()
-  if gain == 0 and F64(cost(@draft, sessions) - before) > tolerance { @draft.restore(undo) }
+  is_accepted = annealing.accepts(F64(cost(@draft, sessions) - before), temperature, edit @rng)
+  if gain == 0 and not is_accepted { @draft.restore(undo) }
   true
 }
 
