@@ -136,11 +136,20 @@ pub fn Draft.spare_minutes(self, session: SessionId, talks: [TalkId]) -> Int {
   slot.end - slot.start - changeovers - talks.sum(talk => @conference.talks[talk].minutes)
 }
 
+// Says whether any of the lineups is too long for its slot, which is quicker than trying them.
+pub fn Draft.would_overrun(self, lineups: [Lineup]) -> Bool {
+  lineups.any(lineup => @spare_minutes(lineup.session, lineup.talks) < 0)
+}
+
 // Returns the minutes that the session has left for more talks. A closed room has none.
 pub fn Draft.free_minutes(self, session: SessionId) -> Int {
   talks = @sessions[session]
   if talks.is_empty() and @has_plenary(@slot_of(session)) { return 0 }
   @spare_minutes(session, talks)
+}
+
+pub fn Draft.has_placed_all(self, talks: [TalkId]) -> Bool {
+  talks.all(talk => @timetable[talk] is not none)
 }
 
 pub fn Draft.has_plenary(self, slot: SlotId) -> Bool {

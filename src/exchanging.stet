@@ -15,7 +15,7 @@ pub fn exchange_all(edit draft: Draft, marks: [Size], talks: [TalkId]) -> Bool {
   loop {
     filling.fill_gaps(edit draft, talks)
     count_before = count
-    if ordinary.any(talk => draft.timetable[talk] is none) {
+    if not draft.has_placed_all(ordinary) {
       for holder in talks {
         if make_way(edit draft, marks, ordinary, holder) { count += 1 }
       }

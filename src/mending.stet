@@ -117,7 +117,7 @@ fn anneal(edit draft: Draft, talks: [TalkId], aim: Aim, rounds: Size, edit rng: 
   steps = shake_count(talks, rounds)
   can_relocate = has_movable_plenary(draft, talks)
   for step in 0..steps {
-    if aim is :making_space and talks.all(talk => draft.timetable[talk] is not none) { return }
+    if aim is :making_space and draft.has_placed_all(talks) { return }
     shake_or_relocate(edit trial, talks, can_relocate, edit rng)
     trial_upheaval = upheaval(trial.conference, trial.timetable)
     (losses, least_losses) = (trial_upheaval.losses(), least.losses())
