@@ -1,7 +1,6 @@
 // Looks for a good timetable, by taking a draft through the steps that other modules provide.
 import parallel
 import random { Rng }
-import ./annealing
 import ./arranging
 import ./conference { Conference, TalkId, all_ids }
 import ./draft { Draft }
@@ -9,19 +8,16 @@ import ./exchanging
 import ./filling
 import ./mending
 import ./old_places { is_faithful, keeps_all_that_could_stay, keeps_promises, unsettles_nothing }
-import ./revising { Upheaval, upheaval }
+import ./revising { upheaval }
 import ./scoring { Scorer, Standing }
 import ./timetable { Placement, leaves_no_gap, obeys_rules }
-import ./waiting { Openings }
+import ./waiting
 
 // In each round, the search tries as many moves as there are talks.
 pub data Settings { rounds: Size, seed: Int }
 
 // This is fixed, and not the number of cores, so that every machine prints the same program.
 const attempts = 4
-
-// Waiting talks that have only a few gaps to choose from need only a few rounds.
-const rounds_per_opening = 500
 
 // `movable` are the talks that moves are tried for.
 type Search { draft: Draft, movable: List<TalkId> = [], rng: Rng }
@@ -50,7 +46,10 @@ fn attempt(conference: Conference, scorer: Scorer, rounds: Size, take rng: Rng) 
   talks = filling.placeable_talks(conference)
   var search = Search { draft: revising.first_draft(conference), rng }
 
-  if not search.seat_waiting_talks(scorer, talks, rounds) { search.run(scorer, talks, rounds) }
+  if not waiting.try_to_seat_all(edit search.draft, scorer, talks, rounds, edit search.rng) {
+    search.run(scorer, talks, rounds)
+  }
+
   arranging.use_earlier_gaps(edit search.draft, scorer)
   filling.fill_gaps(edit search.draft, talks)
 
@@ -58,38 +57,6 @@ fn attempt(conference: Conference, scorer: Scorer, rounds: Size, take rng: Rng) 
   prove identical(search.draft.conference, conference)
   standing = scorer.standing(search.draft, all_ids(search.draft.sessions.size))
   Outcome { timetable: search.draft.timetable, standing }
-}
-
-// If nothing has to move, and the waiting talks that have a gap can all be placed, then only they
-// need any search. Otherwise this changes nothing, and returns false.
-fn Search.seat_waiting_talks(edit self, scorer: Scorer, talks: [TalkId], rounds: Size) -> Bool {
-  claim unsettles_nothing(@draft.conference, old @draft.timetable, @draft.timetable)
-
-  if upheaval(@draft.conference, @draft.timetable) != Upheaval {} { return false }
-  published = copy @draft.timetable
-  openings = Openings.find(edit @draft, talks)
-  filling.fill_gaps(edit @draft, openings.hopefuls)
-  if not @draft.has_placed_all(openings.hopefuls) {
-    @draft.become(published)
-    return false
-  }
-
-  needed = min(rounds, rounds_per_opening * openings.widest_choice())
-  for round in 0..needed {
-    temperature = arranging.scoring_temperature(scorer, round, needed)
-    for talk in openings.hopefuls {
-      lineups = openings.propose(@draft, talk, edit @rng)
-      if @draft.would_overrun(lineups) { continue }
-      _ = arranging.try_change(
-        edit @draft,
-        lineups,
-        cost: (trial, sessions) => scorer.cost(trial, sessions),
-        is_acceptable: rise => annealing.accepts(F64(rise), temperature, edit @rng),
-      )
-    }
-  }
-
-  true
 }
 
 // The whole search, for a fresh program or any other revision.

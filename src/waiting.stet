@@ -1,19 +1,66 @@
 // A revision in which every old place is kept and no talk is new. All that's left to decide is
 // which of the waiting talks go in which gaps.
 import random { Rng }
+import ./annealing
+import ./arranging
 import ./conference { TalkId }
 import ./draft { Draft, Lineup, SessionId }
+import ./filling
+import ./old_places { unsettles_nothing }
+import ./revising { Upheaval, upheaval }
+import ./scoring { Scorer }
+
+// Waiting talks that have only a few gaps to choose from need only a few rounds.
+const rounds_per_opening = 500
+
+// If nothing has to move, and the waiting talks that have a gap can all be placed, then only they
+// need any search. Otherwise this changes nothing, and returns false.
+pub fn try_to_seat_all(
+  edit draft: Draft,
+  scorer: Scorer,
+  talks: [TalkId],
+  rounds: Size,
+  edit rng: Rng,
+) -> Bool {
+  claim unsettles_nothing(draft.conference, old draft.timetable, draft.timetable)
+
+  if upheaval(draft.conference, draft.timetable) != Upheaval {} { return false }
+  published = copy draft.timetable
+  openings = Openings.find(edit draft, talks)
+  filling.fill_gaps(edit draft, openings.hopefuls)
+  if not draft.has_placed_all(openings.hopefuls) {
+    draft.become(published)
+    return false
+  }
+
+  needed = min(rounds, rounds_per_opening * openings.widest_choice())
+  for round in 0..needed {
+    temperature = arranging.scoring_temperature(scorer, round, needed)
+    for talk in openings.hopefuls {
+      lineups = openings.propose(draft, talk, edit rng)
+      if draft.would_overrun(lineups) { continue }
+      _ = arranging.try_change(
+        edit draft,
+        lineups,
+        cost: (trial, sessions) => scorer.cost(trial, sessions),
+        is_acceptable: rise => annealing.accepts(F64(rise), temperature, edit rng),
+      )
+    }
+  }
+
+  true
+}
 
 // A gap for a talk, which comes after this many of the session's published talks.
 data Opening { session: SessionId, position: Size }
 
-pub type Openings {
-  pub readonly hopefuls: List<TalkId>,  // the waiting talks that have any
+type Openings {
+  hopefuls: List<TalkId>,  // the waiting talks that have any
   by_talk: List<List<Opening>>,
 }
 
 // The draft has only the published talks, and is left as it was.
-pub fn Openings.find(edit draft: Draft, talks: [TalkId]) -> Openings {
+fn Openings.find(edit draft: Draft, talks: [TalkId]) -> Openings {
   claim draft.timetable == old draft.timetable
 
   var by_talk = List.filled(draft.timetable.size, List<Opening>())
@@ -52,14 +99,14 @@ fn openings_for(edit draft: Draft, talk: TalkId) -> List<Opening> {
 }
 
 // The largest number of gaps that any talk has to choose from.
-pub fn Openings.widest_choice(self) -> Int { @by_talk.map(openings => openings.size).max() else 0 }
+fn Openings.widest_choice(self) -> Int { @by_talk.map(openings => openings.size).max() else 0 }
 
 // A move stops unseating other talks once it has this many.
 const most_talks_in_a_move = 4
 
 // Sends a hopeful to one of its openings. Those that have been put in that session may be sent on
 // in turn, often to the session that the first one left. Every hopeful has to be placed.
-pub fn Openings.propose(self, draft: Draft, first: TalkId, edit rng: Rng) -> List<Lineup> {
+fn Openings.propose(self, draft: Draft, first: TalkId, edit rng: Rng) -> List<Lineup> {
   var lineups = List<Lineup>(), moving: List<TalkId> = [first]
 
   // One in another session may be in the way too, if it has the same speaker or is a plenary.
