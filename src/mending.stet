@@ -1,17 +1,11 @@
-// Looks for the revision with the least upheaval, by simulated annealing over shakes. A fresh
-// program needs shakes too, to find the best slots for its plenaries.
+// Looks for the revision with the least upheaval, by simulated annealing over shakes.
 import random { Rng }
 import ./annealing { Cooling }
-import ./conference { TalkId, all_ids }
-import ./draft { Draft, SessionId }
-import ./filling
-import ./old_places {
-  has_no_new_talk, is_faithful, is_old_place, is_old_start, keeps_promises, moves_nothing,
-  unsettles_nothing,
-}
-import ./revising { LeftOut, Upheaval, left_out, upheaval }
-import ./scoring { Scorer }
-import ./shaking { movable_plenaries, relocate, shake, slot_load }
+import ./conference { TalkId }
+import ./draft { Draft }
+import ./old_places { has_no_new_talk, is_old_place, is_old_start, keeps_promises, moves_nothing }
+import ./revising { Upheaval, upheaval }
+import ./shaking { has_movable_plenary, shake_count, shake_or_relocate }
 
 // What the search minds, in units of one moved talk. The numbers were found by experiment. Space is
 // made by gathering the odd minutes of many sessions into a few, which raises their squares' sum.
@@ -30,65 +24,6 @@ pub fn could_help(draft: Draft) -> Bool {
 
   draft.conference.talks.any(talk => talk.past is :placed(place) and not place.is_fixed)
     and upheaval(draft.conference, draft.timetable) != Upheaval {}
-}
-
-// A shake takes as long as many moves do.
-fn shake_count(talks: [TalkId], rounds: Size) -> Int { rounds * (2 + talks.size / 20) }
-
-// A relocation takes as long as many shakes, so it's that much rarer.
-fn shake_or_relocate(edit draft: Draft, talks: [TalkId], can_relocate: Bool, edit rng: Rng) {
-  proved require keeps_promises(draft.conference, draft.timetable)
-  claim keeps_promises(draft.conference, draft.timetable)
-
-  if can_relocate and rng.below(slot_load(draft.conference)) == 0 {
-    relocate(edit draft, talks, edit rng)
-  } else {
-    shake(edit draft, talks, edit rng)
-  }
-}
-
-pub fn has_movable_plenary(draft: Draft, talks: [TalkId]) -> Bool {
-  not movable_plenaries(draft.conference, talks).is_empty()
-}
-
-// What a choice of slots for the plenaries costs. Less is better.
-data Price { upheaval: Upheaval, left_out: LeftOut, closed_minutes: Int }
-
-Price is Ordered
-
-fn price(draft: Draft) -> Price {
-  slots = draft.conference.slots
-  closed = all_ids(slots.size).filter(slot => draft.has_plenary(slot))
-  Price {
-    upheaval: upheaval(draft.conference, draft.timetable),
-    left_out: left_out(draft.conference, draft.timetable),
-    closed_minutes: closed.sum(slot => slots[slot].end - slots[slot].start),
-  }
-}
-
-// Gives the plenaries the slots that the other talks can best do without.
-pub fn choose_slots(edit draft: Draft, talks: [TalkId], rounds: Size, edit rng: Rng) {
-  proved require keeps_promises(draft.conference, draft.timetable)
-  claim keeps_promises(draft.conference, draft.timetable)
-  claim if rounds == 0 {
-    unsettles_nothing(draft.conference, old draft.timetable, draft.timetable)
-  }
-
-  claim if is_faithful(draft.conference, old draft.timetable) {
-    is_faithful(draft.conference, draft.timetable)
-  }
-
-  var trial = copy draft
-  for _ in 0..shake_count(talks, rounds) / slot_load(draft.conference) {
-    relocate(edit trial, talks, edit rng)
-    if price(trial) <= price(draft) {
-      draft.become(trial.timetable)
-    } else {
-      trial.become(draft.timetable)
-    }
-  }
-
-  filling.fill_gaps(edit draft, talks)
 }
 
 // Moves other talks, if that makes space for those of these that are left out.
@@ -163,50 +98,4 @@ fn strain(draft: Draft, talks: [TalkId], aim: Aim) -> F64 {
   }
 
   total
-}
-
-// There may be many ways to have the least upheaval, which differ in who moves or is left out. This
-// looks among those that are a few shakes away for better themes, clashes and seats.
-pub fn polish(edit draft: Draft, scorer: Scorer, talks: [TalkId], rounds: Size, edit rng: Rng) {
-  proved require is_faithful(draft.conference, draft.timetable)
-  claim is_faithful(draft.conference, draft.timetable)
-  claim if rounds == 0 {
-    unsettles_nothing(draft.conference, old draft.timetable, draft.timetable)
-  }
-
-  filling.fill_gaps(edit draft, talks)
-  var trial = copy draft
-  can_relocate = has_movable_plenary(draft, talks)
-  for _ in 0..shake_count(talks, rounds) {
-    shake_or_relocate(edit trial, talks, can_relocate, edit rng)
-    if is_better(trial, draft, scorer) {
-      // A talk mustn't be left waiting just to avoid a clash.
-      filling.fill_gaps(edit trial, [])
-      if is_better(trial, draft, scorer) { draft.become(trial.timetable) }
-    }
-
-    if rng.below(2) == 0 { trial.become(draft.timetable) }
-  }
-}
-
-fn is_better(trial: Draft, draft: Draft, scorer: Scorer) -> Bool {
-  proved require identical(trial.conference, draft.conference)
-  claim if result
-      and has_no_new_talk(draft.conference)
-      and moves_nothing(draft.conference, draft.timetable) {
-    moves_nothing(draft.conference, trial.timetable)
-  }
-
-  if upheaval(trial.conference, trial.timetable) > upheaval(draft.conference, draft.timetable) {
-    return false
-  }
-
-  var changed = List<SessionId>()
-  for talk, entry in trial.timetable {
-    if entry == draft.timetable[talk] { continue }
-    if entry is some(placed) { changed.push_unique(draft.session_at(placed)) }
-    if draft.timetable[talk] is some(placed) { changed.push_unique(draft.session_at(placed)) }
-  }
-
-  scorer.standing(trial, changed) < scorer.standing(draft, changed)
 }

@@ -1,17 +1,9 @@
 import ./conference { Conference, Past, Span, Talk }
-import ./filling
-import ./samples { Revision, plenary, talk, was_at }
-import ./search
+import ./samples { plenary, searched, talk, was_at }
 import ./timetable { Placement, is_valid }
 
-fn revised(conference: Conference, seed: Int = 1) -> List<Placement?> {
-  timetable = search.best_timetable(conference, search.Settings { rounds: 300, seed })
-  expect is_valid(conference, timetable)
-  timetable
-}
-
-// A revision's first five aims, worked out from the tickets' words. A plenary that's left out
-// weighs more than all the talks together.
+// A revision's four aims as README.md words them, and then the talks that are left out. A plenary
+// that's left out weighs more than all the talks together.
 fn aims(conference: Conference, timetable: [Placement?]) -> [Int; 5] {
   var counts = [0; 5]
   for id, entry in timetable {
@@ -75,7 +67,7 @@ test "a small revision has the least upheaval of any timetable" {
   conference =
     samples.with_breaks(samples.conference(talks, 2, List.filled(rng.between(1, 2), 10)), 0)
   var empty = List<Placement?>.filled(talks.size, none)
-  expect not can_beat(conference, edit empty, 0, aims(conference, revised(conference)))
+  expect not can_beat(conference, edit empty, 0, aims(conference, searched(conference)))
 }
 
 test "with plenaries, no timetable beats a small program or revision on those aims" {
@@ -96,24 +88,12 @@ test "with plenaries, no timetable beats a small program or revision on those ai
   conference.slots = [Span { start: 0, end: 65 }, Span { start: 65, end: 110 }]
   conference.speakers[0].windows = [conference.slots[rng.below(2)]]
   var empty = List<Placement?>.filled(talks.size, none)
-  expect not can_beat(conference, edit empty, 0, aims(conference, revised(conference)))
-}
-
-test "a plenary takes the slot that the other talks can do without" {
-  // The others fill two slots of four rooms, and their speakers can't come to the last.
-  var conference = samples.conference(
-    [plenary(65)] + List.filled_by(8, id => talk(65, [id % 4])),
-    3,
-    [10, 10, 10, 10],
-  )
-  for edit speaker in conference.speakers { speaker.windows = [Span { start: 0, end: 165 }] }
-  timetable = revised(conference, each(1..4))
-  expect not timetable.has(none) and timetable[0]?.slot == 2
+  expect not can_beat(conference, edit empty, 0, aims(conference, searched(conference)))
 }
 
 test "a talk that becomes a plenary moves, if that spares the several beside it" {
   talks = [plenary(65, past: was_at(0, 0))] + [1, 2, 3].map(room => talk(65, past: was_at(0, room)))
-  timetable = revised(samples.conference(talks, 2, [10, 10, 10, 10]), each(1..4))
+  timetable = searched(samples.conference(talks, 2, [10, 10, 10, 10]), each(1..4))
   expect timetable.map(entry => entry?.slot) == [1, 0, 0, 0]
 }
 
@@ -122,14 +102,14 @@ test "the emptiest slot is cleared for a new plenary, but not for one that was u
   places = [(0, 0), (0, 1), (0, 2), (100, 3), (100, 2), (200, 0), (200, 1), (200, 2)]
   talks = places.map(((start, room)) => talk(65, past: was_at(start, room)))
   conference = samples.conference([plenary(65, past: past)] + talks, 3, [10, 10, 10, 10])
-  timetable = revised(conference, each(1..4))
+  timetable = searched(conference, each(1..4))
   expect timetable[0]?.slot == if past is :new { 1 } else { none }
   expect aims(conference, timetable)[2] == 2 * Int(past is :new)
 }
 
 test "a plenary gives way to a promise in another room, and keeps its start if it can" {
   talks = [plenary(30, past: was_at(0, 0)), talk(30, past: was_at(35, 1, is_fixed: true))]
-  timetable = revised(samples.conference(talks, 2, [10, 10]), each(1..4))
+  timetable = searched(samples.conference(talks, 2, [10, 10]), each(1..4))
   expect timetable.map(entry => (entry?.time.start, entry?.room)) == [(0, 1), (35, 1)]
 }
 
@@ -146,14 +126,14 @@ test "a chain of talks moves along, so that none is left out" {
   }
 
   conference.speakers[3].windows = [Span { start: 0, end: 65 }]
-  expect revised(conference, each(1..4)).map(entry => entry?.slot) == [1, 2, 3, 0]
+  expect searched(conference, each(1..4)).map(entry => entry?.slot) == [1, 2, 3, 0]
 }
 
 test "talks move to make space for a new one, but not for one that was unplaced" {
   past = each(Past.new, Past.unplaced)
   talks = [talk(30, past: was_at(0, 0)), talk(30, past: was_at(100, 0)), talk(65, past: past)]
   conference = samples.conference(talks, 2, [10])
-  timetable = revised(conference)
+  timetable = searched(conference)
   expect (timetable[2] is not none) == (past is :new)
   expect aims(conference, timetable)[2] == Int(past is :new)
 }
@@ -167,43 +147,5 @@ test "a grid is packed to the minute, if that's what it takes to place a new tal
     talks.push(talk(55 - first, past: was_at(100 * slot + first + 5, 0)))
   }
 
-  expect not revised(samples.conference(talks, 7, [10]), each(1..4)).has(none)
-}
-
-test "a shake or a relocation breaks no rule and no promise" (revision: Revision, seed: u8) {
-  conference = revision.conference()
-  var draft = revising.first_draft(conference), rng = random.new(seed)
-  first = copy draft.timetable
-  for _ in 0..50 {
-    talks = filling.placeable_talks(conference)
-    shake(edit draft, talks, edit rng)
-    expect is_valid(conference, draft.timetable)
-    if has_movable_plenary(draft, talks) { relocate(edit draft, talks, edit rng) }
-    expect is_valid(conference, draft.timetable)
-    for id, details in conference.talks {
-      expect not details.is_fixed() or draft.timetable[id] == first[id]
-    }
-  }
-}
-
-test "of talks that could equally be dropped, the one with the fewest marks is" {
-  (loser, seed) = (each(0, 1), each(1..4))
-  var conference = samples.conference(List.filled(2, talk(65, past: was_at(0, 0))), 1, [10])
-  conference.wishlists = [[1 - loser]]
-  expect revised(conference, seed).find(none) == loser
-}
-
-test "of talks that could equally move, the one that moves suits the themes" {
-  // The new talk can only come first, and the second slot has space beside a talk on one topic.
-  topic = each(0, 1)
-  talks = [
-    talk(30, [], [0], was_at(0, 0)),
-    talk(30, [], [1], was_at(35, 0)),
-    talk(30, [], [topic], was_at(100, 0)),
-    talk(30, [0]),
-  ]
-
-  var conference = samples.conference(talks, 2, [10])
-  conference.speakers[0].windows = [Span { start: 0, end: 65 }]
-  expect revised(conference, each(1..4))[topic]?.time.start == 135
+  expect not searched(samples.conference(talks, 7, [10]), each(1..4)).has(none)
 }

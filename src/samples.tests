@@ -1,6 +1,7 @@
-// Conferences for the tests of other modules.
+// Conferences for the tests of other modules, and a quick search of them.
 import ./conference { Conference, OldPlace, Past, Room, Span, Speaker, Talk }
 import ./old_places { old_placement }
+import ./search
 import ./timetable { Placement, is_valid }
 
 pub fn talk(
@@ -40,6 +41,12 @@ pub fn with_breaks(conference: Conference, minutes: Size) -> Conference {
   })
 
   Conference { ..conference, slots }
+}
+
+pub fn searched(conference: Conference, seed: Int = 1, rounds: Size = 300) -> List<Placement?> {
+  timetable = search.best_timetable(conference, search.Settings { rounds, seed })
+  expect is_valid(conference, timetable)
+  timetable
 }
 
 // A small conference for generated tests, in which talks often compete for speakers and space.

@@ -8,8 +8,11 @@ import ./exchanging
 import ./filling
 import ./mending
 import ./old_places { is_faithful, keeps_all_that_could_stay, keeps_promises, unsettles_nothing }
+import ./plenary_slots
+import ./polishing
 import ./revising { upheaval }
 import ./scoring { Scorer, Standing }
+import ./shaking
 import ./timetable { Placement, leaves_no_gap, obeys_rules }
 import ./waiting
 
@@ -87,7 +90,7 @@ fn Search.run(edit self, scorer: Scorer, talks: [TalkId], rounds: Size) {
   // No move takes a talk from its old place, or clears a slot for a plenary.
   if not @movable.is_empty()
       and @draft.conference.talks.any(talk => talk.is_plenary or talk.past is :placed(_)) {
-    mending.polish(edit @draft, scorer, talks, rounds, edit @rng)
+    polishing.polish(edit @draft, scorer, talks, rounds, edit @rng)
   }
 
   if rounds > 0 and @draft.conference.talks.all(talk => talk.past is :new) {
@@ -106,8 +109,8 @@ fn Search.choose_slots(edit self, talks: [TalkId], rounds: Size) {
     is_faithful(@draft.conference, @draft.timetable)
   }
 
-  if @movable.is_empty() or not mending.has_movable_plenary(@draft, talks) { return }
-  mending.choose_slots(edit @draft, talks, rounds, edit @rng)
+  if @movable.is_empty() or not shaking.has_movable_plenary(@draft, talks) { return }
+  plenary_slots.choose(edit @draft, talks, rounds, edit @rng)
   @movable = arranging.movable_talks(@draft, talks)
 }
 

@@ -1,12 +1,8 @@
 import ./conference { Span, Talk }
 import ./interest { Interest }
-import ./samples { talk, was_at }
+import ./samples { searched, talk, was_at }
 import ./themes
 import ./timetable { session_talks }
-
-fn search(conference: Conference, seed: Int, rounds: Size = 300) -> List<Placement?> {
-  best_timetable(conference, Settings { rounds, seed })
-}
 
 fn slot_of(timetable: [Placement?], talk: TalkId) -> Int {
   timetable[talk]?.slot else panic("the talk is placed")
@@ -27,13 +23,13 @@ fn titles(conference: Conference, timetable: [Placement?]) -> List<Text> {
 test "related talks gather in full sessions, even with no marks and rooms to spare" {
   talks = List.filled_by(8, id => talk(30, [], [id % 4]))
   conference = samples.conference(talks, 3, [10, 10, 10])
-  expect titles(conference, search(conference, each(1..4))) == ["Ants", "Bees", "Cats", "Dogs"]
+  expect titles(conference, searched(conference, each(1..4))) == ["Ants", "Bees", "Cats", "Dogs"]
 }
 
 test "sessions with different audiences are set against each other" {
   var conference = samples.conference(List.filled_by(8, id => talk(30, [], [id % 4])), 2, [10, 10])
   conference.wishlists = [[0, 4, 1, 5], [2, 6, 3, 7], [0, 4, 2, 6], [1, 5, 3, 7]]
-  timetable = search(conference, each(1..4))
+  timetable = searched(conference, each(1..4))
   expect titles(conference, timetable) == ["Ants", "Bees", "Cats", "Dogs"]
   expect slot_of(timetable, 0) == slot_of(timetable, 3)
   expect Interest(conference.wishlists, 8).clashes(timetable) == []
@@ -42,13 +38,13 @@ test "sessions with different audiences are set against each other" {
 test "popular talks in parallel sessions are given at different times" {
   var conference = samples.conference(List.filled_by(4, id => talk(30, [], [id / 2])), 1, [99, 99])
   conference.wishlists = List.filled(20, copy [Size(0), 2][..]) + [[1], [3], [1], [3]]
-  expect Interest(conference.wishlists, 4).clashes(search(conference, each(1..4))) == []
+  expect Interest(conference.wishlists, 4).clashes(searched(conference, each(1..4))) == []
 }
 
 test "two crowds that need the one big room come in different slots" {
   var conference = samples.conference(List.filled(4, talk(65)), 2, [50, 2])
   conference.wishlists = List.filled_by(40, person => copy [Size(person % 2)][..])
-  timetable = search(conference, each(1..4))
+  timetable = searched(conference, each(1..4))
   expect slot_of(timetable, 0) != slot_of(timetable, 1)
 }
 
@@ -58,13 +54,13 @@ test "a talk waits for its speaker, if that lets a more wanted talk take the slo
   conference.speakers[1].windows = [Span { start: 65, end: 130 }]
   conference.speakers[2].windows = [Span { start: 0, end: 65 }]
   conference.wishlists = [[1, 2]]
-  expect search(conference, each(1..4)).map(entry => entry?.time.start) == [none, 70, 0]
+  expect searched(conference, each(1..4)).map(entry => entry?.time.start) == [none, 70, 0]
 }
 
 test "the least wanted talk is left out, even if the others overfill the room" {
   var conference = samples.conference(List.filled(3, talk(65)), 2, [1])
   conference.wishlists = [[0, 1, 2], [1, 2], [1, 2]]
-  expect search(conference, each(1..4)).map(entry => entry is none) == [true, false, false]
+  expect searched(conference, each(1..4)).map(entry => entry is none) == [true, false, false]
 }
 
 test "talks that fill the grid to the minute are all placed, where first fit leaves some out" {
@@ -76,8 +72,8 @@ test "talks that fill the grid to the minute are all placed, where first fit lea
   }
 
   conference = samples.conference(talks, 4, [10, 10, 10])
-  expect search(conference, 1, rounds: 0).has(none)
-  expect not search(conference, each(1..4)).has(none)
+  expect searched(conference, 1, rounds: 0).has(none)
+  expect not searched(conference, each(1..4)).has(none)
 }
 
 test "a talk takes the gap before an old start, unless it would clash there" {
@@ -89,7 +85,7 @@ test "a talk takes the gap before an old start, unless it would clash there" {
   ]
   var conference = samples.conference(talks, 1, [10, 10])
   seed = each(1..6)
-  expect search(conference, seed)[3]?.time.start == 0
+  expect searched(conference, seed)[3]?.time.start == 0
   conference.wishlists = [[1, 3]]
-  expect search(conference, seed)[3]?.time.start == 45
+  expect searched(conference, seed)[3]?.time.start == 45
 }

@@ -10,8 +10,23 @@ import ./old_places {
 import ./revising { priority, put_back }
 import ./timetable { Placement, is_allowed, time_of }
 
+// A shake takes as long as many moves do.
+pub fn shake_count(talks: [TalkId], rounds: Size) -> Int { rounds * (2 + talks.size / 20) }
+
+// A relocation takes as long as many shakes, so it's that much rarer.
+pub fn shake_or_relocate(edit draft: Draft, talks: [TalkId], can_relocate: Bool, edit rng: Rng) {
+  proved require keeps_promises(draft.conference, draft.timetable)
+  claim keeps_promises(draft.conference, draft.timetable)
+
+  if can_relocate and rng.below(slot_load(draft.conference)) == 0 {
+    relocate(edit draft, talks, edit rng)
+  } else {
+    shake(edit draft, talks, edit rng)
+  }
+}
+
 // `talks` are those that may be placed.
-pub fn shake(edit draft: Draft, talks: [TalkId], edit rng: Rng) {
+fn shake(edit draft: Draft, talks: [TalkId], edit rng: Rng) {
   proved require keeps_promises(draft.conference, draft.timetable)
   claim keeps_promises(draft.conference, draft.timetable)
 
@@ -63,7 +78,11 @@ fn settle_in_chain(edit draft: Draft, talks: [TalkId], edit rng: Rng) {
   }
 }
 
-pub fn movable_plenaries(conference: Conference, talks: [TalkId]) -> List<TalkId> {
+pub fn has_movable_plenary(draft: Draft, talks: [TalkId]) -> Bool {
+  not movable_plenaries(draft.conference, talks).is_empty()
+}
+
+fn movable_plenaries(conference: Conference, talks: [TalkId]) -> List<TalkId> {
   talks.filter(talk => conference.talks[talk].is_plenary and not conference.talks[talk].is_fixed())
 }
 

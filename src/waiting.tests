@@ -1,7 +1,6 @@
 import ./conference { Span, all_ids }
-import ./samples { talk, was_at }
+import ./samples { searched, talk, was_at }
 import ./scoring { Standing }
-import ./search
 import ./timetable { Placement }
 
 // Tries each talk that's waiting, from `id` on, in every half of a session and in none.
@@ -54,6 +53,6 @@ test "waiting talks make the best use of the time that withdrawals have freed" {
   scorer = Scorer(conference)
   var draft = revising.first_draft(conference)
   best = best_standing(edit draft, scorer, 0)
-  draft.become(search.best_timetable(conference, search.Settings { rounds: 1000, seed: 1 }))
+  draft.become(searched(conference, rounds: 1000))
   expect scorer.standing(draft, all_ids(draft.sessions.size)) == best
 }

@@ -1,0 +1,48 @@
+// Gives the plenaries the slots that the other talks can best do without.
+import random { Rng }
+import ./conference { TalkId, all_ids }
+import ./draft { Draft }
+import ./filling
+import ./old_places { is_faithful, keeps_promises, unsettles_nothing }
+import ./revising { LeftOut, Upheaval, left_out, upheaval }
+import ./shaking { relocate, shake_count, slot_load }
+
+// What a choice of slots for the plenaries costs. Less is better.
+data Price { upheaval: Upheaval, left_out: LeftOut, closed_minutes: Int }
+
+Price is Ordered
+
+fn price(draft: Draft) -> Price {
+  slots = draft.conference.slots
+  closed = all_ids(slots.size).filter(slot => draft.has_plenary(slot))
+  Price {
+    upheaval: upheaval(draft.conference, draft.timetable),
+    left_out: left_out(draft.conference, draft.timetable),
+    closed_minutes: closed.sum(slot => slots[slot].end - slots[slot].start),
+  }
+}
+
+// Relocates the plenaries at random, and keeps each result whose price is no higher.
+pub fn choose(edit draft: Draft, talks: [TalkId], rounds: Size, edit rng: Rng) {
+  proved require keeps_promises(draft.conference, draft.timetable)
+  claim keeps_promises(draft.conference, draft.timetable)
+  claim if rounds == 0 {
+    unsettles_nothing(draft.conference, old draft.timetable, draft.timetable)
+  }
+
+  claim if is_faithful(draft.conference, old draft.timetable) {
+    is_faithful(draft.conference, draft.timetable)
+  }
+
+  var trial = copy draft
+  for _ in 0..shake_count(talks, rounds) / slot_load(draft.conference) {
+    relocate(edit trial, talks, edit rng)
+    if price(trial) <= price(draft) {
+      draft.become(trial.timetable)
+    } else {
+      trial.become(draft.timetable)
+    }
+  }
+
+  filling.fill_gaps(edit draft, talks)
+}
