@@ -1,9 +1,11 @@
-// Looks for the revision with the least upheaval, by simulated annealing over shakes.
+// Takes talks from their old places, where that lessens a revision's upheaval.
 import random { Rng }
 import ./annealing { Cooling }
+import ./arranging
 import ./conference { TalkId }
 import ./draft { Draft }
 import ./old_places { has_no_new_talk, is_old_place, is_old_start, keeps_promises, moves_nothing }
+import ./plenary_slots
 import ./revising { Upheaval, upheaval }
 import ./shaking { has_movable_plenary, shake_count, shake_or_relocate }
 
@@ -16,33 +18,48 @@ table Aim      | left_out: F64 | squared_spare_minute: F64 | first_temperature: 
 
 const retimed = 0.3
 
-// Says whether taking talks from their old places could make the draft any better.
-pub fn could_help(draft: Draft) -> Bool {
+// Says whether taking talks from their old places could do these talks any good.
+pub fn could_help(draft: Draft, talks: [TalkId]) -> Bool {
   claim if has_no_new_talk(draft.conference) and moves_nothing(draft.conference, draft.timetable) {
     not result
   }
 
-  draft.conference.talks.any(talk => talk.past is :placed(place) and not place.is_fixed)
+  // A talk that was unplaced takes only space that's left over.
+  talks.all(talk => draft.conference.talks[talk].past is not :unplaced)
+    and draft.conference.talks.any(talk => talk.past is :placed(place) and not place.is_fixed)
     and upheaval(draft.conference, draft.timetable) != Upheaval {}
 }
 
-// Moves other talks, if that makes space for those of these that are left out.
-pub fn make_space(edit draft: Draft, talks: [TalkId], rounds: Size, edit rng: Rng) {
+// Moves other talks, if that makes space for those of these that are left out. Then it brings as
+// many as it can back to their old places, or else to their old starts.
+pub fn mend(edit draft: Draft, talks: [TalkId], rounds: Size, edit rng: Rng) {
   proved require keeps_promises(draft.conference, draft.timetable)
   claim keeps_promises(draft.conference, draft.timetable)
 
   anneal(edit draft, talks, :making_space, rounds, edit rng)
-}
-
-// Brings as many talks as it can back to their old places, or else to their old starts.
-pub fn move_less(edit draft: Draft, talks: [TalkId], rounds: Size, edit rng: Rng) {
-  proved require keeps_promises(draft.conference, draft.timetable)
-  claim keeps_promises(draft.conference, draft.timetable)
-
+  if not draft.has_placed_all(talks) { repack(edit draft, talks, rounds, edit rng) }
   anneal(edit draft, talks, :moving_less, rounds, edit rng)
 }
 
-// The draft only ever takes a trial that has less upheaval.
+// A last resort for a tight grid, which may move many talks to place one more.
+fn repack(edit draft: Draft, talks: [TalkId], rounds: Size, edit rng: Rng) {
+  proved require keeps_promises(draft.conference, draft.timetable)
+  claim keeps_promises(draft.conference, draft.timetable)
+
+  loose = revising.without_old_places(draft.conference)
+  var trial = Draft(loose), trial_rng = random.new(rng.below(1 << 40))
+  trial.become(draft.timetable)
+  arranging.pack(edit trial, arranging.movable_talks(trial, talks), rounds, edit trial_rng)
+  if has_movable_plenary(trial, talks) {
+    plenary_slots.choose(edit trial, talks, rounds, edit trial_rng)
+  }
+
+  if upheaval(draft.conference, trial.timetable) < upheaval(draft.conference, draft.timetable) {
+    draft.become(trial.timetable)
+  }
+}
+
+// Anneals over shakes of a trial. The draft only ever takes a trial that has less upheaval.
 fn anneal(edit draft: Draft, talks: [TalkId], aim: Aim, rounds: Size, edit rng: Rng) {
   proved require keeps_promises(draft.conference, draft.timetable)
   claim keeps_promises(draft.conference, draft.timetable)

@@ -1,13 +1,19 @@
 // There may be many ways to have the least upheaval, which differ in who moves or is left out, and
 // in where the plenaries are. This looks among them for better themes, clashes and seats.
 import random { Rng }
-import ./conference { TalkId }
+import ./conference { Conference, TalkId }
 import ./draft { Draft, SessionId }
 import ./filling
 import ./old_places { has_no_new_talk, is_faithful, moves_nothing, unsettles_nothing }
 import ./revising { upheaval }
 import ./scoring { Scorer }
 import ./shaking { has_movable_plenary, shake_count, shake_or_relocate }
+
+// Shakes can take a talk from its old place or clear a slot for a plenary, which no move can. With
+// neither of those to do, they'd add nothing to the arranging.
+pub fn could_help(conference: Conference) -> Bool {
+  conference.talks.any(talk => talk.is_plenary or talk.past is :placed(_))
+}
 
 // Takes on any draft that's a few shakes away and has a better standing.
 pub fn polish(edit draft: Draft, scorer: Scorer, talks: [TalkId], rounds: Size, edit rng: Rng) {

@@ -1,4 +1,5 @@
-// Looks for a good timetable, by taking a draft through the steps that other modules provide.
+// Looks for a good timetable. This module says which steps a draft goes through, and in what order.
+// Other modules carry them out, mostly by moves (moves.stet) or shakes (shaking.stet).
 import parallel
 import random { Rng }
 import ./arranging
@@ -10,7 +11,7 @@ import ./mending
 import ./old_places { is_faithful, keeps_all_that_could_stay, keeps_promises, unsettles_nothing }
 import ./plenary_slots
 import ./polishing
-import ./revising { upheaval }
+import ./revising
 import ./scoring { Scorer, Standing }
 import ./shaking
 import ./timetable { Placement, leaves_no_gap, obeys_rules }
@@ -22,8 +23,16 @@ pub data Settings { rounds: Size, seed: Int }
 // This is fixed, and not the number of cores, so that every machine prints the same program.
 const attempts = 4
 
-// `movable` are the talks that moves are tried for.
-type Search { draft: Draft, movable: List<TalkId> = [], rng: Rng }
+// One attempt, while it's under way.
+type Search {
+  draft: Draft,
+  scorer: read Scorer,
+  placeable: List<TalkId>,  // every talk that some session could hold
+  // the admitted talks that weren't in their old places, as last listed
+  movable: List<TalkId> = [],
+  rounds: Size,
+  rng: Rng,
+}
 
 type Outcome { timetable: List<Placement?>, standing: Standing }
 
@@ -46,15 +55,9 @@ fn attempt(conference: Conference, scorer: Scorer, rounds: Size, take rng: Rng) 
   claim is_faithful(conference, result.timetable)
   claim if rounds == 0 { keeps_all_that_could_stay(conference, result.timetable) }
 
-  talks = filling.placeable_talks(conference)
-  var search = Search { draft: revising.first_draft(conference), rng }
-
-  if not waiting.try_to_seat_all(edit search.draft, scorer, talks, rounds, edit search.rng) {
-    search.run(scorer, talks, rounds)
-  }
-
-  arranging.use_earlier_gaps(edit search.draft, scorer)
-  filling.fill_gaps(edit search.draft, talks)
+  placeable = filling.placeable_talks(conference)
+  var search = Search { draft: revising.first_draft(conference), scorer, placeable, rounds, rng }
+  search.run()
 
   // Saying that the draft is still for this conference keeps the proof of its rules quick.
   prove identical(search.draft.conference, conference)
@@ -62,104 +65,120 @@ fn attempt(conference: Conference, scorer: Scorer, rounds: Size, take rng: Rng) 
   Outcome { timetable: search.draft.timetable, standing }
 }
 
-// The whole search, for a fresh program or any other revision.
-fn Search.run(edit self, scorer: Scorer, talks: [TalkId], rounds: Size) {
+fn Search.run(edit self) {
   proved require is_faithful(@draft.conference, @draft.timetable)
   claim is_faithful(@draft.conference, @draft.timetable)
-  claim if rounds == 0 {
+  claim if @rounds == 0 {
     unsettles_nothing(@draft.conference, old @draft.timetable, @draft.timetable)
   }
 
-  for admitted in revising.intakes(@draft.conference, talks) {
-    invariant if rounds == 0 {
-      unsettles_nothing(@draft.conference, old @draft.timetable, @draft.timetable)
+  claim every talk in @placeable { filling.is_settled(@draft, talk) }
+
+  if not waiting.try_to_seat_all(edit @draft, @scorer, @placeable, @rounds, edit @rng) {
+    if @rounds == 0 {
+      @fill_only()
+    } else if is_fresh(@draft.conference) {
+      @plan_afresh()
+    } else {
+      @revise()
     }
-
-    filling.fill_gaps(edit @draft, admitted)
-    @movable = arranging.movable_talks(@draft, admitted)
-    @choose_slots(admitted, rounds)
-    arranging.pack(edit @draft, @movable, rounds, edit @rng)
-
-    // Packing may have emptied enough sessions to clear a slot.
-    if not @draft.has_placed_all(admitted) { @choose_slots(admitted, rounds) }
-    @mend(admitted, rounds)
   }
 
-  arranging.arrange(edit @draft, scorer, @movable, rounds, edit @rng)
-
-  // No move takes a talk from its old place, or clears a slot for a plenary.
-  if not @movable.is_empty()
-      and @draft.conference.talks.any(talk => talk.is_plenary or talk.past is :placed(_)) {
-    polishing.polish(edit @draft, scorer, talks, rounds, edit @rng)
-  }
-
-  if rounds > 0 and @draft.conference.talks.all(talk => talk.past is :new) {
-    @exchange(scorer, rounds)
-  }
+  arranging.use_earlier_gaps(edit @draft, @scorer)
+  filling.fill_gaps(edit @draft, @placeable)
 }
 
-fn Search.choose_slots(edit self, talks: [TalkId], rounds: Size) {
-  proved require keeps_promises(@draft.conference, @draft.timetable)
-  claim keeps_promises(@draft.conference, @draft.timetable)
-  claim if rounds == 0 {
-    unsettles_nothing(@draft.conference, old @draft.timetable, @draft.timetable)
+// With no rounds, as for `--effort 0`, talks only go into gaps, so none loses its old place.
+fn Search.fill_only(edit self) {
+  claim unsettles_nothing(@draft.conference, old @draft.timetable, @draft.timetable)
+
+  for admitted in @intakes() { filling.fill_gaps(edit @draft, admitted) }
+}
+
+fn Search.plan_afresh(edit self) {
+  proved require is_fresh(@draft.conference)
+  claim is_faithful(@draft.conference, @draft.timetable)
+
+  for admitted in @intakes() { @let_in(admitted) }
+  @arrange()
+  @polish()
+  @exchange()
+}
+
+fn Search.revise(edit self) {
+  proved require is_faithful(@draft.conference, @draft.timetable)
+  claim is_faithful(@draft.conference, @draft.timetable)
+
+  for admitted in @intakes() {
+    @let_in(admitted)
+    @mend(admitted)
   }
 
+  @arrange()
+  @polish()
+}
+
+// This holds even with `--keep`, if the kept file names none of the talks.
+fn is_fresh(conference: Conference) -> Bool { conference.talks.all(talk => talk.past is :new) }
+
+fn Search.intakes(self) -> List<List<TalkId>> { revising.intakes(@draft.conference, @placeable) }
+
+// Places as many of the admitted talks as it can.
+fn Search.let_in(edit self, admitted: [TalkId]) {
+  proved require is_faithful(@draft.conference, @draft.timetable)
+  claim is_faithful(@draft.conference, @draft.timetable)
+
+  filling.fill_gaps(edit @draft, admitted)
+  @movable = arranging.movable_talks(@draft, admitted)
+  @choose_slots(admitted)
+  arranging.pack(edit @draft, @movable, @rounds, edit @rng)
+
+  // Packing may have emptied enough sessions to clear a slot.
+  if not @draft.has_placed_all(admitted) { @choose_slots(admitted) }
+}
+
+fn Search.choose_slots(edit self, admitted: [TalkId]) {
+  proved require keeps_promises(@draft.conference, @draft.timetable)
+  claim keeps_promises(@draft.conference, @draft.timetable)
   claim if is_faithful(@draft.conference, old @draft.timetable) {
     is_faithful(@draft.conference, @draft.timetable)
   }
 
-  if @movable.is_empty() or not shaking.has_movable_plenary(@draft, talks) { return }
-  plenary_slots.choose(edit @draft, talks, rounds, edit @rng)
-  @movable = arranging.movable_talks(@draft, talks)
+  if @has_all_in_old_places() or not shaking.has_movable_plenary(@draft, admitted) { return }
+  plenary_slots.choose(edit @draft, admitted, @rounds, edit @rng)
+  @movable = arranging.movable_talks(@draft, admitted)
 }
 
-// Takes talks from their old places, where that lessens the upheaval.
-fn Search.mend(edit self, talks: [TalkId], rounds: Size) {
+fn Search.mend(edit self, admitted: [TalkId]) {
   proved require is_faithful(@draft.conference, @draft.timetable)
   claim is_faithful(@draft.conference, @draft.timetable)
-  claim if rounds == 0 {
-    unsettles_nothing(@draft.conference, old @draft.timetable, @draft.timetable)
-  }
 
-  // A talk that was unplaced takes only space that's left over.
-  if talks.any(talk => @draft.conference.talks[talk].past is :unplaced) { return }
-  if rounds == 0 or not mending.could_help(@draft) { return }
-  mending.make_space(edit @draft, talks, rounds, edit @rng)
-  if not @draft.has_placed_all(talks) { @repack(talks, rounds) }
-  mending.move_less(edit @draft, talks, rounds, edit @rng)
-  @movable = arranging.movable_talks(@draft, talks)
+  if not mending.could_help(@draft, admitted) { return }
+  mending.mend(edit @draft, admitted, @rounds, edit @rng)
+  @movable = arranging.movable_talks(@draft, admitted)
 }
 
-// A last resort for a tight grid, which may move many talks to place one more.
-fn Search.repack(edit self, talks: [TalkId], rounds: Size) {
-  proved require keeps_promises(@draft.conference, @draft.timetable)
-  claim keeps_promises(@draft.conference, @draft.timetable)
+fn Search.arrange(edit self, first_round: Size = 0) {
+  claim unsettles_nothing(@draft.conference, old @draft.timetable, @draft.timetable)
 
-  loose = revising.without_old_places(@draft.conference)
-  var search = Search { draft: Draft(loose), rng: random.new(@rng.below(1 << 40)) }
-
-  search.draft.become(@draft.timetable)
-  search.movable = arranging.movable_talks(search.draft, talks)
-  arranging.pack(edit search.draft, search.movable, rounds, edit search.rng)
-  search.choose_slots(talks, rounds)
-  if upheaval(@draft.conference, search.draft.timetable)
-      < upheaval(@draft.conference, @draft.timetable) {
-    @draft.become(search.draft.timetable)
-  }
+  arranging.arrange(edit @draft, @scorer, @movable, @rounds, edit @rng, first_round)
 }
 
-// An exchange has no thought for themes or clashes, so the end of the arranging is repeated after
-// it.
-fn Search.exchange(edit self, scorer: Scorer, rounds: Size) {
-  if not exchanging.exchange_all(edit @draft, scorer.interest.marks, @movable) { return }
-  arranging.arrange(
-    edit @draft,
-    scorer,
-    @movable,
-    rounds,
-    edit @rng,
-    first_round: rounds - rounds / 4,
-  )
-  _ = exchanging.exchange_all(edit @draft, scorer.interest.marks, @movable)
+fn Search.polish(edit self) {
+  proved require is_faithful(@draft.conference, @draft.timetable)
+  claim is_faithful(@draft.conference, @draft.timetable)
+
+  if @has_all_in_old_places() or not polishing.could_help(@draft.conference) { return }
+  polishing.polish(edit @draft, @scorer, @placeable, @rounds, edit @rng)
 }
+
+// An exchange has no thought for themes or clashes, so the last quarter of the arranging is
+// repeated after it. That may open up more exchanges.
+fn Search.exchange(edit self) {
+  if not exchanging.exchange_all(edit @draft, @scorer.interest.marks, @placeable) { return }
+  @arrange(first_round: @rounds - @rounds / 4)
+  _ = exchanging.exchange_all(edit @draft, @scorer.interest.marks, @placeable)
+}
+
+// Says whether that was so of the admitted talks, when `movable` was last listed.
+fn Search.has_all_in_old_places(self) -> Bool { @movable.is_empty() }
