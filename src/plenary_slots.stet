@@ -4,11 +4,11 @@ import ./conference { TalkId, all_ids }
 import ./draft { Draft }
 import ./filling
 import ./old_places { is_faithful, keeps_promises, unsettles_nothing }
-import ./revising { LeftOut, Upheaval, left_out, upheaval }
+import ./revising { Shortfall, shortfall }
 import ./shaking { relocate, shake_count, slot_load }
 
 // What a choice of slots for the plenaries costs. Less is better.
-data Price { upheaval: Upheaval, left_out: LeftOut, closed_minutes: Int }
+data Price { shortfall: Shortfall, closed_minutes: Int }
 
 Price is Ordered
 
@@ -16,8 +16,7 @@ fn price(draft: Draft) -> Price {
   slots = draft.conference.slots
   closed = all_ids(slots.size).filter(slot => draft.has_plenary(slot))
   Price {
-    upheaval: upheaval(draft.conference, draft.timetable),
-    left_out: left_out(draft.conference, draft.timetable),
+    shortfall: shortfall(draft.conference, draft.timetable),
     closed_minutes: closed.sum(slot => slots[slot].end - slots[slot].start),
   }
 }

@@ -16,15 +16,6 @@ fn LeftOut.add(edit self, talk: Talk) {
   if talk.is_plenary { @plenaries += 1 } else { @ordinary += 1 }
 }
 
-pub fn left_out(conference: Conference, timetable: [Placement?]) -> LeftOut {
-  var count = LeftOut {}
-  for id, talk in conference.talks {
-    if timetable[id] is none { count.add(talk) }
-  }
-
-  count
-}
-
 // Less is better, and each count outweighs all that come after it.
 pub data Upheaval {
   dropped: LeftOut = LeftOut {},      // talks that had a place
@@ -58,6 +49,20 @@ pub fn upheaval(conference: Conference, timetable: [Placement?]) -> Upheaval {
   }
 
   total
+}
+
+// What's sought before anything else, of a fresh program too. Less is better.
+pub data Shortfall { upheaval: Upheaval, left_out: LeftOut }
+
+pub Shortfall is Ordered
+
+pub fn shortfall(conference: Conference, timetable: [Placement?]) -> Shortfall {
+  var left_out = LeftOut {}
+  for id, talk in conference.talks {
+    if timetable[id] is none { left_out.add(talk) }
+  }
+
+  Shortfall { upheaval: upheaval(conference, timetable), left_out }
 }
 
 // No talk is left out to make space for talks of a lower priority.

@@ -3,7 +3,7 @@ import ./conference { Conference, Room, RoomId, SlotId, TalkId, all_ids }
 import ./draft { Draft, SessionId }
 import ./interest { Interest }
 import ./old_places { is_in_old_place }
-import ./revising { LeftOut, Upheaval, left_out, upheaval }
+import ./revising { Shortfall, shortfall }
 import ./themes
 import ./timetable { time_of }
 
@@ -21,7 +21,7 @@ pub type Scorer {
 }
 
 // All that's sought of a program, most important first. Less is better.
-pub data Standing { upheaval: Upheaval, unplaced_talks: LeftOut, unplaced_marks: Int, cost: Int }
+pub data Standing { shortfall: Shortfall, unplaced_marks: Int, cost: Int }
 
 pub Standing is Ordered
 
@@ -39,8 +39,7 @@ pub fn Scorer.new(conference: Conference) -> Scorer {
 pub fn Scorer.standing(self, draft: Draft, sessions: [SessionId]) -> Standing {
   unplaced = all_ids(draft.timetable.size).filter(talk => draft.timetable[talk] is none)
   Standing {
-    upheaval: upheaval(draft.conference, draft.timetable),
-    unplaced_talks: left_out(draft.conference, draft.timetable),
+    shortfall: shortfall(draft.conference, draft.timetable),
     unplaced_marks: unplaced.sum(talk => Int(@interest.marks[talk])),
     cost: @cost(draft, sessions),
   }
