@@ -6,7 +6,7 @@ import ./conference { TalkId }
 import ./draft { Draft }
 import ./old_places { has_no_new_talk, is_old_place, is_old_start, keeps_promises, moves_nothing }
 import ./plenary_slots
-import ./revising { Upheaval, upheaval }
+import ./revising { Losses, Upheaval, upheaval }
 import ./shaking { has_movable_plenary, shake_count, shake_or_relocate }
 
 // What the search minds, in units of one moved talk. The numbers were found by experiment. Space is
@@ -16,7 +16,11 @@ table Aim      | left_out: F64 | squared_spare_minute: F64 | first_temperature: 
   moving_less  | 20.0          | 0.0                       | 1.0
 }
 
-const retimed = 0.3
+// The strain ranks harms as the upheaval does, but by weights. So dropping a talk that had a place
+// weighs as much as turning away a few new ones, and a new date or start adds only a fraction to a
+// move. The aims give that order, but not the exact numbers.
+const dropped_factor = 3.0
+const retimed_extra = 0.3
 
 // Says whether taking talks from their old places could do these talks any good.
 pub fn could_help(draft: Draft, talks: [TalkId]) -> Bool {
@@ -64,35 +68,46 @@ fn anneal(edit draft: Draft, talks: [TalkId], aim: Aim, rounds: Size, edit rng: 
   proved require keeps_promises(draft.conference, draft.timetable)
   claim keeps_promises(draft.conference, draft.timetable)
 
-  var least = upheaval(draft.conference, draft.timetable), trial = copy draft
-  var accepted = draft.timetable, accepted_strain = strain(draft, talks, aim)
   steps = shake_count(talks, rounds)
-  can_relocate = has_movable_plenary(draft, talks)
+  goal = Goal { aim, talks, can_relocate: has_movable_plenary(draft, talks) }
+  var least = upheaval(draft.conference, draft.timetable), trial = copy draft
+  var accepted = draft.timetable, accepted_rating = goal.rate(draft, least)
   for step in 0..steps {
     if aim is :making_space and draft.has_placed_all(talks) { return }
-    shake_or_relocate(edit trial, talks, can_relocate, edit rng)
+    shake_or_relocate(edit trial, talks, goal.can_relocate, edit rng)
     trial_upheaval = upheaval(trial.conference, trial.timetable)
-    (losses, least_losses) = (trial_upheaval.losses(), least.losses())
     if trial_upheaval < least {
       draft.become(trial.timetable)
       least = trial_upheaval
     }
 
+    rating = goal.rate(trial, trial_upheaval)
     temperature = Cooling.over_shakes.temperature(aim.first_temperature, step, steps)
-    trial_strain = strain(trial, talks, aim)
-
-    // A relocation may spare a whole slot's talks, which mustn't make up for leaving one out.
-    is_accepted = if can_relocate and losses != least_losses {
-      losses < least_losses
-    } else {
-      annealing.accepts(trial_strain - accepted_strain, temperature, edit rng)
-    }
-
-    if is_accepted {
-      (accepted, accepted_strain) = (trial.timetable, trial_strain)
+    if rating.may_replace(accepted_rating, temperature, edit rng) {
+      (accepted, accepted_rating) = (trial.timetable, rating)
     } else {
       trial.become(accepted)
     }
+  }
+}
+
+// Less is better. No gain in strain makes up for more `losses`.
+data Rating { losses: Losses, strain: F64 }
+
+fn Rating.may_replace(self, other: Rating, temperature: F64, edit rng: Rng) -> Bool {
+  if @losses != other.losses { return @losses < other.losses }
+  annealing.accepts(@strain - other.strain, temperature, edit rng)
+}
+
+// What one run of annealing rates its trials by.
+data Goal { aim: Aim, talks: [TalkId], can_relocate: Bool }
+
+// A relocation may spare a whole slot's talks, which mustn't make up for leaving one out. Where
+// there are only shakes, the strain alone counts, so the search may leave a talk out for a while.
+fn Goal.rate(self, draft: Draft, its_upheaval: Upheaval) -> Rating {
+  Rating {
+    losses: if @can_relocate { its_upheaval.losses() } else { Losses {} },
+    strain: strain(draft, @talks, @aim),
   }
 }
 
@@ -103,9 +118,9 @@ fn strain(draft: Draft, talks: [TalkId], aim: Aim) -> F64 {
     talk = draft.conference.talks[id]
     entry = draft.timetable[id]
     if entry is none {
-      total += if talk.past is :new { aim.left_out } else { 3.0 * aim.left_out }
+      total += if talk.past is :new { aim.left_out } else { dropped_factor * aim.left_out }
     } else if talk.past is :placed(_) and not is_old_place(talk, entry) {
-      total += if is_old_start(talk, entry) { 1.0 } else { 1.0 + retimed }
+      total += if is_old_start(talk, entry) { 1.0 } else { 1.0 + retimed_extra }
     }
   }
 

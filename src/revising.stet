@@ -26,7 +26,12 @@ pub data Upheaval {
 
 pub Upheaval is Ordered
 
-pub fn Upheaval.losses(self) -> (LeftOut, LeftOut) { (@dropped, @turned_away) }
+// The part of an upheaval that counts talks left out.
+pub data Losses { dropped: LeftOut = LeftOut {}, turned_away: LeftOut = LeftOut {} }
+
+pub Losses is Ordered
+
+pub fn Upheaval.losses(self) -> Losses { Losses { dropped: @dropped, turned_away: @turned_away } }
 
 pub fn upheaval(conference: Conference, timetable: [Placement?]) -> Upheaval {
   claim result >= Upheaval {}
@@ -67,6 +72,8 @@ pub fn shortfall(conference: Conference, timetable: [Placement?]) -> Shortfall {
 
 // No talk is left out to make space for talks of a lower priority.
 pub fn priority(talk: Talk) -> Int {
+  // Only the order matters, and that all are above 0, so that placing any talk is a gain. They're
+  // two apart so that a plenary ranks above the other talks with its past, but below the next past.
   by_past = match talk.past {
     :placed(_) => 5
     :new => 3
