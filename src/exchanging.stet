@@ -1,9 +1,12 @@
 // Places a talk that's left out by giving up a less wanted one, whose place a third talk may take
 // to make way. The search's moves can't do that, since the first half of it alone may lose marks.
+//
+// In an exchange, the holder leaves a vacancy and takes the place of the talk that's given up,
+// unless it's that talk itself. A candidate, which was left out, then takes the vacancy.
 import ./conference { Conference, SlotId, Span, TalkId, all_ids }
 import ./draft { Draft, SessionId, could_hold }
 import ./filling
-import ./timetable { Placement }
+import ./timetable { Placement, time_of }
 
 // Goes on until there's no such exchange left, and says whether there was any. It may take any talk
 // from its old place, so it's only for a fresh program.
@@ -25,97 +28,139 @@ pub fn exchange_all(edit draft: Draft, marks: [Size], talks: [TalkId]) -> Bool {
   }
 }
 
-// What a talk would leave behind: its session, and the slots that are within a changeover of it.
+// What the holder would leave behind: its session, and the slots that are within a changeover of
+// it.
 data Vacancy { holder: TalkId, session: SessionId, slots: List<SlotId> }
 
-// Looks for an exchange in which the holder makes way for a talk that's left out. The spare is the
-// talk that's given up, which may be the holder itself. `ordinary` has the least wanted first.
+// The talks that are left out, the most wanted first, by whether they'd fit if just the holder
+// left.
+data Candidates { fitting: List<TalkId> = [], blocked: List<TalkId> = [] }
+
+// Makes the first exchange that works with this holder, and gives up the least wanted talk that it
+// can. `ordinary` has the least wanted first.
 fn make_way(edit draft: Draft, marks: [Size], ordinary: [TalkId], holder: TalkId) -> Bool {
-  conference = draft.conference
-  held = draft.timetable[holder] else return false
-  spares = ordinary.filter(spare => could_replace(draft, holder, spare))
-  least = spares.first() else return false
-  left_out = ordinary.filter(talk => draft.timetable[talk] is none)
-  wanted = left_out.filter(talk => marks[talk] > marks[least]).reversed()
+  vacancy = Vacancy.of(draft, holder) else return false
+  replaceable = ordinary.filter(talk => could_replace(draft, holder, talk))
+  least_wanted = replaceable.first() else return false
+  left_out =
+    ordinary.filter(talk => draft.timetable[talk] is none and marks[talk] > marks[least_wanted])
+  candidates = Candidates.find(edit draft, vacancy, left_out.reversed())
 
-  slots = all_ids(conference.slots.size).filter(slot => is_near(conference, slot, held.time))
-  vacancy = Vacancy { holder, session: draft.session_at(held), slots }
-  takers = takers_of(edit draft, vacancy, wanted)
-
-  before = copy draft.timetable
-  for spare in spares {
-    place = before[spare] else panic("a spare is placed")
-    var hopefuls = takers.filter(talk => marks[talk] > marks[spare])
-
-    // A talk may have both of them in its way.
-    if spare != holder and slots.any(slot => is_near(conference, slot, place.time)) {
-      hopefuls += wanted.filter(talk => {
-        marks[talk] > marks[spare]
-          and (draft.session_at(place) == vacancy.session
-            or share_speakers(conference, talk, holder)
-            or share_speakers(conference, talk, spare))
-          and not takers.has(talk)
-      })
-    }
-
-    if hopefuls.is_empty() { continue }
-
-    // Taking the spare's own start shifts no other talk, so it may work where shifting doesn't.
-    for is_exact in [true, false] {
-      draft.remove(spare)
-      draft.remove(holder)
-      if spare == holder or move_to(edit draft, holder, place, is_exact) {
-        for talk in hopefuls {
-          if take_vacancy(edit draft, vacancy, talk) { return true }
-        }
-      }
-
-      draft.become(before)
+  for given_up in replaceable {
+    worth_trying = candidates.to_try(draft, marks, vacancy, given_up)
+    if not worth_trying.is_empty() and try_exchange(edit draft, vacancy, given_up, worth_trying) {
+      return true
     }
   }
 
   false
 }
 
+// Returns none if the holder is unplaced.
+fn Vacancy.of(draft: Draft, holder: TalkId) -> Vacancy? {
+  conference = draft.conference
+  held = try draft.timetable[holder]
+  slots = all_ids(conference.slots.size).filter(slot => is_near(conference, slot, held.time))
+  Vacancy { holder, session: draft.session_at(held), slots }
+}
+
 // A quick test, which rules out most pairs.
-fn could_replace(draft: Draft, holder: TalkId, spare: TalkId) -> Bool {
-  place = draft.timetable[spare] else return false
+fn could_replace(draft: Draft, holder: TalkId, given_up: TalkId) -> Bool {
+  place = draft.timetable[given_up] else return false
   session = draft.session_at(place)
   talks = draft.sessions[session]
-  growth = draft.conference.talks[holder].minutes - draft.conference.talks[spare].minutes
+  growth = draft.conference.talks[holder].minutes - draft.conference.talks[given_up].minutes
   talks.has(holder)
     or (growth <= draft.spare_minutes(session, talks)
       and could_hold(draft.conference, place.slot, holder))
 }
 
-// Returns those of the talks that would fit if just the holder left.
-fn takers_of(edit draft: Draft, vacancy: Vacancy, talks: [TalkId]) -> List<TalkId> {
+// Tries each talk in the vacancy, and leaves the draft as it was.
+fn Candidates.find(edit draft: Draft, vacancy: Vacancy, left_out: [TalkId]) -> Candidates {
   before = copy draft.timetable
   draft.remove(vacancy.holder)
   vacated = copy draft.timetable
-  var takers = List<TalkId>()
-  for talk in talks {
+  var candidates = Candidates {}
+  for talk in left_out {
     if take_vacancy(edit draft, vacancy, talk) {
-      takers.push(talk)
+      candidates.fitting.push(talk)
       draft.become(vacated)
+    } else {
+      candidates.blocked.push(talk)
     }
   }
 
   draft.become(before)
-  takers
+  candidates
 }
 
-// Gives an unplaced talk the same room and start, or else any turn in that session.
-fn move_to(edit draft: Draft, talk: TalkId, place: Placement, is_exact: Bool) -> Bool {
-  proved require talk < draft.timetable.size and draft.timetable[talk] is none
+// Returns those that are more wanted than the talk that's given up, and may fit once it's gone too.
+fn Candidates.to_try(
+  self,
+  draft: Draft,
+  marks: [Size],
+  vacancy: Vacancy,
+  given_up: TalkId,
+) -> List<TalkId> {
+  fitting = @fitting.filter(talk => marks[talk] > marks[given_up])
+  if not vacancy.is_beside(draft, given_up) { return fitting }
+  fitting + @blocked.filter(talk => {
+    marks[talk] > marks[given_up] and vacancy.may_open_to(draft, talk, given_up)
+  })
+}
 
-  if not is_exact {
-    return filling.insert_in(edit draft, draft.session_at(place), talk)
+// Only another talk that's near the vacancy's slots can keep a candidate out of it.
+fn Vacancy.is_beside(self, draft: Draft, talk: TalkId) -> Bool {
+  time = time_of(draft.timetable, talk)
+  talk != @holder and @slots.any(slot => is_near(draft.conference, slot, time))
+}
+
+// Says whether a blocked talk may have had both the holder and the one that's given up in its way.
+fn Vacancy.may_open_to(self, draft: Draft, blocked: TalkId, given_up: TalkId) -> Bool {
+  draft.sessions[@session].has(given_up)
+    or share_speakers(draft.conference, blocked, @holder)
+    or share_speakers(draft.conference, blocked, given_up)
+}
+
+// How the holder takes the other talk's place. The same start shifts no other talk, so it may work
+// where another turn in the session doesn't.
+type Landing = same_start | any_turn
+
+// Lets in the first of the candidates that fits. If none does, it leaves the draft as it was.
+fn try_exchange(
+  edit draft: Draft,
+  vacancy: Vacancy,
+  given_up: TalkId,
+  candidates: [TalkId],
+) -> Bool {
+  before = copy draft.timetable
+  place = before[given_up] else panic("only a placed talk is given up")
+  for landing in Landing.all {
+    draft.remove(given_up)
+    draft.remove(vacancy.holder)
+    if given_up == vacancy.holder or move_to(edit draft, vacancy.holder, place, landing) {
+      for talk in candidates {
+        if take_vacancy(edit draft, vacancy, talk) { return true }
+      }
+    }
+
+    draft.become(before)
   }
 
-  start = place.time.start
-  time = Span { start, end: start + draft.conference.talks[talk].minutes }
-  draft.insert(talk, Placement { ..place, time })
+  false
+}
+
+fn move_to(edit draft: Draft, talk: TalkId, place: Placement, landing: Landing) -> Bool {
+  proved require talk < draft.timetable.size and draft.timetable[talk] is none
+
+  match landing {
+    :same_start => {
+      start = place.time.start
+      time = Span { start, end: start + draft.conference.talks[talk].minutes }
+      draft.insert(talk, Placement { ..place, time })
+    }
+    :any_turn => filling.insert_in(edit draft, draft.session_at(place), talk)
+  }
 }
 
 // Places the talk anywhere that the holder may have kept it from. That's only the holder's session,
