@@ -75,6 +75,15 @@ pub fn Conference.speaker_names(self, talk: TalkId) -> Text {
   @talks[talk].speakers.map(speaker => @speakers[speaker].name).join("; ")
 }
 
+pub fn Conference.have_common_speaker(self, a: TalkId, b: TalkId) -> Bool {
+  @talks[a].speakers.any(speaker => @talks[b].speakers.has(speaker))
+}
+
+// The two times overlap, or are less than a changeover apart.
+pub fn Conference.lacks_changeover(self, a: Span, b: Span) -> Bool {
+  a.start < b.end + @changeover and b.start < a.end + @changeover
+}
+
 // Each span ends by the time that any later one starts.
 pub fn are_in_order(spans: [Span]) -> Bool {
   every i in 0..spans.size {

@@ -664,8 +664,7 @@ fn Draft.after_conflicts(self, id: TalkId, time: Span) -> Int {
       }
 
       busy = @timetable[other] else continue
-      is_too_close = time.start < busy.time.end + pause and busy.time.start < time.end + pause
-      if is_too_close { start = max(start, busy.time.end + pause) }
+      if @conference.lacks_changeover(time, busy.time) { start = max(start, busy.time.end + pause) }
     }
   }
 

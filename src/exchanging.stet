@@ -3,7 +3,7 @@
 //
 // In an exchange, the holder leaves a vacancy and takes the place of the talk that's given up,
 // unless it's that talk itself. A candidate, which was left out, then takes the vacancy.
-import ./conference { Conference, SlotId, Span, TalkId, all_ids }
+import ./conference { SlotId, Span, TalkId, all_ids }
 import ./draft { Draft, SessionId, could_hold }
 import ./filling
 import ./timetable { Placement, time_of }
@@ -60,7 +60,10 @@ fn make_way(edit draft: Draft, marks: [Size], ordinary: [TalkId], holder: TalkId
 fn Vacancy.of(draft: Draft, holder: TalkId) -> Vacancy? {
   conference = draft.conference
   held = try draft.timetable[holder]
-  slots = all_ids(conference.slots.size).filter(slot => is_near(conference, slot, held.time))
+  slots = all_ids(conference.slots.size).filter(slot => {
+    conference.lacks_changeover(conference.slots[slot], held.time)
+  })
+
   Vacancy { holder, session: draft.session_at(held), slots }
 }
 
@@ -111,15 +114,16 @@ fn Candidates.to_try(
 
 // Only another talk that's near the vacancy's slots can keep a candidate out of it.
 fn Vacancy.is_beside(self, draft: Draft, talk: TalkId) -> Bool {
+  conference = draft.conference
   time = time_of(draft.timetable, talk)
-  talk != @holder and @slots.any(slot => is_near(draft.conference, slot, time))
+  talk != @holder and @slots.any(slot => conference.lacks_changeover(conference.slots[slot], time))
 }
 
 // Says whether a blocked talk may have had both the holder and the one that's given up in its way.
 fn Vacancy.may_open_to(self, draft: Draft, blocked: TalkId, given_up: TalkId) -> Bool {
   draft.sessions[@session].has(given_up)
-    or share_speakers(draft.conference, blocked, @holder)
-    or share_speakers(draft.conference, blocked, given_up)
+    or draft.conference.have_common_speaker(blocked, @holder)
+    or draft.conference.have_common_speaker(blocked, given_up)
 }
 
 // How the holder takes the other talk's place. The same start shifts no other talk, so it may work
@@ -169,8 +173,8 @@ fn take_vacancy(edit draft: Draft, vacancy: Vacancy, talk: TalkId) -> Bool {
   require draft.timetable[talk] is none
 
   conference = draft.conference
-  is_any_room =
-    conference.talks[vacancy.holder].is_plenary or share_speakers(conference, talk, vacancy.holder)
+  is_any_room = conference.talks[vacancy.holder].is_plenary
+    or conference.have_common_speaker(talk, vacancy.holder)
   for slot in vacancy.slots {
     if not draft.speakers_have_time(talk, slot) { continue }
     for session in draft.first_session(slot)..draft.first_session(slot + 1) {
@@ -184,14 +188,4 @@ fn take_vacancy(edit draft: Draft, vacancy: Vacancy, talk: TalkId) -> Bool {
   }
 
   false
-}
-
-// A talk at this time could keep its speakers from some of the slot.
-fn is_near(conference: Conference, slot: SlotId, time: Span) -> Bool {
-  pause = conference.changeover
-  conference.slots[slot].overlaps(Span { start: time.start - pause, end: time.end + pause })
-}
-
-fn share_speakers(conference: Conference, a: TalkId, b: TalkId) -> Bool {
-  conference.talks[a].speakers.any(speaker => conference.talks[b].speakers.has(speaker))
 }

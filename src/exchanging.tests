@@ -1,4 +1,4 @@
-import ./conference { Talk }
+import ./conference { Conference, Talk }
 import ./samples { plenary, talk }
 
 // The talks are P, X and Y, and then any others. P starts out unplaced and Y has no marks. Returns

@@ -62,7 +62,8 @@ pub fn find(conference: Conference, timetable: [Placement?]) -> List<Pair> {
     for second in first + 1..conference.talks.size {
       invariant has_suspects_before(conference, timetable, words, pairs, (first, second, 0, 0))
 
-      if not are_too_close(timetable[first], timetable[second], conference.changeover) { continue }
+      (some(ours), some(theirs)) = (timetable[first], timetable[second]) else continue
+      if not conference.lacks_changeover(ours.time, theirs.time) { continue }
       for i, a in talk.speakers {
         for j, b in conference.talks[second].speakers {
           invariant has_suspects_before(conference, timetable, words, pairs, (first, second, i, j))
@@ -76,9 +77,4 @@ pub fn find(conference: Conference, timetable: [Placement?]) -> List<Pair> {
   }
 
   pairs
-}
-
-fn are_too_close(first: Placement?, second: Placement?, changeover: Int) -> Bool {
-  (some(a), some(b)) = (first, second) else return false
-  a.time.start < b.time.end + changeover and b.time.start < a.time.end + changeover
 }

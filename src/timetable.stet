@@ -284,12 +284,9 @@ pub fn are_too_close(
   b: TalkId,
   second: Placement,
 ) -> Bool {
-  pause = conference.changeover
   is_same_session = first.slot == second.slot and first.room == second.room
-  first.time.start < second.time.end + pause
-    and second.time.start < first.time.end + pause
-    and (is_same_session
-      or conference.talks[a].speakers.any(speaker => conference.talks[b].speakers.has(speaker)))
+  conference.lacks_changeover(first.time, second.time)
+    and (is_same_session or conference.have_common_speaker(a, b))
 }
 
 // One of the two talks is a plenary, and these places are in different rooms of one slot.
