@@ -136,6 +136,12 @@ pub fn Draft.spare_minutes(self, session: SessionId, talks: [TalkId]) -> Int {
   slot.end - slot.start - changeovers - talks.sum(talk => @conference.talks[talk].minutes)
 }
 
+// A quick test, which only rules sessions out. It ignores the changeover, which the first talk of a
+// session doesn't need, and that does no harm because the talk still has to be placed by the rules.
+pub fn Draft.may_have_time_for(self, session: SessionId, talk: TalkId) -> Bool {
+  @spare_minutes(session, @sessions[session]) >= @conference.talks[talk].minutes
+}
+
 // Says whether any of the lineups is too long for its slot, which is quicker than trying them.
 pub fn Draft.would_overrun(self, lineups: [Lineup]) -> Bool {
   lineups.any(lineup => @spare_minutes(lineup.session, lineup.talks) < 0)

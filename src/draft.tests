@@ -17,6 +17,14 @@ test "talks follow each other with changeovers, up to the slot's last minute" {
   expect draft.set(1, [2]) and draft.starts() == [none, none, 100]
 }
 
+test "the quick test of a session's time passes a talk that fits, and perhaps one that doesn't" {
+  conference = samples.conference([talk(30), talk(30), talk(35), talk(36), talk(65)], 1, [10])
+  var draft = Draft(conference)
+  expect draft.may_have_time_for(0, 4) and draft.set(0, [0])
+  expect draft.may_have_time_for(0, 1) and not draft.may_have_time_for(0, 3)
+  expect draft.may_have_time_for(0, 2) and not draft.set(0, [0, 2])
+}
+
 test "a talk waits for its speaker to come from another room" {
   conference = samples.conference([talk(30, [0]), talk(30, [1, 0]), talk(1, [0])], 1, [10, 10, 10])
   var draft = Draft(conference)

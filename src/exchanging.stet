@@ -179,8 +179,7 @@ fn take_vacancy(edit draft: Draft, vacancy: Vacancy, talk: TalkId) -> Bool {
     if not draft.speakers_have_time(talk, slot) { continue }
     for session in draft.first_session(slot)..draft.first_session(slot + 1) {
       if (is_any_room or session == vacancy.session)
-          and draft.spare_minutes(session, draft.sessions[session])
-            >= conference.talks[talk].minutes
+          and draft.may_have_time_for(session, talk)
           and filling.insert_in(edit draft, session, talk) {
         return true
       }

@@ -265,7 +265,7 @@ fn put_anywhere(edit draft: Draft, talk: TalkId, edit rng: Rng) {
   first = rng.below(draft.sessions.size)
   for step in 0..draft.sessions.size {
     session = (first + step) % draft.sessions.size
-    if draft.spare_minutes(session, draft.sessions[session]) >= draft.conference.talks[talk].minutes
+    if draft.may_have_time_for(session, talk)
         and could_hold(draft.conference, draft.slot_of(session), talk)
         and filling.insert_in(edit draft, session, talk) {
       return

@@ -82,8 +82,8 @@ fn openings_for(edit draft: Draft, talk: TalkId) -> List<Opening> {
     for session in draft.first_session(slot)..draft.first_session(slot + 1) {
       invariant draft.timetable == old draft.timetable
 
+      if not draft.may_have_time_for(session, talk) { continue }
       order = copy draft.sessions[session]
-      if draft.spare_minutes(session, order) < draft.conference.talks[talk].minutes { continue }
       for position in 0..order.size + 1 {
         invariant draft.timetable == old draft.timetable
 
