@@ -3,7 +3,9 @@ import random { Rng }
 import ./conference { TalkId, all_ids }
 import ./draft { Draft }
 import ./filling
-import ./old_places { is_faithful, keeps_promises, unsettles_nothing }
+import ./old_places {
+  has_no_new_talk, is_faithful, keeps_promises, moves_nothing, unsettles_nothing,
+}
 import ./revising { Shortfall, shortfall }
 import ./shaking { relocate, shake_count, slot_load }
 
@@ -21,6 +23,17 @@ fn price(draft: Draft) -> Price {
   }
 }
 
+fn is_no_dearer(trial: Draft, draft: Draft) -> Bool {
+  proved require identical(trial.conference, draft.conference)
+  claim if result
+      and has_no_new_talk(draft.conference)
+      and moves_nothing(draft.conference, draft.timetable) {
+    moves_nothing(draft.conference, trial.timetable)
+  }
+
+  price(trial) <= price(draft)
+}
+
 // Relocates the plenaries at random, and keeps each result whose price is no higher.
 pub fn choose(edit draft: Draft, talks: [TalkId], rounds: Size, edit rng: Rng) {
   proved require keeps_promises(draft.conference, draft.timetable)
@@ -36,7 +49,7 @@ pub fn choose(edit draft: Draft, talks: [TalkId], rounds: Size, edit rng: Rng) {
   var trial = copy draft
   for _ in 0..shake_count(talks, rounds) / slot_load(draft.conference) {
     relocate(edit trial, talks, edit rng)
-    if price(trial) <= price(draft) {
+    if is_no_dearer(trial, draft) {
       draft.become(trial.timetable)
     } else {
       trial.become(draft.timetable)

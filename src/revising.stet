@@ -16,6 +16,15 @@ fn LeftOut.add(edit self, talk: Talk) {
   if talk.is_plenary { @plenaries += 1 } else { @ordinary += 1 }
 }
 
+fn left_out(conference: Conference, timetable: [Placement?]) -> LeftOut {
+  var count = LeftOut {}
+  for id, talk in conference.talks {
+    if timetable[id] is none { count.add(talk) }
+  }
+
+  count
+}
+
 // Less is better, and each count outweighs all that come after it.
 pub data Upheaval {
   dropped: LeftOut = LeftOut {},      // talks that had a place
@@ -62,12 +71,7 @@ pub data Shortfall { upheaval: Upheaval, left_out: LeftOut }
 pub Shortfall is Ordered
 
 pub fn shortfall(conference: Conference, timetable: [Placement?]) -> Shortfall {
-  var left_out = LeftOut {}
-  for id, talk in conference.talks {
-    if timetable[id] is none { left_out.add(talk) }
-  }
-
-  Shortfall { upheaval: upheaval(conference, timetable), left_out }
+  Shortfall { upheaval: upheaval(conference, timetable), left_out: left_out(conference, timetable) }
 }
 
 // No talk is left out to make space for talks of a lower priority.
