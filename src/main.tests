@@ -3,17 +3,58 @@ import server/scenarios {
   CommandResult, check_all_or_nothing, read_file, run_command, start_command, write_file,
 }
 
-// Two talks of half an hour, and one slot that has just enough time for both.
-fn with_folder(scene: fn()) {
-  files = [
-    ("in/talks.csv", "id,title,speakers,minutes,topics\nA,Ants,Ann,30,Bugs\nB,Bees,Bo,30,Bugs\n"),
-    ("in/rooms.csv", "room,seats\nHall,10\n"),
-    ("in/slots.csv", "date,start,end\n2027-03-04,9:00,10:05\n"),
-    ("in/interests.csv", "attendee,talks\ncy,A;B\n"),
-    ("in/availability.csv", "speaker,date,start,end\nAnn,2027-03-04,9:30,12:00\n"),
-  ]
+fn on_a_machine(scene: fn()) { scenarios.run(main, autostart: false, scene) }
 
-  scenarios.run(main, autostart: false, files: files.map(x => (x.0, x.1.bytes)), scene)
+// The organizer's five files, which go in the folder `in`. Each has its columns and then its rows.
+data Folder {
+  talks: Str,
+  slots: Str = "2027-03-04,09:00,10:00",
+  rooms: Str = "Hall,10\nStudio,4",
+  interests: Str = "p0,T1\np1,T1\np2,T1;T2",
+  availability: Str = "",
+  talk_columns: Str = "id,title,speakers,minutes,topics",
+  slot_columns: Str = "date,start,end",
+  room_columns: Str = "room,seats",
+  interest_columns: Str = "attendee,talks",
+}
+
+const with_plenaries = "id,title,speakers,minutes,topics,plenary"
+
+// Two talks of half an hour, and one slot that has just enough time for both.
+fn two_talks() -> Folder {
+  Folder {
+    talks: "A,Ants,Ann,30,Bugs\nB,Bees,Bo,30,Bugs",
+    slots: "2027-03-04,9:00,10:05",
+    rooms: "Hall,10",
+    interests: "cy,A;B",
+    availability: "Ann,2027-03-04,9:30,12:00",
+  }
+}
+
+fn Folder.write(self) {
+  write_file("in/talks.csv", "{@talk_columns}\n{@talks}\n")
+  write_file("in/slots.csv", "{@slot_columns}\n{@slots}\n")
+  write_file("in/rooms.csv", "{@room_columns}\n{@rooms}\n")
+  write_file("in/interests.csv", "{@interest_columns}\n{@interests}\n")
+  write_file("in/availability.csv", "speaker,date,start,end\n{@availability}\n")
+}
+
+fn Folder.run(self, options: Str = "") -> CommandResult {
+  @write()
+  run_command("in {options}".trim())
+}
+
+// Revises this program, which goes in old.csv.
+fn Folder.revise(self, program: Str, options: Str = "") -> CommandResult {
+  write_file("old.csv", program)
+  @run("--keep old.csv {options}")
+}
+
+const reports = embed "../test/reports/"
+
+fn printed(name: Str, exit_code: u8 = 0) -> CommandResult {
+  (_, report) = reports.first_where(file => file.0 == name) else panic("there's such a report")
+  CommandResult { exit_code, stdout: report.utf8_lossy() }
 }
 
 fn refusal(message: Str) -> CommandResult {
@@ -21,27 +62,27 @@ fn refusal(message: Str) -> CommandResult {
 }
 
 test "a program with every talk placed exits with 0" with scenarios {
-  with_folder(() => {
-    result = run_command("in")
+  on_a_machine(() => {
+    result = two_talks().run()
     expect result.exit_code == 0 and result.stderr == ""
     expect result.stdout.contains("09:00-09:30  B ") and result.stdout.contains("09:35-10:05  A ")
   })
 }
 
 test "a longer changeover leaves a talk unplaced, and exits with 1" with scenarios {
-  with_folder(() => {
-    result = run_command("in --changeover 6")
+  on_a_machine(() => {
+    result = two_talks().run("--changeover 6")
     expect result.exit_code == 1 and result.stderr == ""
     expect result.stdout.contains("30 min, 1 mark  no free time was found in a slot that suits it")
   })
 }
 
 test "bad input exits with 2, and prints no program" with scenarios {
-  with_folder(() => {
+  on_a_machine(() => {
     expect run_command("out") == refusal(`"out/talks.csv": no such file or folder`)
-    expect run_command("in --changeover -1").exit_code == 2
-    write_file("in/interests.csv", "attendee,talks\ncy,Z\n")
-    expect run_command("in") == refusal(`interests.csv, line 2: no talk has the id "Z"`)
+    expect two_talks().run("--changeover -1").exit_code == 2
+    expect Folder { ..two_talks(), interests: "cy,Z" }.run()
+      == refusal(`interests.csv, line 2: no talk has the id "Z"`)
   })
 }
 
@@ -58,28 +99,18 @@ test "a speaker who's hidden in a joined name gets no program with two rooms at 
     ("Ann Lee (Acme)", "Ann Lee"),
     ("Lee, Ann", "Ann Lee"),
   )
-  with_folder(() => {
-    write_file("in/rooms.csv", "room,seats\nHall,10\nNook,5\n")
-    write_file("in/availability.csv", "speaker,date,start,end\n")
-    write_file(
-      "in/talks.csv",
-      "id,title,speakers,minutes,topics\nA,Ants,\"{speakers.0}\",60,\nB,Bees,\"{speakers.1}\",60,\n",
-    )
-
-    result = run_command("in")
+  on_a_machine(() => {
+    talks = "A,Ants,\"{speakers.0}\",60,\nB,Bees,\"{speakers.1}\",60,"
+    result = Folder { talks, interests: "cy,A;B" }.run()
     expect result.exit_code == 2 and result.stdout == ""
     expect result.stderr.contains("may have a speaker in common")
   })
 }
 
 test "a name that may be another speaker's is refused with that speaker's name" with scenarios {
-  with_folder(() => {
-    write_file(
-      "in/talks.csv",
-      "id,title,speakers,minutes,topics\nA,Ants,Ann,30,\nB,Bees,\"Ann, PhD\",30,\n",
-    )
-
-    expect run_command("in").stderr.contains(`"Ann" on line 2`)
+  on_a_machine(() => {
+    folder = Folder { ..two_talks(), talks: "A,Ants,Ann,30,\nB,Bees,\"Ann, PhD\",30," }
+    expect folder.run().stderr.contains(`"Ann" on line 2`)
   })
 }
 
@@ -92,92 +123,60 @@ test "a speaker whose name was typed in two ways isn't needed in two rooms at on
     ("山田 太郎", "山田太郎"),
     ("Işık", "IŞIK"),
   )
-  with_folder(() => {
-    write_file("in/rooms.csv", "room,seats\nHall,10\nNook,5\n")
-    write_file("in/availability.csv", "speaker,date,start,end\n")
-    write_file(
-      "in/talks.csv",
-      "id,title,speakers,minutes,topics\nA,Ants,{first},60,\nB,Bees,{second},60,\n",
-    )
-
-    result = run_command("in")
+  on_a_machine(() => {
+    result = Folder { talks: "A,Ants,{first},60,\nB,Bees,{second},60,", interests: "cy,A;B" }.run()
     expect result.exit_code == 1 and result.stdout.contains("Talks placed                1 of 2")
   })
 }
 
 test "output that can't be written exits with 3" with scenarios {
-  with_folder(() => {
+  on_a_machine(() => {
+    two_talks().write()
     process = start_command("in")
     process.close_output()
     expect process.wait_for_exit(1m) == 3
   })
 }
 
-// The rows of each file, without its column names.
-data Rows {
-  talks: Str,
-  slots: Str = "2027-03-04,09:00,10:00",
-  rooms: Str = "Hall,10\nStudio,4",
-  interests: Str = "p0,T1\np1,T1\np2,T1;T2",
-  availability: Str = "",
-  talk_columns: Str = "id,title,speakers,minutes,topics",
-}
-
-fn Rows.run(self, options: Str = "") -> CommandResult {
-  write_file("in/talks.csv", "{@talk_columns}\n{@talks}\n")
-  write_file("in/slots.csv", "date,start,end\n{@slots}\n")
-  write_file("in/rooms.csv", "room,seats\n{@rooms}\n")
-  write_file("in/interests.csv", "attendee,talks\n{@interests}\n")
-  write_file("in/availability.csv", "speaker,date,start,end\n{@availability}\n")
-  run_command("in {options}".trim())
-}
-
-const reports = embed "../test/reports/"
-
-fn printed(name: Str, exit_code: u8 = 0) -> CommandResult {
-  (_, report) = reports.first_where(file => file.0 == name) else panic("there's such a report")
-  CommandResult { exit_code, stdout: report.utf8_lossy() }
-}
-
 test "a talk waits for its speaker to come from the slot before" with scenarios {
-  with_folder(() => {
-    rows = Rows {
+  on_a_machine(() => {
+    folder = Folder {
       talks: "T1,On T1,Ann Lee,60,Data\nT2,On T2,Ann Lee,40,Web\nT3,On T3,Bo Chen,50,Ops",
       slots: "2027-03-04,09:00,10:00\n2027-03-04,10:00,10:50",
       interests: "p0,T1\np1,T1\np2,T1;T2\np3,T3\np4,T3\np5,T3",
       availability: "Bo Chen,2027-03-04,10:00,12:00",
     }
 
-    expect rows.run() == printed("speaker_waits.txt")
+    expect folder.run() == printed("speaker_waits.txt")
   })
 }
 
 test "a talk with no time to wait for its speaker is unplaced" with scenarios {
-  with_folder(() => {
-    rows = Rows {
+  on_a_machine(() => {
+    folder = Folder {
       talks: "T1,On T1,Ann Lee,60,Data\nT2,On T2,Ann Lee,40,Web",
       slots: "2027-03-04,09:00,10:00\n2027-03-04,10:00,10:40",
     }
 
-    expect rows.run() == printed("no_time_to_wait.txt", exit_code: 1)
-    expect rows.run("--changeover 0") == printed("no_changeover.txt")
+    expect folder.run() == printed("no_time_to_wait.txt", exit_code: 1)
+    expect folder.run("--changeover 0") == printed("no_changeover.txt")
   })
 }
 
 test "a speaker's changeover runs through a short slot and past midnight" with scenarios {
-  with_folder(() => {
-    rows = Rows {
+  on_a_machine(() => {
+    folder = Folder {
       talks: "T1,On T1,Ann Lee,60,Data\nT2,On T2,Bo Chen; Ann Lee,40,Web",
       slots: "2027-03-04,22:55,23:55\n2027-03-04,23:55,24:00\n2027-03-05,00:00,00:50",
     }
 
-    expect rows.run("--changeover 15") == printed("past_midnight.txt")
+    expect folder.run("--changeover 15") == printed("past_midnight.txt")
   })
 }
 
 test "speakers who may be one person are pointed out, and still planned as two" with scenarios {
-  with_folder(() => {
-    rows = Rows {
+  on_a_machine(() => {
+    folder = Folder {
       talks: """
         T1,On T1,Ann Lee; José García,60,Data
         T2,On T2,Jose GARCIA (Acme); A.Lee,60,Web
@@ -187,28 +186,28 @@ test "speakers who may be one person are pointed out, and still planned as two" 
       interests: "p0,T1\np1,T1\np2,T1\np3,T2\np4,T2\np5,T3",
     }
 
-    expect rows.run(each("", "--clashes 0")) == printed("look_alikes.txt")
+    expect folder.run(each("", "--clashes 0")) == printed("look_alikes.txt")
   })
 }
 
 test "look-alike speakers are pointed out if they have no changeover, and not if they have one"
     with scenarios {
-  with_folder(() => {
-    rows = Rows {
+  on_a_machine(() => {
+    folder = Folder {
       talks: "T1,On T1,A. Lee,40,Web\nT2,On T2,Ann Lee,60,Data\nT3,On T3,Bo Lee; Cy Lee,30,Ops",
       slots: "2027-03-04,09:00,10:00\n2027-03-04,10:00,10:40\n2027-03-04,10:45,11:15",
       rooms: "Hall,10",
       interests: "p0,T1\np1,T2\np2,T3",
     }
 
-    expect rows.run() == printed("look_alikes_in_turn.txt")
+    expect folder.run() == printed("look_alikes_in_turn.txt")
   })
 }
 
 test "speakers may share a note such as (she/her), but it doesn't make a new speaker"
     with scenarios {
-  with_folder(() => {
-    rows = Rows {
+  on_a_machine(() => {
+    folder = Folder {
       talks: """
         T1,On T1,Ann Lee (she/her); Cy Roe (R&D),60,Data
         T2,On T2,Bo Chen (she/her); Di Fox (R&D),60,Web
@@ -216,18 +215,18 @@ test "speakers may share a note such as (she/her), but it doesn't make a new spe
       interests: "p0,T1\np1,T1\np2,T2",
     }
 
-    expect rows.run() == printed("shared_notes.txt")
+    expect folder.run() == printed("shared_notes.txt")
 
     talks = "T1,On T1,Ann Lee (she/her),60,Data\nT2,On T2,Ann Lee,60,Web"
-    result = Rows { talks, interests: "p0,T1" }.run()
+    result = Folder { talks, interests: "p0,T1" }.run()
     expect result.exit_code == 2 and result.stdout == "" and result.stderr.contains("talks.csv")
   })
 }
 
 const saved_header = "id,date,start,end,room,fixed,session,title,speakers,expected"
 
-fn first_program() -> Rows {
-  Rows {
+fn first_program() -> Folder {
+  Folder {
     talks: "T1,On T1,Ann Lee,30,Data\nT2,On T2,Bo Chen,30,Data\nT3,On T3,Cy Roe,65,Web",
     slots: "2027-03-04,09:00,10:05",
     rooms: "Hall,10\nStudio,3",
@@ -237,7 +236,7 @@ fn first_program() -> Rows {
 }
 
 test "a program is saved as well as printed" with scenarios {
-  with_folder(() => {
+  on_a_machine(() => {
     expect first_program().run("--save in/program.csv") == printed("saved.txt")
     expect read_file("in/program.csv") == """
       {saved_header}
@@ -250,14 +249,14 @@ test "a program is saved as well as printed" with scenarios {
 }
 
 test "unplaced talks are saved last, and cells are quoted where they need it" with scenarios {
-  with_folder(() => {
-    rows = Rows {
+  on_a_machine(() => {
+    folder = Folder {
       talks: "T1,Too long,Di;Ed,61,Data\nT2,\"Crêpes, \"\"hot\"\"\",Ann;Bo,60,",
       slots: "2027-03-04,23:00,24:00",
       rooms: "\"Hall, east\",10",
     }
 
-    expect rows.run("--save program.csv").exit_code == 1
+    expect folder.run("--save program.csv").exit_code == 1
     expect read_file("program.csv") == """
       {saved_header}
       T2,2027-03-04,23:00,24:00,"Hall, east",,General,"Crêpes, ""hot""\",Ann; Bo,1
@@ -268,46 +267,43 @@ test "unplaced talks are saved last, and cells are quoted where they need it" wi
 }
 
 test "bad input or a lost report saves nothing" with scenarios {
-  with_folder(() => {
+  on_a_machine(() => {
+    two_talks().write()
     write_file("program.csv", "old")
     process = start_command("in --save program.csv")
     process.close_output()
     expect process.wait_for_exit(1m) == 3
-    expect Rows { talks: "T1,On T1,Ann,0," }.run("--save program.csv").exit_code == 2
+    expect Folder { talks: "T1,On T1,Ann,0," }.run("--save program.csv").exit_code == 2
     expect read_file("program.csv") == "old"
   })
 }
 
 test "an input file isn't saved over" with scenarios {
-  with_folder(() => {
-    expect run_command("in --save in/rooms.csv") == refusal("--save would overwrite rooms.csv")
+  on_a_machine(() => {
+    expect two_talks().run("--save in/rooms.csv") == refusal("--save would overwrite rooms.csv")
     expect read_file("in/rooms.csv") == "room,seats\nHall,10\n"
   })
 }
 
 test "a save that fails exits with 3" with scenarios {
-  with_folder(() => {
-    result = run_command("in --save {each("in", "missing/program.csv")}")
+  on_a_machine(() => {
+    result = two_talks().run("--save {each("in", "missing/program.csv")}")
     expect result.exit_code == 3 and result.stderr.contains("the program wasn't saved")
   })
 }
 
 test "a save leaves the old file or the new one, whatever fails" with scenarios {
-  with_folder(() => {
+  on_a_machine(() => {
+    two_talks().write()
     write_file("program.csv", "old")
     check_all_or_nothing("in --effort 0 --save program.csv")
   })
 }
 
-fn Rows.revise(self, program: Str, options: Str = "") -> CommandResult {
-  write_file("old.csv", program)
-  @run("--keep old.csv {options}")
-}
-
 test "a withdrawal moves no other talk, and its marks are ignored from then on" with scenarios {
-  with_folder(() => {
+  on_a_machine(() => {
     _ = first_program().run("--save in/program.csv")
-    rows = Rows {
+    folder = Folder {
       ..first_program(),
       talks: "T2,On T2,Bo Chen,30,Data\nT3,On T3,Cy Roe,65,Web",
       interests: "p0,T1;T2\np1,T1;T2\np2,T1;T2\np3,T1;T2\np4,T3\np5,T3\np6,T3\np7,T3\np8,T3",
@@ -315,8 +311,8 @@ test "a withdrawal moves no other talk, and its marks are ignored from then on" 
     }
 
     options = "--keep in/program.csv --save in/program.csv"
-    expect rows.run(options) == printed("withdrawn.txt")
-    expect rows.run("{options} --seed 7") == printed("revised_again.txt")
+    expect folder.run(options) == printed("withdrawn.txt")
+    expect folder.run("{options} --seed 7") == printed("revised_again.txt")
     expect read_file("in/program.csv") == """
       {saved_header}
       T2,2027-03-04,09:35,10:05,Hall,,Data,On T2,Bo Chen,4
@@ -328,8 +324,8 @@ test "a withdrawal moves no other talk, and its marks are ignored from then on" 
 }
 
 test "talks are added around a promise, which is saved again" with scenarios {
-  with_folder(() => {
-    rows = Rows {
+  on_a_machine(() => {
+    folder = Folder {
       talks: """
         T1,On T1,Ann Lee,40,Data
         T2,On T2,Bo Chen,60,Web
@@ -346,14 +342,14 @@ test "talks are added around a promise, which is saved again" with scenarios {
       studio,t1,2027-03-04,09:20,Yes
       ,T4,,,
       """
-    expect rows.revise(program, "--save new.csv") == printed("around_a_promise.txt")
+    expect folder.revise(program, "--save new.csv") == printed("around_a_promise.txt")
     expect (read_file("new.csv") else "").contains("\nT1,2027-03-04,09:20,10:00,Studio,yes,Data,")
   })
 }
 
 test "a talk in its old place isn't dropped for two new ones" with scenarios {
-  with_folder(() => {
-    rows = Rows {
+  on_a_machine(() => {
+    folder = Folder {
       talks: """
         T1,On T1,Ann Lee,60,Data
         T2,On T2,Bo Chen,25,Web
@@ -370,13 +366,13 @@ test "a talk in its old place isn't dropped for two new ones" with scenarios {
       T1,2027-03-04,09:00,Hall,
       T4,2027-03-04,11:00,Hall,
       """
-    expect rows.revise(program) == printed("dropped.txt", exit_code: 1)
+    expect folder.revise(program) == printed("dropped.txt", exit_code: 1)
   })
 }
 
 test "a promise that can't be kept is refused with the file's own name" with scenarios {
-  with_folder(() => {
-    rows = Rows {
+  on_a_machine(() => {
+    folder = Folder {
       talks: "T1,On T1,Ann Lee,60,Data\nT2,On T2,Ann Lee,30,Web",
       slots: "2027-03-04,09:00,10:00\n2027-03-04,10:00,11:00",
       rooms: "Hall,10\nStudio,3",
@@ -388,16 +384,16 @@ test "a promise that can't be kept is refused with the file's own name" with sce
       T1,2027-03-04,09:00,Hall,yes
       T2,2027-03-04,10:00,Studio,yes
       """
-    expect rows.revise(program, "--save old.csv")
+    expect folder.revise(program, "--save old.csv")
       == refusal(`old.csv, line 3: "T2" is fixed, but it's too close to "T1" on line 2`)
     expect read_file("old.csv") == program
-    expect rows.run("--keep gone.csv") == refusal(`"gone.csv": no such file or folder`)
+    expect folder.run("--keep gone.csv") == refusal(`"gone.csv": no such file or folder`)
   })
 }
 
 test "changes follow talks.csv and then the old file, whose spellings they keep" with scenarios {
-  with_folder(() => {
-    rows = Rows {
+  on_a_machine(() => {
+    folder = Folder {
       talks: "T1,On T1,Ann Lee,60,\nT2,On T2,A. Lee,60,\nT3,On T3,Cy,61,\nT4,On T4,Di,61,",
     }
 
@@ -409,7 +405,7 @@ test "changes follow talks.csv and then the old file, whose spellings they keep"
       t2,2027-03-03,9:00,STUDIO
       X,1969-12-31,23:59,Attic
       """
-    expect rows.revise(program).stdout.contains("""
+    expect folder.revise(program).stdout.contains("""
       may be one person.
 
       CHANGES
@@ -427,8 +423,8 @@ test "changes follow talks.csv and then the old file, whose spellings they keep"
 
 test "a talk makes way for one whose speaker can no longer come, but a fixed one doesn't"
     with scenarios {
-  with_folder(() => {
-    rows = Rows {
+  on_a_machine(() => {
+    folder = Folder {
       talks: """
         T1,On T1,Ann Lee,45,Data
         T2,On T2,Bo Chen,45,Web
@@ -448,13 +444,13 @@ test "a talk makes way for one whose speaker can no longer come, but a fixed one
       T3,2027-03-05,09:00,Hall,yes
       T4,2027-03-05,09:00,Studio,
       """
-    expect rows.revise(program) == printed("swapped.txt")
+    expect folder.revise(program) == printed("swapped.txt")
   })
 }
 
 test "talks whose room has gone keep their starts in another" with scenarios {
-  with_folder(() => {
-    rows = Rows {
+  on_a_machine(() => {
+    folder = Folder {
       talks: """
         T1,On T1,Ann Lee,20,Data
         T2,On T2,Bo Chen,30,Data
@@ -471,30 +467,28 @@ test "talks whose room has gone keep their starts in another" with scenarios {
       T1,2027-03-04,09:45,Studio
       T3,2027-03-04,09:00,Hall
       """
-    expect rows.revise(program) == printed("room_gone.txt")
+    expect folder.revise(program) == printed("room_gone.txt")
   })
 }
 
-const with_plenaries = "id,title,speakers,minutes,topics,plenary"
-
 test "a plenary's other rooms are closed, and only yes makes a talk one" with scenarios {
-  with_folder(() => {
-    rows = Rows {
+  on_a_machine(() => {
+    folder = Folder {
       talk_columns: with_plenaries,
       talks: "T1,On T1,Ann Lee,60,,yes\nT2,On T2,Bo Chen,30,Data,\nT3,On T3,Cy Roe,30,Web,",
       slots: "2027-03-04,09:00,10:00\n2027-03-04,11:00,11:30",
       interests: "p0,T1\np1,T1\np2,T2;T3\np3,T2;T3\np4,T2",
     }
 
-    expect rows.run() == printed("plenary.txt")
-    expect Rows { ..rows, talks: rows.talks.replace("Data,", "Data,maybe") }.run()
+    expect folder.run() == printed("plenary.txt")
+    expect Folder { ..folder, talks: folder.talks.replace("Data,", "Data,maybe") }.run()
       == refusal(`talks.csv, line 3: plenary must be yes or empty, but is "maybe"`)
   })
 }
 
 test "an ordinary talk may follow a plenary, in the biggest room" with scenarios {
-  with_folder(() => {
-    rows = Rows {
+  on_a_machine(() => {
+    folder = Folder {
       talk_columns: with_plenaries,
       talks: "T1,On T1,Ann Lee,30,Data,YES\nT2,On T2,Bo Chen,30,Web,",
       slots: "2027-03-04,09:00,10:05",
@@ -503,26 +497,26 @@ test "an ordinary talk may follow a plenary, in the biggest room" with scenarios
       availability: "Ann Lee,2027-03-04,09:00,09:30",
     }
 
-    expect rows.run() == printed("after_a_plenary.txt")
+    expect folder.run() == printed("after_a_plenary.txt")
   })
 }
 
 test "a plenary that's left out closes nothing" with scenarios {
-  with_folder(() => {
-    rows = Rows {
+  on_a_machine(() => {
+    folder = Folder {
       talk_columns: with_plenaries,
       talks: "T1,On T1,Ann Lee,90,,yes\nT2,On T2,Bo Chen,30,Data,",
       slots: "2027-03-04,09:00,09:30",
       interests: "p0,T1;T2\np1,T1",
     }
 
-    expect rows.run() == printed("plenary_left_out.txt", exit_code: 1)
+    expect folder.run() == printed("plenary_left_out.txt", exit_code: 1)
   })
 }
 
 test "two plenaries may share a session" with scenarios {
-  with_folder(() => {
-    rows = Rows {
+  on_a_machine(() => {
+    folder = Folder {
       talk_columns: with_plenaries,
       talks: """
         T1,On T1,Ann Lee,40,,yes
@@ -535,26 +529,26 @@ test "two plenaries may share a session" with scenarios {
       availability: "Bo Chen,2027-03-04,09:00,09:40",
     }
 
-    expect rows.run() == printed("two_plenaries.txt")
+    expect folder.run() == printed("two_plenaries.txt")
   })
 }
 
 test "a plenary isn't left out for several talks that could have had its slot" with scenarios {
-  with_folder(() => {
-    rows = Rows {
+  on_a_machine(() => {
+    folder = Folder {
       talk_columns: with_plenaries,
       talks: "T1,On T1,Ann Lee,30,Data,\nT2,On T2,Bo Chen,30,Web,\nT3,On T3,Cy Roe,30,,yes",
       slots: "2027-03-04,09:00,09:30",
       interests: "p0,T1\np1,T1\np2,T2\np3,T2\np4,T3",
     }
 
-    expect rows.run() == printed("plenary_outweighs.txt", exit_code: 1)
+    expect folder.run() == printed("plenary_outweighs.txt", exit_code: 1)
   })
 }
 
 test "talks beside one that has become a plenary are moved, or else dropped" with scenarios {
-  with_folder(() => {
-    rows = Rows {
+  on_a_machine(() => {
+    folder = Folder {
       talk_columns: with_plenaries,
       talks: "T1,On T1,Ann Lee,30,Data,yes\nT2,On T2,Bo Chen,30,Web,\nT3,On T3,Cy Roe,30,Ops,",
       slots: "2027-03-04,09:00,09:30\n2027-03-04,11:00,11:30",
@@ -562,10 +556,10 @@ test "talks beside one that has become a plenary are moved, or else dropped" wit
     }
 
     program = "id,date,start,room,fixed\nT1,2027-03-04,09:00,Hall,\nT2,2027-03-04,09:00,Studio,\n"
-    expect rows.revise("{program}T3,2027-03-04,11:00,Hall,") == printed("moved_for_a_plenary.txt")
+    expect folder.revise("{program}T3,2027-03-04,11:00,Hall,") == printed("moved_for_a_plenary.txt")
 
-    one_slot = Rows {
-      ..rows,
+    one_slot = Folder {
+      ..folder,
       slots: "2027-03-04,09:00,09:30",
       rooms: "Studio,4\nHall,10\nAnnex,6",
       interests: "p0,T1\np1,T1\np2,T2\np3,T3",
@@ -577,14 +571,14 @@ test "talks beside one that has become a plenary are moved, or else dropped" wit
 }
 
 test "a heading that's nearly fixed or plenary is refused, and nothing is saved" with scenarios {
-  with_folder(() => {
-    rows = Rows { talks: "A,On A,,20,\nN,On N,,30,", rooms: "Hall,100", interests: "" }
+  on_a_machine(() => {
+    folder = Folder { talks: "A,On A,,20,\nN,On N,,30,", rooms: "Hall,100", interests: "" }
     program = "id,date,start,room,Fixed?\nA,2027-03-04,09:20,Hall,yes\n"
-    expect rows.revise(program, "--save old.csv")
+    expect folder.revise(program, "--save old.csv")
       == refusal(`old.csv, line 1: "Fixed?" must be just fixed, or a heading without that word`)
     expect read_file("old.csv") == program
 
-    keynote = Rows {
+    keynote = Folder {
       talk_columns: "id,title,speakers,minutes,topics,Plenary?",
       talks: "K,On K,,60,,yes\nA,On A,,60,,",
       interests: "",
@@ -598,30 +592,34 @@ test "a heading that's nearly fixed or plenary is refused, and nothing is saved"
 
 test "a filled cell under an empty heading is refused, unless it's before the named columns"
     with scenarios {
-  with_folder(() => {
+  on_a_machine(() => {
     advice = `but no heading. A list goes in one cell, separated by ";"`
-    rows = Rows {
+    folder = Folder {
       talk_columns: "id,title,speakers,minutes,topics,,notes",
       talks: "A,On A,Ann Lee,60,Data,,\nB,On B,Bo Chen,60,Web,Data,late entry",
       rooms: "Hall,100\nStudio,10",
       interests: "",
     }
 
-    expect rows.run() == refusal("talks.csv, line 3: column 6 has \"Data\", {advice}")
+    expect folder.run() == refusal("talks.csv, line 3: column 6 has \"Data\", {advice}")
 
-    write_file(
-      "in/talks.csv",
-      """
-        id,title,speakers,minutes,topics,keynote, Plenary ,,
-        A,On A,Ann Lee,60,Data,yes,,,
-        B,On B,Bo Chen,60,Web,,, ,
-        """,
-    )
-    write_file("in/interests.csv", "attendee,talks,,\np0,A,B,\n")
-    expect run_command("in") == refusal("interests.csv, line 2: column 3 has \"B\", {advice}")
+    spilled = Folder {
+      ..folder,
+      talk_columns: "id,title,speakers,minutes,topics,keynote, Plenary ,,",
+      talks: "A,On A,Ann Lee,60,Data,yes,,,\nB,On B,Bo Chen,60,Web,,, ,",
+      interest_columns: "attendee,talks,,",
+      interests: "p0,A,B,",
+    }
 
-    write_file("in/interests.csv", ",attendee,talks,,\n1,p0,A,,\n2,p1,A,,\n3,p2,B,,\n")
-    expect run_command("in") == printed("row_numbers.txt")
+    expect spilled.run() == refusal("interests.csv, line 2: column 3 has \"B\", {advice}")
+
+    numbered = Folder {
+      ..spilled,
+      interest_columns: ",attendee,talks,,",
+      interests: "1,p0,A,,\n2,p1,A,,\n3,p2,B,,",
+    }
+
+    expect numbered.run() == printed("row_numbers.txt")
   })
 }
 
@@ -645,8 +643,8 @@ test "a talk with 90 marks isn't left out for one with none" with scenarios {
   }
 
   options = each("", "--effort 1 --seed 2", "--effort 1 --seed 3")
-  with_folder(() => {
-    expect Rows { talks, slots, rooms: "Hall,200", interests, availability }.run(options)
+  on_a_machine(() => {
+    expect Folder { talks, slots, rooms: "Hall,200", interests, availability }.run(options)
       == printed("least_wanted.txt", exit_code: 1)
   })
 }
@@ -654,8 +652,8 @@ test "a talk with 90 marks isn't left out for one with none" with scenarios {
 test "with --effort 0, a talk doesn't make way for a new one, whatever else is a plenary"
     with scenarios {
   (plenary, fixed) = each(("yes", ""), ("yes", "yes"), ("", ""))
-  with_folder(() => {
-    rows = Rows {
+  on_a_machine(() => {
+    folder = Folder {
       talk_columns: with_plenaries,
       talks: "K,On K,,60,,{plenary}\nA,On A,,20,,\nN,On N,,30,,",
       slots: "2027-03-04,09:00,10:00\n2027-03-04,10:30,11:30",
@@ -664,13 +662,13 @@ test "with --effort 0, a talk doesn't make way for a new one, whatever else is a
     }
 
     program = "id,date,start,room,fixed\nK,2027-03-04,09:00,Hall,{fixed}\nA,2027-03-04,10:50,Hall,"
-    expect rows.revise(program, "--effort 0") == printed("no_effort.txt", exit_code: 1)
+    expect folder.revise(program, "--effort 0") == printed("no_effort.txt", exit_code: 1)
   })
 }
 
 test "freed time goes to the most wanted of the waiting talks that fit it" with scenarios {
-  with_folder(() => {
-    rows = Rows {
+  on_a_machine(() => {
+    folder = Folder {
       talks: "A,On A,,25,\nU,On U,,25,\nV,On V,,25,\nW,On W,,60,",
       rooms: "Hall,100",
       interests: "p0,U;V;W\np1,V;W\np2,A;W\np3,B",
@@ -684,27 +682,27 @@ test "freed time goes to the most wanted of the waiting talks that fit it" with 
       V,,,,
       W,,,,
       """
-    expect rows.revise(program) == printed("freed_time.txt", exit_code: 1)
+    expect folder.revise(program) == printed("freed_time.txt", exit_code: 1)
   })
 }
 
 test "the worst clash is listed and the rest are counted, and small rooms lack seats"
     with scenarios {
   pairs = ["A;B", "A;B", "A;B", "A;B", "A;B", "A;B", "A;C", "A;C", "A;C", "A;C", "B;C", "B;C"]
-  with_folder(() => {
-    rows = Rows {
+  on_a_machine(() => {
+    folder = Folder {
       talks: "A,On A,Ann Lee,60,Data\nB,On B,Bo Chen,60,Web\nC,On C,Cy Roe,60,Ops",
       rooms: "Hall,10\nStudio,3\nAnnex,2",
       interests: List.filled_by(pairs.size, person => "p{person},{pairs[person]}").join("\n"),
     }
 
-    expect rows.run("--clashes 1") == printed("worst_clash.txt")
+    expect folder.run("--clashes 1") == printed("worst_clash.txt")
   })
 }
 
 test "a speaker's times are joined, and a talk needs all of its speakers at once" with scenarios {
-  with_folder(() => {
-    rows = Rows {
+  on_a_machine(() => {
+    folder = Folder {
       talks: "A,On A,Ann Lee,60,Data\nB,On B,Bo Chen; Cy Roe,30,Web\nC,On C,Cy Roe,60,Ops",
       slots: "2027-03-04,09:00,10:00\n2027-03-05,09:00,10:00",
       rooms: "Hall,10",
@@ -717,35 +715,31 @@ test "a speaker's times are joined, and a talk needs all of its speakers at once
         """,
     }
 
-    expect rows.run() == printed("speakers_times.txt", exit_code: 1)
+    expect folder.run() == printed("speakers_times.txt", exit_code: 1)
   })
 }
 
 test "each file may have its own separator, order of columns and spellings" with scenarios {
-  with_folder(() => {
-    write_file(
-      "in/talks.csv",
-      """
-        ID,Title,Speakers,Minutes,Topics,Notes
-        A,On A,Ann Lee,60,Data,"needs a mic, please"
-        B,On B,Bo Chen,30,DATA,
-        """,
-    )
-    write_file("in/rooms.csv", "\u{feff}Seats;Floor;Room\r\n10;2; Main  Hall \r\n;;\r\n")
-    write_file(
-      "in/slots.csv",
-      "\nend|start|date\n11:30:00|11:00:00|2027-03-04\n10:00|9:00|2027-03-04\n",
-    )
-    write_file("in/interests.csv", "talks\tattendee\na; A\tPat\nb\tPAT\nB\tSam\n")
-    write_file("in/availability.csv", "speaker,date,start,end\n")
-    expect run_command("in") == printed("odd_files.txt")
+  on_a_machine(() => {
+    folder = Folder {
+      talk_columns: "ID,Title,Speakers,Minutes,Topics,Notes",
+      talks: "A,On A,Ann Lee,60,Data,\"needs a mic, please\"\nB,On B,Bo Chen,30,DATA,",
+      room_columns: "\u{feff}Seats;Floor;Room\r",
+      rooms: "10;2; Main  Hall \r\n;;\r",
+      slot_columns: "\nend|start|date",
+      slots: "11:30:00|11:00:00|2027-03-04\n10:00|9:00|2027-03-04",
+      interest_columns: "talks\tattendee",
+      interests: "a; A\tPat\nb\tPAT\nB\tSam",
+    }
+
+    expect folder.run() == printed("odd_files.txt")
   })
 }
 
 test "a program that can't be saved is still printed, and leaves no file" with scenarios {
-  with_folder(() => {
-    rows = Rows { talks: "A,On A,Ann Lee,60,Data", rooms: "Hall,10", interests: "p0,A" }
-    result = rows.run("--save missing/program.csv")
+  on_a_machine(() => {
+    folder = Folder { talks: "A,On A,Ann Lee,60,Data", rooms: "Hall,10", interests: "p0,A" }
+    result = folder.run("--save missing/program.csv")
     expect result
       == CommandResult { ..printed("not_saved.txt", exit_code: 3), stderr: result.stderr }
     expect result.stderr.contains("wasn't saved") and read_file("missing/program.csv") is none
@@ -753,8 +747,8 @@ test "a program that can't be saved is still printed, and leaves no file" with s
 }
 
 test "waiting talks that all fit the freed time go where they suit the themes" with scenarios {
-  with_folder(() => {
-    rows = Rows {
+  on_a_machine(() => {
+    folder = Folder {
       talks: "A,On A,,30,Data\nC,On C,,30,Web\nU,On U,,30,Web\nV,On V,,30,Data",
       slots: "2027-03-04,09:00,10:05\n2027-03-04,11:00,12:05",
       rooms: "Hall,10",
@@ -770,14 +764,14 @@ test "waiting talks that all fit the freed time go where they suit the themes" w
       U,,,,
       V,,,,
       """
-    expect rows.revise(program) == printed("all_waiting_fit.txt")
+    expect folder.revise(program) == printed("all_waiting_fit.txt")
   })
 }
 
 test "no talk moves for a plenary that was unplaced, until its saved row is deleted"
     with scenarios {
-  with_folder(() => {
-    rows = Rows {
+  on_a_machine(() => {
+    folder = Folder {
       talk_columns: with_plenaries,
       talks: "A,On A,,60,,\nB,On B,,60,,\nK,On K,,60,,yes",
       slots: "2027-03-04,09:00,10:00\n2027-03-04,11:00,12:00",
@@ -785,15 +779,15 @@ test "no talk moves for a plenary that was unplaced, until its saved row is dele
     }
 
     program = "id,date,start,room,fixed\nA,2027-03-04,09:00,Hall,\nB,2027-03-04,11:00,Hall,\n"
-    expect rows.revise("{program}K,,,,\n") == printed("plenary_still_waiting.txt", exit_code: 1)
-    expect rows.revise(program).exit_code == 0
+    expect folder.revise("{program}K,,,,\n") == printed("plenary_still_waiting.txt", exit_code: 1)
+    expect folder.revise(program).exit_code == 0
   })
 }
 
 test "with --effort 0, a talk that has become a plenary stays, and those beside it move"
     with scenarios {
-  with_folder(() => {
-    rows = Rows {
+  on_a_machine(() => {
+    folder = Folder {
       talk_columns: with_plenaries,
       talks: "A,On A,,60,,\nB,On B,,60,,\nK,On K,,60,,yes",
       slots: "2027-03-04,09:00,10:00\n2027-03-04,11:00,12:00",
@@ -807,13 +801,13 @@ test "with --effort 0, a talk that has become a plenary stays, and those beside 
       B,2027-03-04,09:00,Studio,
       K,2027-03-04,09:00,Annex,
       """
-    expect rows.revise(program, "--effort 0") == printed("plenary_stays.txt")
+    expect folder.revise(program, "--effort 0") == printed("plenary_stays.txt")
   })
 }
 
 test "a fixed talk in another room of a fixed plenary's slot is refused" with scenarios {
-  with_folder(() => {
-    rows = Rows {
+  on_a_machine(() => {
+    folder = Folder {
       talk_columns: with_plenaries,
       talks: "A,On A,,20,,\nK,On K,,20,,yes",
       interests: "",
@@ -824,7 +818,7 @@ test "a fixed talk in another room of a fixed plenary's slot is refused" with sc
       K,2027-03-04,09:00,Hall,yes
       A,2027-03-04,09:35,Studio,yes
       """
-    expect rows.revise(program) == refusal(
+    expect folder.revise(program) == refusal(
       `old.csv, line 3: "A" is fixed, but "K" on line 2 is in another room of its slot, `
         + "and one of them is a plenary"
     )
