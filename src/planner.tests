@@ -14,21 +14,26 @@ fn unplaced(program: Program) -> List<Int> {
   List.filled_by(program.timetable.size, id => id).filter(id => program.timetable[id] is none)
 }
 
-test "no gap in the grid could hold a talk that's left out" (revision: Revision) {
-  conference = each(revision.sketch.conference(), revision.conference())
-  program = quick_plan(conference)
-  for id in unplaced(program) {
-    var timetable = copy program.timetable
-    for slot, hours in conference.slots {
-      for room in 0..conference.rooms.size {
-        for start in hours.start..hours.end {
-          time = Span { start, end: start + conference.talks[id].minutes }
-          timetable[id] = Placement { slot, room, time }
-          expect not is_valid(conference, timetable)
-        }
+// Tries every room and minute for the talk, with no other talk moved.
+fn has_gap(conference: Conference, timetable: [Placement?], id: TalkId) -> Bool {
+  var trial = copy timetable
+  for slot, hours in conference.slots {
+    for room in 0..conference.rooms.size {
+      for start in hours.start..=hours.end - conference.talks[id].minutes {
+        time = Span { start, end: start + conference.talks[id].minutes }
+        trial[id] = Placement { slot, room, time }
+        if is_valid(conference, trial) { return true }
       }
     }
   }
+
+  false
+}
+
+test "no gap in the grid could hold a talk that's left out" (revision: Revision) {
+  conference = each(revision.sketch.conference(), revision.conference())
+  program = quick_plan(conference)
+  for id in unplaced(program) { expect not has_gap(conference, program.timetable, id) }
 }
 
 test "no talk could start earlier and keep its turn in its session, unless it has its old start" (
@@ -228,23 +233,8 @@ test "a lone plenary is left out of a fresh program only if no slot suits it" (s
     or obstacle(conference, last) != :no_space
 }
 
-// Tries every room and minute for the talk, with no other talk moved.
-fn has_gap(conference: Conference, timetable: [Placement?], id: TalkId) -> Bool {
-  var trial = copy timetable
-  for slot, hours in conference.slots {
-    for room in 0..conference.rooms.size {
-      for start in hours.start..=hours.end - conference.talks[id].minutes {
-        time = Span { start, end: start + conference.talks[id].minutes }
-        trial[id] = Placement { slot, room, time }
-        if is_valid(conference, trial) { return true }
-      }
-    }
-  }
-
-  false
-}
-
-// The ticket's rule, tried on every talk that's left out, given up or moved.
+// No ordinary talk that's left out would fit if a less wanted one were given up, and at most one
+// other took its room and start. This tries every such three talks.
 fn expect_no_better_choice(conference: Conference, timetable: [Placement?]) {
   marks = List.filled_by(timetable.size, id => conference.wishlists.count(list => list.has(id)))
   for given_up, entry in timetable {
