@@ -5,9 +5,9 @@ import ./conference {
   Changeover, Conference, Room, Seats, Span, Speaker, Talk, TalkId, TalkMinutes, are_distinct_ids,
   are_in_order, minutes_per_day,
 }
-import ./joined_names { possible_mentions, possible_people }
+import ./joined_names
 import ./keeping
-import ./sheet { Row, Sheet, tidied }
+import ./sheet { Row, Sheet }
 import ./spelling
 
 // The text of each file. `program` is the one to revise, if there is one.
@@ -75,7 +75,7 @@ pub fn read(files: Files, changeover: Changeover) -> Conference {
     talks.push(talk)
   })
 
-  refuse_joined_speakers(files.talks)
+  joined_names.refuse(files.talks)
 
   // allow(slow-guard): It runs once, and takes less time than reading the files.
   var conference = Conference {
@@ -92,39 +92,6 @@ pub fn read(files: Files, changeover: Changeover) -> Conference {
   withdrawn = Set.of(conference.withdrawn.map(talk => spelling.key(talk.code)))
   conference.wishlists = read_interests(files.interests, codes, withdrawn)
   conference
-}
-
-// A speaker's name, where it appears in talks.csv.
-type Listing { name: Text, key: Text, line: Int }
-
-// "Ann Lee, Bo Chen" reads as one speaker, who could then be set against a talk by "Ann Lee" or by
-// "Ann Lee, Cy Okafor". So no speaker's name may mention a person who's in another's.
-fn refuse_joined_speakers(talks: Str) {
-  var listings_by_person = Map<Text, List<Frozen<Listing>>>()
-  Sheet.talks.each_row(talks, row => {
-    for typed in row.list_as_typed("speakers") {
-      listing = Frozen.of(Listing { name: tidied(typed), key: spelling.key(typed), line: row.line })
-      var people = possible_people(typed)
-      people.add(listing.key)
-      for person in people { listings_by_person.get_or_insert(person, []).push(listing) }
-    }
-  })
-
-  Sheet.talks.each_row(talks, row => {
-    for typed in row.list_as_typed("speakers") {
-      key = spelling.key(typed)
-      for mention in possible_mentions(typed) {
-        if mention == key { continue }  // The longer of the two names is the one to report.
-        listings = listings_by_person.get(mention) else continue
-        other = listings.first_where(listing => listing.key != key) else continue
-        fail row.mistake(
-          "\"{tidied(typed)}\" may have a speaker in common with \"{other.name}\" on line {other.line}. "
-            + "Put a ; between people, and write anyone who's in both the same way. "
-            + "If nobody is, write each person on one line, with only spaces inside their name"
-        )
-      }
-    }
-  })
 }
 
 fn read_rooms(text: Str) -> List<Room> {

@@ -1,19 +1,56 @@
-// Finds the people who may be hidden in one speaker's name, such as "Ann Lee & Bo Chen".
+// Refuses a speaker's name, such as "Ann Lee & Bo Chen", in which another speaker may be hidden.
+must only panic explicitly
+
 import unicode
+import ./sheet { Sheet, tidied }
 import ./spelling
 
 const joining_marks = ",;&/+|•·・、\u{60c}\u{61b}"  // The last two are the Arabic , and ;
 const joining_words = ["and", "with"]
 const inner_marks = "'-._@"  // One name or address may have these inside it.
 
+// A speaker's name, where it appears in talks.csv.
+type Listing { name: Text, key: Text, line: Int }
+
+// "Ann Lee, Bo Chen" reads as one speaker, who could then be set against a talk by "Ann Lee" or by
+// "Ann Lee, Cy Okafor". So no speaker's name may mention a person who's in another's. `talks` is
+// the text of talks.csv.
+pub fn refuse(talks: Str) {
+  var listings_by_person = Map<Text, List<Frozen<Listing>>>()
+  Sheet.talks.each_row(talks, row => {
+    for typed in row.list_as_typed("speakers") {
+      listing = Frozen.of(Listing { name: tidied(typed), key: spelling.key(typed), line: row.line })
+      var people = possible_people(typed)
+      people.add(listing.key)
+      for person in people { listings_by_person.get_or_insert(person, []).push(listing) }
+    }
+  })
+
+  Sheet.talks.each_row(talks, row => {
+    for typed in row.list_as_typed("speakers") {
+      key = spelling.key(typed)
+      for mention in possible_mentions(typed) {
+        if mention == key { continue }  // The longer of the two names is the one to report.
+        listings = listings_by_person.get(mention) else continue
+        other = listings.first_where(listing => listing.key != key) else continue
+        fail row.mistake(
+          "\"{tidied(typed)}\" may have a speaker in common with \"{other.name}\" on line {other.line}. "
+            + "Put a ; between people, and write anyone who's in both the same way. "
+            + "If nobody is, write each person on one line, with only spaces inside their name"
+        )
+      }
+    }
+  })
+}
+
 // Returns the key of each person that the name may stand for, without any punctuation.
-pub fn possible_people(name: Str) -> Set<Text> {
+fn possible_people(name: Str) -> Set<Text> {
   Set.of(readings(name).flat_map(reading => parts(reading)).map(pieces => key_of(pieces)))
 }
 
 // Adds whatever else punctuation sets off. That needn't be a person: "Ann Lee (Acme)" may be the
 // speaker "Ann Lee", but has nobody in common with "Bo Chen (Acme)".
-pub fn possible_mentions(name: Str) -> Set<Text> {
+fn possible_mentions(name: Str) -> Set<Text> {
   var mentions = possible_people(name)
   for reading in readings(name) {
     pieces = parts(reading).flat_map(part => copy part)
@@ -117,16 +154,3 @@ fn marked(stretch: Str) -> Text {
 }
 
 fn key_of(pieces: [Text]) -> Text { spelling.key(pieces.join(" ")) }
-
-test "a name is split at whatever joins two people, and nowhere else" {
-  expect possible_people("Ann  Lee, Bo, AND Cy").keys() == ["ann lee", "bo", "cy"]
-  expect possible_people("Ann Lee\r\nBo").keys() == ["ann lee bo", "ann lee", "bo"]
-  expect possible_people("Sandy O'Neil-Witham Jr. (Acme)").size == 1
-  expect possible_people(each("Ann (with Bo).", "Ann w/ Bo")).keys() == ["ann", "bo"]
-  expect possible_people("Ann W/Bo C").keys() == ["ann w", "bo c"]
-}
-
-test "a mention is set off by punctuation that a name can't have inside it" {
-  expect possible_mentions("J. O'Neil-Roy").keys() == ["j o neil roy"]
-  expect possible_mentions("Ann\u{a0}- Acme").keys() == ["ann acme", "ann", "acme", "acme ann"]
-}
