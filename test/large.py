@@ -1,12 +1,11 @@
 #!/usr/bin/env python3
 """Plans and revises a conference of about 1,000 talks, and checks the printed report against the input."""
 import collections
-import csv
 import itertools
-import os
 import random
 import re
-import subprocess
+
+from helpers import report_of, saved_rows, write
 
 ROOMS, DAYS, PEOPLE, TOPICS, CHANGEOVER = 20, 3, 10_000, 70, 5
 SLOT_MINUTES = 95
@@ -44,11 +43,6 @@ def minutes_of(time):
     return 60 * int(time[:2]) + int(time[3:])
 
 
-def write(name, header, rows):
-    with open(name, "w") as file:
-        file.writelines(",".join(map(str, row)) + "\n" for row in [[header], *rows])
-
-
 def write_talks():
     write("talks.csv", "id,title,minutes,speakers,topics", [(c, "Title", *talks[c]) for c in codes])
 
@@ -61,10 +55,7 @@ write("interests.csv", "attendee,talks", [(n, ";".join(sorted(w))) for n, w in e
 
 
 def plan(effort, clashes=10, exit_code=0, options=()):
-    command = [os.environ["PROGRAM"], ".", "--effort", str(effort), "--clashes", str(clashes)]
-    result = subprocess.run([*command, *options], capture_output=True, text=True)
-    assert result.returncode == exit_code, (result.returncode, result.stderr)
-    return result.stdout
+    return report_of("--effort", effort, "--clashes", clashes, *options, exit_code=exit_code)
 
 
 def placements(report):
@@ -173,11 +164,6 @@ for talk in placed:
     ]
     assert talk.start == max([talk.slot] + [other.end + CHANGEOVER for other in in_the_way]), talk
     assert talk.end <= talk.slot + SLOT_MINUTES, talk
-
-
-def saved_rows():
-    with open("program.csv") as file:
-        return list(csv.DictReader(file))
 
 
 def saved_places():

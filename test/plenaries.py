@@ -1,10 +1,9 @@
 #!/usr/bin/env python3
 """Plans and revises a conference of about 1,000 talks that has plenaries, and checks their slots."""
 import collections
-import csv
-import os
 import random
-import subprocess
+
+from helpers import report_of, saved_rows, write
 
 ROOMS, SLOTS, PEOPLE, TOPICS = 20, 24, 5_000, 70
 LINEUPS = {95: [[20, 20, 20, 20], [45, 45], [45, 20, 20], [60, 30]], 45: [[45], [20, 20]]}
@@ -20,12 +19,6 @@ for _, _, length in slots[1:5] + slots[6:]:
             minutes[f"T{len(minutes)}"] = talk_length
 topics = collections.defaultdict(lambda: rng.randrange(TOPICS))
 
-
-def write(name, header, rows):
-    with open(name, "w") as file:
-        file.writelines(",".join(map(str, row)) + "\n" for row in [[header], *rows])
-
-
 write("rooms.csv", "room,seats", [(f"R{room}", 5000 // (5 + room)) for room in range(ROOMS)])
 write("slots.csv", "date,start,end", [(d, f"{h}:00", f"{h + m // 60}:{m % 60}") for d, h, m in slots])
 write("availability.csv", "speaker,date,start,end", [])
@@ -37,10 +30,8 @@ def plan(plenaries, *options):
     """Checks that every talk is placed and each plenary is alone, and returns each talk's place."""
     rows = [(c, "Title", c, m, topics[c], "yes" * (c in plenaries)) for c, m in minutes.items()]
     write("talks.csv", "id,title,speakers,minutes,topics,plenary", rows)
-    command = [os.environ["PROGRAM"], ".", "--effort", "1", "--save", "program.csv", *options]
-    report = subprocess.run(command, capture_output=True, text=True, check=True).stdout
-    with open("program.csv") as file:
-        places = {row["id"]: (row["date"], row["start"], row["room"]) for row in csv.DictReader(file)}
+    report = report_of("--effort", 1, "--save", "program.csv", *options)
+    places = {row["id"]: (row["date"], row["start"], row["room"]) for row in saved_rows()}
     assert set(places) == set(minutes)
 
     closed = {slot_of(places[code]) for code in plenaries}

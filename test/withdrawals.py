@@ -1,9 +1,9 @@
 #!/usr/bin/env python3
 """Revises a full grid of 1,000 talks while others are waiting, and checks the answers and the time."""
-import os
 import random
 import resource
-import subprocess
+
+from helpers import run, write
 
 ROOMS, SLOTS = 20, 25
 
@@ -15,11 +15,6 @@ places = [(day, f"{hour}:{m}", f"R{r}") for day, hour in slots for r in range(RO
 published = {f"T{n}": place for n, place in enumerate(places)}
 
 
-def write(name, header, rows):
-    with open(name, "w") as file:
-        file.writelines(",".join(map(str, row)) + "\n" for row in [[header], *rows])
-
-
 def revise(talks, saved, marks=(), availability=()):
     """Checks the time, and returns the exit code and the lines of CHANGES."""
     write("talks.csv", "id,title,minutes,speakers,topics,plenary", [(c, "Title", *t) for c, t in talks.items()])
@@ -28,7 +23,7 @@ def revise(talks, saved, marks=(), availability=()):
     write("availability.csv", "speaker,date,start,end", availability)
 
     before = resource.getrusage(resource.RUSAGE_CHILDREN).ru_utime
-    result = subprocess.run([os.environ["PROGRAM"], ".", "--keep", "program.csv"], capture_output=True, text=True)
+    result = run("--keep", "program.csv")
     seconds = resource.getrusage(resource.RUSAGE_CHILDREN).ru_utime - before
     assert result.returncode < 2, result.stderr
     assert seconds < MOST_PROCESSOR_SECONDS, f"it took {seconds:.1f} seconds of processor time"
