@@ -194,24 +194,8 @@ pub proof fn gaps_match_rules(
   }
 }
 
-// The harm that the rules are there to prevent: at any minute, a speaker is needed in one place.
-pub proof fn no_speaker_is_in_two_places(
-  conference: Conference,
-  timetable: [Placement?],
-  speaker: SpeakerId,
-  minute: Int,
-  a: TalkId,
-  b: TalkId,
-) {
-  require obeys_rules(conference, timetable), a < timetable.size, b < timetable.size
-  require conference.talks[a].speakers.has(speaker), conference.talks[b].speakers.has(speaker)
-  require timetable[a] is some(first) and is_during(first.time, minute)
-  require timetable[b] is some(second) and is_during(second.time, minute)
-  claim a == b
-}
-
-// Nor is a speaker rushed: once a talk of theirs has begun, no other needs them until a changeover
-// after its end.
+// The harm that the rules are there to prevent: a speaker is needed in two places, or is rushed.
+// Once a talk of theirs has begun, no other needs them until a changeover after its end.
 pub proof fn no_speaker_is_rushed(
   conference: Conference,
   timetable: [Placement?],
