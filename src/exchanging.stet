@@ -112,7 +112,8 @@ fn Candidates.to_try(
   })
 }
 
-// Only another talk that's near the vacancy's slots can keep a candidate out of it.
+// Says whether this is another talk within a changeover of the vacancy's slots. No talk that's
+// further away can keep a candidate out.
 fn Vacancy.is_beside(self, draft: Draft, talk: TalkId) -> Bool {
   conference = draft.conference
   time = time_of(draft.timetable, talk)

@@ -23,12 +23,13 @@ pub data Settings { rounds: Size, seed: Int }
 // This is fixed, and not the number of cores, so that every machine prints the same program.
 const attempts = 4
 
-// One attempt, while it's under way.
+// One attempt, while it's under way. Talks are admitted to it by priority, an intake at a time.
+// `movable` are the admitted talks that moves are tried for, which leaves out those in their old
+// places. It's listed again for each intake, and after shakes, which may change who those are.
 type Search {
   draft: Draft,
   scorer: read Scorer,
   placeable: List<TalkId>,  // every talk that some session could hold
-  // the admitted talks that weren't in their old places, as last listed
   movable: List<TalkId> = [],
   rounds: Size,
   rng: Rng,
@@ -65,6 +66,8 @@ fn attempt(conference: Conference, scorer: Scorer, rounds: Size, take rng: Rng) 
   Outcome { timetable: search.draft.timetable, standing }
 }
 
+// Takes the first draft to a finished one. A revision that only has waiting talks to seat needs
+// none of the longer searches.
 fn Search.run(edit self) {
   proved require is_faithful(@draft.conference, @draft.timetable)
   claim is_faithful(@draft.conference, @draft.timetable)
@@ -180,5 +183,6 @@ fn Search.exchange(edit self) {
   _ = exchanging.exchange_all(edit @draft, @scorer.interest.marks, @placeable)
 }
 
-// Says whether that was so of the admitted talks, when `movable` was last listed.
+// Every admitted talk was in its old place when `movable` was listed, so shakes can't improve on
+// it.
 fn Search.has_all_in_old_places(self) -> Bool { @movable.is_empty() }
