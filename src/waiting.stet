@@ -76,6 +76,7 @@ fn openings_for(edit draft: Draft, talk: TalkId) -> List<Opening> {
 
   var openings = List<Opening>()
   for slot in 0..draft.conference.slots.size {
+    // Each trial is taken back. Without these three invariants, proving that takes a long search.
     invariant draft.timetable == old draft.timetable
 
     if not draft.speakers_have_time(talk, slot) { continue }
